@@ -1,0 +1,18 @@
+# Notes
+
+## Open questions
+- **What is an "unknown shortcut"?** Taken strictly: a passage with no line, and also a line that this diver doesn't know of. A diver knows the lines that were on the survey when the dive began, and those they have followed or laid since.
+- **Does the turnaround warning work in thick silt?** Yes, as a buzz with no figures. It comes from what the diver already knew, so it tells them nothing new about the cave.
+- **What becomes of a diver who doesn't return?** They lose that dive's discoveries, and may dive again under the same name.
+- **May an arrow lie, or a line be removed?** No, since one player could then drown the rest.
+
+## Rules that must always hold
+1. In thick silt, I learn only what is within reach.
+2. My turnaround warning goes by the length of connected line back to an exit, and never counts on a shortcut that I don't know.
+3. The cord I've laid plus the cord left on my reel is the cord I brought in.
+4. My discoveries reach the shared survey if I return, and only then.
+5. A line that I've tied is there for everyone who comes later.
+6. An arrow points along line that reaches an exit.
+7. A bottle of spare air goes to one diver only, and handling it makes no air.
+
+## Other rules
