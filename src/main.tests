@@ -1,0 +1,56 @@
+// These tests run the real main on a simulated network, disk and clock.
+import tasks
+import server/scenarios {
+  checkpoint, power_loss, send_sigterm, start, write_bytes, write_bytes_until,
+}
+
+with scenarios
+
+fn with_server(scenario: fn()) {
+  scenarios.run(main, settings: ["--listen", "127.0.0.1:8090"], scenario)
+}
+
+// Signs in on the named connection, which stays open, and returns all that the server said.
+fn sign_in_on(connection: Str, name: Str, password: Str = "limestone-9") -> Text {
+  lines = "{name}\r\n{password}\r\n"
+  reply = write_bytes_until(connection, lines, 5s, said => said.contains("Welcome"))
+  reply.bytes().utf8_lossy()
+}
+
+test "a name belongs to whoever chose its password, even after a power failure" {
+  with_server(() => {
+    expect sign_in_on("first", "ann").contains("Welcome, Ann.")
+    power_loss()
+    start([])
+    expect sign_in_on("thief", "ANN", "sandstone-9").ends_with("That isn't Ann's password.\n")
+    expect sign_in_on("second", "Ann").contains("Welcome, Ann.")
+  })
+}
+
+test "a bad name or a weak password is turned away" {
+  with_server(() => {
+    reply = write_bytes("stranger", "EHLO there\n", 1s)
+    expect reply.bytes().contains("A name is 2 to 16") and reply.is_closed()
+    expect sign_in_on("ann", "ann", "short").contains("A password needs 8")
+  })
+}
+
+test "when two players choose one name at once, only one gets it" {
+  with_server(() => {
+    replies = simulate(only: [], () => {
+      tasks.map_index(2, i => sign_in_on("client-{i}", "ann", "limestone-{i}"))
+    })
+
+    expect replies.count(reply => reply.contains("Welcome")) == 1
+  })
+}
+
+test "a shutdown doesn't wait for an idle player" {
+  with_server(() => {
+    _ = sign_in_on("ann", "ann")
+    since = checkpoint()
+    send_sigterm()
+    expect since.exit_codes() == [0]
+    expect checkpoint().at - since.at < 1000
+  })
+}
