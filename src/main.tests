@@ -17,6 +17,16 @@ fn sign_in_on(connection: Str, name: Str, password: Str = "limestone-9") -> Text
   reply.bytes().utf8_lossy()
 }
 
+// Sends commands that are separated by commas, and returns the reply to the last, on one line.
+fn send(connection: Str, script: Str) -> Text {
+  var reply = ""
+  for command in script.split(',') {
+    reply = write_bytes(connection, "{command}\n", 2s).bytes().utf8_lossy()
+  }
+
+  reply.replace("\n", " ").trim()
+}
+
 test "a name belongs to whoever chose its password, even after a power failure" {
   with_server(() => {
     expect sign_in_on("first", "ann").contains("Welcome, Ann.")
@@ -52,5 +62,16 @@ test "a shutdown doesn't wait for an idle player" {
     send_sigterm()
     expect since.exit_codes() == [0]
     expect checkpoint().at - since.at < 1000
+  })
+}
+
+test "a player dives, mistypes, returns and quits" {
+  with_server(() => {
+    _ = sign_in_on("ann", "ann")
+    expect send("ann", "dive, e").starts_with("You glide 15 m east. == The Porch ==")
+    expect send("ann", "xyzzy").starts_with("That isn't a command.")
+    expect send("ann", "surface").starts_with("There's rock overhead.")
+    expect send("ann", "w, surface").starts_with("You break the surface.")
+    expect write_bytes("ann", "quit\n", 1s).is_closed()
   })
 }

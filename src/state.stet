@@ -1,16 +1,30 @@
 // The saved data, and the rules that every change to it has to follow.
 import server/saved_state
 import server/store
+import ./dive { Dive }
 
 pub const max_divers = 100_000
 
-pub data Diver { password_hash: Text }
+pub data Diver {
+  password_hash: Text,
+  dives: Size = 0,
+  returns: Size = 0,
+  came_back: Bool = true,  // from the latest dive
+}
 
-pub data State { divers: store.Table<Text, Diver> = store.Table(max_rows: max_divers) }
+// Both tables go by the diver's name. A dive has a row only while the diver is in the water.
+pub data State {
+  divers: store.Table<Text, Diver> = store.Table(max_rows: max_divers),
+  dives: store.Table<Text, Dive> = store.Table(),
+}
 
 pub State is store.Tables
 
 pub const database = saved_state.Database<State>.new()
+
+pub fn State.diver(self, name: Str) -> Diver {
+  @divers.get(name) else panic("a diver who has signed in is never removed")
+}
 
 pub State is saved_state.Stored {
   fn rules(_before: State, _after: State, edit _tx: saved_state.Tx) {}

@@ -1,17 +1,32 @@
 // Handles one connection.
+import error
 import net
 import tasks
 import server/account
 import server/listener
+import server/rate
+import server/rules
+import unicode/wrapping
+import ./commands { Command }
+import ./describe
+import ./game { Move }
+import ./outcomes { Refusal }
+import ./prose
+import ./senses { View }
 import ./sign_in
+import ./state { database }
 
 pub const options: listener.Options = listener.Options {
+  idle_timeout: 30m,
   shutdown_timeout: 4s,
   request_read_timeout: 2m,
   files_per_connection: 0,
   memory_per_connection: 128 << 10,
   limits: tasks.Limits { cpu: :per_slice(10s), memory: (4 << 20) + account.hash_memory_bytes },
 }
+
+const page_width = 78.0
+const command_pace = rate.Rate { name: "commands", n: 4, per: 1s, burst: 20 }
 
 const banner = """
   FOLLOW THE GUIDELINE
@@ -22,7 +37,77 @@ const banner = """
 pub fn handle_connection(edit connection: listener.Connection) {
   connection.send("{banner}\n\n")
   name = sign_in.identify(edit connection) else return
-  connection.send("Welcome, {name}.\n")
+  var session = Session { name, told: senses.perceive(database.state(), name) }
+  connection.send("Welcome, {name}.\n{session.look()}\n")
+  loop {
+    connection.mark_idle()
+    line = connection.read_line(sign_in.max_line_size)
+    wait_for_turn(edit connection, name)
+    command = commands.parse(line) else {
+      connection.send("That isn't a command. Type `help` for the list.\n\n")
+      continue
+    }
+
+    connection.send("{session.respond(command)}\n")
+    if command is :quit { return }
+  }
+}
+
+// A player who sends commands too quickly is slowed down, and loses none of them.
+fn wait_for_turn(edit connection: listener.Connection, name: Str) {
+  while not rate.spend(command_pace, name, 1) {
+    connection.flush()
+    if tasks.sleep(250ms) is not :woke { fail listener.EndReason.aborted }
+  }
+}
+
+// `told` is the view that the player last heard about.
+type Session { name: Text, told: View }
+
+fn Session.respond(edit self, command: Command) -> Text {
+  match command {
+    :play(move) => @play(move)
+    :look => @look()
+    :help => "{commands.help}\n"
+    :quit => "Goodbye.\n"
+  }
+}
+
+fn Session.look(edit self) -> Text {
+  @told = senses.perceive(database.state(), @name)
+  page(describe.in_full(@told))
+}
+
+// Replies once the move is on disk.
+fn Session.play(edit self, move: Move) -> Text {
+  name = @name
+  (events, view) = database.change(rules.no_caller(), (state, _) => {
+    happened = game.play(edit state, name, move)
+    (happened, senses.perceive(state, name))
+  }) catch e {
+    match e {
+      Refusal(refusal) => return page([prose.of_refusal(refusal)])
+      error.Error(failure) => {
+        Log.line("can't save a move: {failure}")
+        return "The server had trouble saving that. Type `look` to see how things stand.\n"
+      }
+    }
+  }
+
+  news = describe.changes(@told, view)
+  @told = view
+  page(events.map(prose.of_event) + news)
+}
+
+fn page(paragraphs: [Text]) -> Text {
+  var text = ""
+  for paragraph in paragraphs {
+    for row in wrapping.at_spaces(paragraph, page_width, word => F64(word.size)) {
+      text.add("{row}\n")
+    }
+  }
+
+  text
 }
 
 pub fn send_goodbye(socket: net.Conn, reason: listener.EndReason) {

@@ -1,0 +1,40 @@
+// Reads what a player types.
+import ./air { Pace }
+import ./cave { Direction }
+import ./game { Move }
+
+pub type Command = play(Move) | look | help | quit
+
+pub const help = """
+  dive          go in at the Basin, with a full tank
+  n e s w       swim gently (or `north`, or `swim north`): 4 L of air a metre
+  fast n        swim hard: 3 L a metre
+  surface       climb out at an exit
+  look, help, quit
+  """
+
+pub fn parse(line: [u8]) -> Command? {
+  text = (try line.utf8()).lower_ascii()
+  match text.words().list() {
+    [] | ["look" | "l" | "feel"] => :look
+    ["help" | "?"] => :help
+    ["quit"] => :quit
+    ["dive"] => :play(:dive)
+    ["surface" | "up"] => :play(:surface)
+    ["fast", word] | [word, "fast"] | ["swim", word, "fast"] => parse_swim(word, :fast)
+    [word] | ["swim" | "go" | "follow", word] => parse_swim(word, :gentle)
+    else => none
+  }
+}
+
+fn parse_swim(word: Str, pace: Pace) -> Command? {
+  :play(:act(:swim(try parse_direction(word), pace)))
+}
+
+fn parse_direction(word: Str) -> Direction? {
+  Direction.all.first_where(direction => word == direction.name or word == direction.name[..1])
+}
+
+expect parse(each("n", " North ", "swim n", "follow north")) == :play(:act(:swim(:north, :gentle)))
+expect parse(each("fast w", "west fast", "SWIM W FAST")) == :play(:act(:swim(:west, :fast)))
+expect parse(each("fast", "swim", "swim sideways", "n n")) is none

@@ -1,0 +1,48 @@
+// How dives begin, go on and end. Nothing here waits or reads a port.
+import ./dive { Action, Dive }
+import ./outcomes { Event, Refusal }
+import ./state { State }
+
+pub type Move = dive | act(Action) | surface
+
+// If this fails, discard the state, as a change to the store does.
+pub fn play(edit state: State, name: Str, move: Move) -> List<Event> {
+  match move {
+    :dive => begin_dive(edit state, name)
+    :act(action) => act(edit state, name, action)
+    :surface => surface(edit state, name)
+  }
+}
+
+fn begin_dive(edit state: State, name: Str) -> List<Event> {
+  if state.dives.has(name) { fail Refusal.already_diving }
+  var diver = state.diver(name)
+  diver.dives += 1
+  diver.came_back = false
+  state.dives.insert(name, Dive { at: :basin })
+  state.divers.put(name, diver)
+  [:submerged]
+}
+
+fn act(edit state: State, name: Str, action: Action) -> List<Event> {
+  var dive = state.dives.get(name) else fail Refusal.not_diving
+  events = dive.act(action)
+  carry_on_or_lose(edit state, name, dive)
+  events
+}
+
+fn carry_on_or_lose(edit state: State, name: Str, take dive: Dive) {
+  if not dive.air.is_gone() { return state.dives.put(name, dive) }
+  state.dives.remove(name)
+}
+
+fn surface(edit state: State, name: Str) -> List<Event> {
+  dive = state.dives.get(name) else fail Refusal.not_diving
+  if not dive.at.is_exit() { fail Refusal.no_sky }
+  var diver = state.diver(name)
+  diver.returns += 1
+  diver.came_back = true
+  state.divers.put(name, diver)
+  state.dives.remove(name)
+  [:surfaced]
+}

@@ -1,0 +1,22 @@
+import ./helpers { after, dive_of, new_state, run }
+
+test "a swim costs air by the metre, and less if it's fast" {
+  expect dive_of(after("dive, e, s")).air.tank == 2400 - 35 * 4
+  expect dive_of(after("dive, fast e")).air.tank == 2400 - 15 * 3
+}
+
+test "what can't be done is refused" {
+  expect after("e") fails Refusal.not_diving
+  expect after("dive, dive") fails Refusal.already_diving
+  expect after("dive, n") fails Refusal.no_passage
+  expect after("dive, e, surface") fails Refusal.no_sky
+}
+
+test "a diver who runs out of air is lost, and may dive again" {
+  var state = after("dive")
+  for _ in 0..20 { _ = run(edit state, "Ann", "e, w") }
+  expect not state.dives.has("Ann") and not state.diver("Ann").came_back
+
+  _ = run(edit state, "Ann", "dive, surface")
+  expect state.diver("Ann").dives == 2 and state.diver("Ann").returns == 1
+}

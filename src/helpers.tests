@@ -1,0 +1,40 @@
+// Plays the game on a plain State, with no server.
+import ./commands
+import ./describe
+import ./dive { Dive }
+import ./game
+import ./outcomes { Event }
+import ./senses
+import ./state { Diver, State }
+
+pub fn new_state() -> State {
+  var state = State {}
+  for name in ["Ann", "Bo"] { state.divers.insert(name, Diver { password_hash: "" }) }
+  state
+}
+
+// Plays moves that are separated by commas, and returns the events of the last.
+pub fn run(edit state: State, name: Str, script: Str) -> List<Event> {
+  var events = List<Event>()
+  for line in script.split(',') {
+    some(:play(move)) = commands.parse(line) else panic("a script has only moves")
+    events = game.play(edit state, name, move)
+  }
+
+  events
+}
+
+// Returns a new cave, as it is after Ann's moves.
+pub fn after(script: Str) -> State {
+  var state = new_state()
+  _ = run(edit state, "Ann", script)
+  state
+}
+
+pub fn dive_of(state: State, name: Str = "Ann") -> Dive {
+  state.dives.get(name) else panic("that diver isn't in the water")
+}
+
+pub fn look(state: State, name: Str = "Ann") -> Text {
+  describe.in_full(senses.perceive(state, name)).join("\n")
+}

@@ -1,0 +1,8 @@
+// How a command can turn out. prose.stet has the words for each.
+import ./air { Pace }
+import ./cave { Direction }
+
+pub type Event = submerged | swam(direction: Direction, metres: Size, pace: Pace) | surfaced
+
+// A command that's refused changes nothing.
+pub type Refusal = not_diving | already_diving | no_passage | no_sky
