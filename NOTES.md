@@ -16,3 +16,5 @@
 7. A bottle of spare air goes to one diver only, and handling it makes no air.
 
 ## Other rules
+- Loose cord is its own diver's alone, and nobody else can see or follow it. It's tied off where the dive ends, even if the diver is lost.
+- A running reel is tied off and stowed when its diver enters a passage that has a line.

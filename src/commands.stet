@@ -9,6 +9,10 @@ pub const help = """
   dive          go in at the Basin, with a full tank
   n e s w       swim gently (or `north`, or `swim north`): 4 L of air a metre
   fast n        swim hard: 3 L a metre
+  tie           tie your cord to the rock, and it runs out as you swim. Tie
+                again to leave it for everyone, or swim back to wind it in
+  cut           tie off, and stow the reel
+  bridge n      cross a gap between two lines, and join them
   surface       climb out at an exit
   look, help, quit
   """
@@ -21,6 +25,9 @@ pub fn parse(line: [u8]) -> Command? {
     ["quit"] => :quit
     ["dive"] => :play(:dive)
     ["surface" | "up"] => :play(:surface)
+    ["tie"] => :play(:act(:tie))
+    ["cut"] => :play(:act(:cut))
+    ["bridge", word] => :play(:act(:bridge(try parse_direction(word))))
     ["fast", word] | [word, "fast"] | ["swim", word, "fast"] => parse_swim(word, :fast)
     [word] | ["swim" | "go" | "follow", word] => parse_swim(word, :gentle)
     else => none

@@ -1,4 +1,5 @@
 // The words for a View, as paragraphs.
+import ./cord { Reel }
 import ./scenery
 import ./senses { Opening, View }
 
@@ -12,7 +13,7 @@ pub fn in_full(view: View) -> List<Text> {
       var lines: List<Text> = ["== The {sight.chamber.title} ==", scenery.sight(sight.chamber)]
       lines += sight.openings.map(of_opening)
       if sight.chamber.is_exit() { lines.push("There's sky above you, so you can `surface`.") }
-      lines.push("[air {sight.tank} L]")
+      lines.push("[air {sight.tank} L | {of_reel(sight.reel)}]")
       lines
     }
   }
@@ -25,5 +26,17 @@ pub fn changes(before: View, now: View) -> List<Text> {
 
 fn of_opening(opening: Opening) -> Text {
   kind = if opening.is_tight { "a squeeze" } else { "a passage" }
-  "- {opening.direction.name}: {kind} of {opening.metres} m"
+  rigging: Text = match opening.rigging {
+    :bare => "no line"
+    :gap => "a gap between lines"
+    :own_cord => "your loose cord"
+    :line(laid_by) => "{laid_by}'s line"
+  }
+
+  "- {opening.direction.name}: {kind} of {opening.metres} m, {rigging}"
+}
+
+fn of_reel(reel: Reel) -> Text {
+  loose = if reel.is_running { ", {reel.loose_metres()} running" } else { "" }
+  "cord {reel.left} m left, {reel.tied} tied{loose}"
 }

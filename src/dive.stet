@@ -1,22 +1,81 @@
 // One diver in the water, and what they can do there.
 import ./air { Air, Pace }
-import ./cave { Chamber, Direction }
+import ./cave { Chamber, Direction, Passage }
+import ./cord { DiveId, Reel }
 import ./outcomes { Event, Refusal }
+import ./world { World }
 
-pub data Dive { at: Chamber, air: Air = Air {} }
+pub data Dive { id: DiveId, at: Chamber, air: Air = Air {}, reel: Reel = Reel() }
 
-pub type Action = swim(Direction, Pace)
+pub type Action = swim(Direction, Pace) | tie | cut | bridge(Direction)
 
 // If this fails, discard what it has edited.
-pub fn Dive.act(edit self, action: Action) -> List<Event> {
+pub fn Dive.act(edit self, edit world: World, action: Action) -> List<Event> {
   match action {
-    :swim(direction, pace) => @swim(direction, pace)
+    :swim(direction, pace) => @swim(edit world, direction, pace)
+    :tie => @tie(edit world)
+    :cut => @cut(edit world)
+    :bridge(direction) => @bridge(edit world, direction)
   }
 }
 
-fn Dive.swim(edit self, direction: Direction, pace: Pace) -> List<Event> {
+// ## Swimming
+
+fn Dive.swim(edit self, edit world: World, direction: Direction, pace: Pace) -> List<Event> {
   passage = @at.passage(direction) else fail Refusal.no_passage
+  cord_events = @run_cord(edit world, passage)
   @air.breathe(passage.metres * pace.litres_per_metre)
   @at = passage.far_end(@at)
-  [:swam(direction, passage.metres, pace)]
+  cord_events + [:swam(direction, passage.metres, pace)]
+}
+
+// ## Cord
+
+// Works the reel for a diver who is about to swim through `passage`.
+fn Dive.run_cord(edit self, edit world: World, passage: Passage) -> List<Event> {
+  if not @reel.is_running { return [] }
+  if @reel.loose.last() == passage {
+    @reel.wind_in()
+    return [:wound_in]
+  }
+
+  if world.has_line_in(passage) { return @cut(edit world) }
+  if not @reel.pay_out(passage) { fail Refusal.too_little_cord }
+  [:paid_out]
+}
+
+fn Dive.tie(edit self, edit world: World) -> List<Event> {
+  if not @reel.is_running {
+    @reel.tie_on()
+    return [:tied_on]
+  }
+
+  if @reel.loose.is_empty() { fail Refusal.already_tied }
+  @tie_off(edit world)
+}
+
+// Ties any loose cord to the rock here, which makes it everyone's.
+pub fn Dive.tie_off(edit self, edit world: World) -> List<Event> {
+  if @reel.loose.is_empty() { return [] }
+  event = Event.tied_off(@reel.loose_metres(), world.has_line_at(@at))
+  @reel.tie_off(edit world.lines, @id)
+  [event]
+}
+
+fn Dive.cut(edit self, edit world: World) -> List<Event> {
+  if not @reel.is_running { fail Refusal.reel_is_stowed }
+  events = @tie_off(edit world)
+  @reel.stow()
+  events + [:stowed]
+}
+
+fn Dive.bridge(edit self, edit world: World, direction: Direction) -> List<Event> {
+  passage = @at.passage(direction) else fail Refusal.no_passage
+  if not world.is_gap(passage) { fail Refusal.no_gap }
+
+  // If the diver's own cord has just come through the gap, it only needs a knot.
+  if @reel.loose.last() == passage { return @cut(edit world) }
+  @reel.tie_on()
+  crossing = @swim(edit world, direction, :gentle)
+  crossing + @cut(edit world)
 }

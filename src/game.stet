@@ -1,4 +1,5 @@
 // How dives begin, go on and end. Nothing here waits or reads a port.
+import ./cord { DiveId }
 import ./dive { Action, Dive }
 import ./outcomes { Event, Refusal }
 import ./state { State }
@@ -19,30 +20,33 @@ fn begin_dive(edit state: State, name: Str) -> List<Event> {
   var diver = state.diver(name)
   diver.dives += 1
   diver.came_back = false
-  state.dives.insert(name, Dive { at: :basin })
+  state.dives.insert(name, Dive { id: DiveId { diver: name, number: diver.dives }, at: :basin })
   state.divers.put(name, diver)
   [:submerged]
 }
 
 fn act(edit state: State, name: Str, action: Action) -> List<Event> {
   var dive = state.dives.get(name) else fail Refusal.not_diving
-  events = dive.act(action)
+  events = dive.act(edit state.world, action)
   carry_on_or_lose(edit state, name, dive)
   events
 }
 
 fn carry_on_or_lose(edit state: State, name: Str, take dive: Dive) {
   if not dive.air.is_gone() { return state.dives.put(name, dive) }
+  _ = dive.tie_off(edit state.world)  // The dropped reel snags on the rock.
   state.dives.remove(name)
 }
 
 fn surface(edit state: State, name: Str) -> List<Event> {
-  dive = state.dives.get(name) else fail Refusal.not_diving
+  var dive = state.dives.get(name) else fail Refusal.not_diving
   if not dive.at.is_exit() { fail Refusal.no_sky }
+  last_knot = dive.tie_off(edit state.world)
+
   var diver = state.diver(name)
   diver.returns += 1
   diver.came_back = true
   state.divers.put(name, diver)
   state.dives.remove(name)
-  [:surfaced]
+  last_knot + [:surfaced]
 }

@@ -20,3 +20,17 @@ test "a diver who runs out of air is lost, and may dive again" {
   _ = run(edit state, "Ann", "dive, surface")
   expect state.diver("Ann").dives == 2 and state.diver("Ann").returns == 1
 }
+
+test "loose cord stays in the cave, however a dive ends" {
+  ending = each(
+    "n, e, surface",
+    "n, e, cut",
+    "n, e, w, e, w, e, w, e, w, e, w, e, w, e, w, e, w, e, w, e, w, e",
+  )
+  state = after("dive, e, s, e, e, e, e, tie, {ending}")
+  expect state.dives.has("Ann") == ending.ends_with("cut")
+  expect state.world.lines
+      .filter(line => line.laid_on.diver == "Ann")
+      .sum(line => line.passage.metres)
+    == 50
+}

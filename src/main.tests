@@ -75,3 +75,17 @@ test "a player dives, mistypes, returns and quits" {
     expect write_bytes("ann", "quit\n", 1s).is_closed()
   })
 }
+
+test "when two divers bridge one gap at once, only one spends the cord" {
+  with_server(() => {
+    for name in ["ann", "bo"] {
+      _ = sign_in_on(name, name)
+      _ = send(name, "dive, e, s")
+    }
+
+    replies =
+      simulate(only: [], () => tasks.map(["ann", "bo"], name => send(name, "bridge e, look")))
+    expect replies.count(reply => reply.contains("cord 95 m left, 25 tied")) == 1
+    expect replies.count(reply => reply.contains("cord 120 m left, 0 tied")) == 1
+  })
+}

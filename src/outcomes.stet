@@ -2,7 +2,23 @@
 import ./air { Pace }
 import ./cave { Direction }
 
-pub type Event = submerged | swam(direction: Direction, metres: Size, pace: Pace) | surfaced
+pub type Event =
+  | submerged
+  | swam(direction: Direction, metres: Size, pace: Pace)
+  | tied_on
+  | paid_out
+  | wound_in
+  | tied_off(metres: Size, meets_line: Bool)
+  | stowed
+  | surfaced
 
 // A command that's refused changes nothing.
-pub type Refusal = not_diving | already_diving | no_passage | no_sky
+pub type Refusal =
+  | not_diving
+  | already_diving
+  | no_passage
+  | no_sky
+  | too_little_cord
+  | already_tied
+  | reel_is_stowed
+  | no_gap

@@ -6,13 +6,24 @@ pub fn of_event(event: Event) -> Text {
     :submerged => "You bite the mouthpiece, and the water closes over your head."
     :swam(direction, metres, :gentle) => "You glide {metres} m {direction.name}."
     :swam(direction, metres, :fast) => "You kick hard for {metres} m, {direction.name}."
+    :tied_on => "You tie the end of your cord to the rock. It will run out as you swim."
+    :paid_out => "The reel turns in your hand."
+    :wound_in => "You turn back along your loose cord, winding it in."
+    :tied_off(metres, false) => "You tie off {metres} m of new line, for everyone who comes later."
+    :tied_off(metres, true) =>
+      "You tie off {metres} m of new line, joining it to the line that's here."
+    :stowed => "You cut the cord at the knot, and stow the reel."
     :surfaced => "You break the surface. The air smells of grass."
   }
 }
 
 pub table of_refusal(refusal: Refusal) -> Str {
-  :not_diving     => "You're on dry land. Type `dive` to go in."
-  :already_diving => "You're already under water."
-  :no_passage     => "There's only rock that way."
-  :no_sky         => "There's rock overhead. You can only surface at an exit."
+  :not_diving      => "You're on dry land. Type `dive` to go in."
+  :already_diving  => "You're already under water."
+  :no_passage      => "There's only rock that way."
+  :no_sky          => "There's rock overhead. You can only surface at an exit."
+  :too_little_cord => "Your cord won't reach. Turn back, or `cut` it and go on without."
+  :already_tied    => "Your cord is already tied to this rock."
+  :reel_is_stowed  => "Your reel is stowed. Use `tie` to start a line."
+  :no_gap          => "A bridge needs a line at each end and none between. Use `tie` to start a new line."
 }

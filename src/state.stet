@@ -2,6 +2,7 @@
 import server/saved_state
 import server/store
 import ./dive { Dive }
+import ./world { World }
 
 pub const max_divers = 100_000
 
@@ -14,6 +15,7 @@ pub data Diver {
 
 // Both tables go by the diver's name. A dive has a row only while the diver is in the water.
 pub data State {
+  world: World = World {},
   divers: store.Table<Text, Diver> = store.Table(max_rows: max_divers),
   dives: store.Table<Text, Dive> = store.Table(),
 }
@@ -27,5 +29,11 @@ pub fn State.diver(self, name: Str) -> Diver {
 }
 
 pub State is saved_state.Stored {
-  fn rules(_before: State, _after: State, edit _tx: saved_state.Tx) {}
+  fn rules(before: State, after: State, edit tx: saved_state.Tx) {
+    tx.guard_rule("a tied line stays", keeps_lines(before, after))
+  }
+}
+
+pub fn keeps_lines(before: State, after: State) -> Bool {
+  after.world.lines.first_items(before.world.lines.size) == before.world.lines
 }

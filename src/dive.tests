@@ -1,0 +1,46 @@
+import ./helpers { after, dive_of, look, run }
+
+// Returns Ann's cord that's tied, loose and left.
+fn cord_after(script: Str) -> (Int, Int, Int) {
+  reel = dive_of(after(script)).reel
+  (reel.tied, reel.loose_metres(), reel.left)
+}
+
+test "cord runs out behind a diver, and winds in as far as the last knot" {
+  expect cord_after("dive, e, s, w") == (0, 0, 120)
+  expect cord_after("dive, e, s, tie, w, s") == (0, 55, 65)
+  expect cord_after("dive, e, s, tie, w, s, n") == (0, 25, 95)
+  expect cord_after("dive, e, s, tie, w, tie, s, n, e") == (25, 0, 95)
+}
+
+test "no cord is laid beside a line" {
+  expect cord_after("dive, tie, e, s, w") == (0, 0, 120)
+  expect cord_after("dive, e, s, tie, e, e") == (25, 0, 95)
+}
+
+test "a reel can be run to its very end, and then holds the diver back until it's cut" {
+  to_the_end = "dive, e, s, e, e, s, s, e, tie, n, e, n, w"
+  expect cord_after(to_the_end) == (0, 120, 0)
+  expect after("{to_the_end}, w") fails Refusal.too_little_cord
+  expect cord_after("{to_the_end}, cut, w") == (120, 0, 0)
+}
+
+test "cord is there for other divers once it's tied" {
+  var state = after("dive, e, s, tie, w")
+  _ = run(edit state, "Bo", "dive, e, s")
+  expect not look(state, "Bo").contains("Ann's line")
+  _ = run(edit state, "Ann", "tie")
+  expect look(state, "Bo").contains("Ann's line")
+}
+
+test "only a gap between two lines can be bridged" {
+  expect look(after("dive, e, s")).count("a gap") == 1
+  expect cord_after("dive, e, s, bridge e") == (25, 0, 95)
+  expect cord_after("dive, e, s, tie, e, bridge w") == (25, 0, 95)
+  expect after("dive, e, s, bridge {each("w", "n")}") fails Refusal.no_gap
+}
+
+test "a knot needs cord to tie" {
+  expect after("dive, tie, tie") fails Refusal.already_tied
+  expect after("dive, cut") fails Refusal.reel_is_stowed
+}

@@ -1,0 +1,38 @@
+// What divers have done to the cave. Everyone shares it, and it outlasts each dive.
+import ./cave { Chamber, Direction, Passage }
+import ./cord { DiveId, Line }
+
+pub data World { lines: List<Line> = old_lines }
+
+// A new cave has what one earlier diver left: a line from the Basin, broken in two places.
+const first_explorer = "old Marrow"
+
+const old_lines: List<Line> = [
+  old_line(:basin, :east),
+  old_line(:porch, :south),
+  old_line(:organ, :east),
+  old_line(:nave, :south),
+  old_line(:nursery, :south),
+]
+
+fn old_line(from: Chamber, direction: Direction) -> Line {
+  passage = from.passage(direction) else panic("the old line runs through passages")
+  Line { passage, laid_on: DiveId { diver: first_explorer, number: 1 } }
+}
+
+pub fn World.line_in(self, passage: Passage) -> Line? {
+  @lines.first_where(line => line.passage == passage)
+}
+
+pub fn World.has_line_in(self, passage: Passage) -> Bool {
+  @lines.any(line => line.passage == passage)
+}
+
+pub fn World.has_line_at(self, chamber: Chamber) -> Bool {
+  @lines.any(line => line.passage.touches(chamber))
+}
+
+// A gap is a bare passage with a line at each end.
+pub fn World.is_gap(self, passage: Passage) -> Bool {
+  not @has_line_in(passage) and @has_line_at(passage.from) and @has_line_at(passage.to)
+}
