@@ -18,3 +18,4 @@
 ## Other rules
 - Loose cord is its own diver's alone, and nobody else can see or follow it. It's tied off where the dive ends, even if the diver is lost.
 - A running reel is tied off and stowed when its diver enters a passage that has a line.
+- A chamber is credited to the first diver who returns with it.

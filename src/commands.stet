@@ -1,19 +1,20 @@
 // Reads what a player types.
 import ./air { Pace }
-import ./cave { Direction }
+import ./cave { Chamber, Direction }
 import ./game { Move }
 
-pub type Command = play(Move) | look | help | quit
+pub type Command = play(Move) | look | map | help | quit
 
 pub const help = """
-  dive          go in at the Basin, with a full tank
+  dive          go in at the Basin, or name another exit that's on the survey
   n e s w       swim gently (or `north`, or `swim north`): 4 L of air a metre
   fast n        swim hard: 3 L a metre
   tie           tie your cord to the rock, and it runs out as you swim. Tie
                 again to leave it for everyone, or swim back to wind it in
   cut           tie off, and stow the reel
   bridge n      cross a gap between two lines, and join them
-  surface       climb out at an exit
+  surface       climb out at an exit, and add your discoveries to the survey
+  map           the shared survey, or under water, the copy on your slate
   look, help, quit
   """
 
@@ -23,7 +24,9 @@ pub fn parse(line: [u8]) -> Command? {
     [] | ["look" | "l" | "feel"] => :look
     ["help" | "?"] => :help
     ["quit"] => :quit
-    ["dive"] => :play(:dive)
+    ["map" | "survey"] => :map
+    ["dive"] => :play(:dive(:basin))
+    ["dive", word] => :play(:dive(try Chamber.from_name(word)))
     ["surface" | "up"] => :play(:surface)
     ["tie"] => :play(:act(:tie))
     ["cut"] => :play(:act(:cut))

@@ -1,7 +1,10 @@
 // The words for a View, as paragraphs.
+import ./cave { Chamber }
 import ./cord { Reel }
 import ./scenery
 import ./senses { Opening, View }
+import ./state { Diver }
+import ./survey { Survey }
 
 const lost = "Your air ran out, and what was on your slate never reached the survey. The cave keeps what you tied in it. Type `dive` to begin again."
 
@@ -33,10 +36,24 @@ fn of_opening(opening: Opening) -> Text {
     :line(laid_by) => "{laid_by}'s line"
   }
 
-  "- {opening.direction.name}: {kind} of {opening.metres} m, {rigging}"
+  destination: Text =
+    opening.leads_to.map(chamber => "to the {chamber.title}") else "into the unknown"
+  "- {opening.direction.name}: {kind} of {opening.metres} m {destination}, with {rigging}"
 }
 
 fn of_reel(reel: Reel) -> Text {
   loose = if reel.is_running { ", {reel.loose_metres()} running" } else { "" }
   "cord {reel.left} m left, {reel.tied} tied{loose}"
+}
+
+pub fn credits(shared: Survey, reader: Diver) -> List<Text> {
+  var lines: List<Text> = [
+    "The survey has {shared.chart.chambers.size} of Hollowmere's {Chamber.all.size} chambers, and {survey.total_metres(shared.chart.lines)} m of line.",
+  ]
+  for finder, finds in shared.finders.entry_list().group_by(find => find.value) {
+    lines.push("- {finder} found the {finds.map(find => find.key.title).join(", ")}.")
+  }
+
+  lines.push("You've come back from {reader.returns} of {reader.dives.with_noun("dive", "dives")}.")
+  lines
 }

@@ -3,20 +3,33 @@ import ./air { Air, Pace }
 import ./cave { Chamber, Direction, Passage }
 import ./cord { DiveId, Reel }
 import ./outcomes { Event, Refusal }
+import ./survey { Chart }
 import ./world { World }
 
-pub data Dive { id: DiveId, at: Chamber, air: Air = Air {}, reel: Reel = Reel() }
+pub data Dive {
+  id: DiveId,
+  at: Chamber,
+  slate: Chart,  // the survey as it was when the dive began, and all that the diver has found since
+  air: Air = Air {},
+  reel: Reel = Reel(),
+}
 
 pub type Action = swim(Direction, Pace) | tie | cut | bridge(Direction)
 
 // If this fails, discard what it has edited.
 pub fn Dive.act(edit self, edit world: World, action: Action) -> List<Event> {
-  match action {
+  events = match action {
     :swim(direction, pace) => @swim(edit world, direction, pace)
     :tie => @tie(edit world)
     :cut => @cut(edit world)
     :bridge(direction) => @bridge(edit world, direction)
   }
+
+  events + @sketch()
+}
+
+fn Dive.sketch(edit self) -> List<Event> {
+  if @slate.chambers.add(@at) { [:sketched(@at)] } else { [] }
 }
 
 // ## Swimming
@@ -26,6 +39,8 @@ fn Dive.swim(edit self, edit world: World, direction: Direction, pace: Pace) -> 
   cord_events = @run_cord(edit world, passage)
   @air.breathe(passage.metres * pace.litres_per_metre)
   @at = passage.far_end(@at)
+  @slate.passages.add(passage)
+  if world.has_line_in(passage) { @slate.lines.add(passage) }
   cord_events + [:swam(direction, passage.metres, pace)]
 }
 
@@ -58,6 +73,7 @@ fn Dive.tie(edit self, edit world: World) -> List<Event> {
 pub fn Dive.tie_off(edit self, edit world: World) -> List<Event> {
   if @reel.loose.is_empty() { return [] }
   event = Event.tied_off(@reel.loose_metres(), world.has_line_at(@at))
+  @slate.lines.extend(@reel.loose)
   @reel.tie_off(edit world.lines, @id)
   [event]
 }

@@ -68,7 +68,9 @@ test "a shutdown doesn't wait for an idle player" {
 test "a player dives, mistypes, returns and quits" {
   with_server(() => {
     _ = sign_in_on("ann", "ann")
-    expect send("ann", "dive, e").starts_with("You glide 15 m east. == The Porch ==")
+    expect send("ann", "dive, e").starts_with(
+      "You glide 15 m east. This place isn't on your slate. You sketch it in as the Porch. == The Porch =="
+    )
     expect send("ann", "xyzzy").starts_with("That isn't a command.")
     expect send("ann", "surface").starts_with("There's rock overhead.")
     expect send("ann", "w, surface").starts_with("You break the surface.")

@@ -1,6 +1,7 @@
 // How a command can turn out. prose.stet has the words for each.
 import ./air { Pace }
-import ./cave { Direction }
+import ./cave { Chamber, Direction }
+import ./survey { Discoveries }
 
 pub type Event =
   | submerged
@@ -10,12 +11,14 @@ pub type Event =
   | wound_in
   | tied_off(metres: Size, meets_line: Bool)
   | stowed
-  | surfaced
+  | sketched(Chamber)
+  | surfaced(Discoveries)
 
 // A command that's refused changes nothing.
 pub type Refusal =
   | not_diving
   | already_diving
+  | unknown_entrance
   | no_passage
   | no_sky
   | too_little_cord

@@ -1,9 +1,10 @@
 // The words for what a command did, or why it didn't.
 import ./outcomes { Event, Refusal }
+import ./survey { Discoveries }
 
 pub fn of_event(event: Event) -> Text {
   match event {
-    :submerged => "You bite the mouthpiece, and the water closes over your head."
+    :submerged => "You copy the survey onto your slate, and the water closes over your head."
     :swam(direction, metres, :gentle) => "You glide {metres} m {direction.name}."
     :swam(direction, metres, :fast) => "You kick hard for {metres} m, {direction.name}."
     :tied_on => "You tie the end of your cord to the rock. It will run out as you swim."
@@ -13,17 +14,27 @@ pub fn of_event(event: Event) -> Text {
     :tied_off(metres, true) =>
       "You tie off {metres} m of new line, joining it to the line that's here."
     :stowed => "You cut the cord at the knot, and stow the reel."
-    :surfaced => "You break the surface. The air smells of grass."
+    :sketched(chamber) => "This place isn't on your slate. You sketch it in as the {chamber.title}."
+    :surfaced(found) => "You break the surface. The air smells of grass. {of_discoveries(found)}"
   }
 }
 
+fn of_discoveries(found: Discoveries) -> Text {
+  var parts: List<Text> = found.chambers.map(chamber => "the {chamber.title}")
+  if found.passage_metres > 0 { parts.push("{found.passage_metres} m of passage") }
+  if found.line_metres > 0 { parts.push("{found.line_metres} m of line") }
+  if parts.is_empty() { return "The survey already has all that's on your slate." }
+  "You add to the survey: {parts.join(", ")}."
+}
+
 pub table of_refusal(refusal: Refusal) -> Str {
-  :not_diving      => "You're on dry land. Type `dive` to go in."
-  :already_diving  => "You're already under water."
-  :no_passage      => "There's only rock that way."
-  :no_sky          => "There's rock overhead. You can only surface at an exit."
-  :too_little_cord => "Your cord won't reach. Turn back, or `cut` it and go on without."
-  :already_tied    => "Your cord is already tied to this rock."
-  :reel_is_stowed  => "Your reel is stowed. Use `tie` to start a line."
-  :no_gap          => "A bridge needs a line at each end and none between. Use `tie` to start a new line."
+  :not_diving       => "You're on dry land. Type `dive` to go in."
+  :already_diving   => "You're already under water."
+  :unknown_entrance => "The survey shows no such way in."
+  :no_passage       => "There's only rock that way."
+  :no_sky           => "There's rock overhead. You can only surface at an exit."
+  :too_little_cord  => "Your cord won't reach. Turn back, or `cut` it and go on without."
+  :already_tied     => "Your cord is already tied to this rock."
+  :reel_is_stowed   => "Your reel is stowed. Use `tie` to start a line."
+  :no_gap           => "A bridge needs a line at each end and none between. Use `tie` to start a new line."
 }

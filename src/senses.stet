@@ -3,13 +3,21 @@ import ./cave { Chamber, Direction, Passage }
 import ./cord { Reel }
 import ./dive { Dive }
 import ./state { State }
+import ./survey { Chart }
 import ./world { World }
 
 pub type View = ashore(came_back: Bool) | seen(Sight)
 
-pub data Sight { chamber: Chamber, openings: List<Opening>, tank: Size, reel: Reel }
+pub data Sight { chamber: Chamber, openings: List<Opening>, tank: Size, reel: Reel, slate: Chart }
 
-pub data Opening { direction: Direction, is_tight: Bool, metres: Size, rigging: Rigging }
+// `leads_to` is none unless the slate says.
+pub data Opening {
+  direction: Direction,
+  is_tight: Bool,
+  metres: Size,
+  rigging: Rigging,
+  leads_to: Chamber?,
+}
 
 pub type Rigging = bare | gap | own_cord | line(laid_by: Text)
 
@@ -17,15 +25,24 @@ pub fn perceive(state: State, name: Str) -> View {
   dive = state.dives.get(name) else return :ashore(state.diver(name).came_back)
   openings = Direction.all.filter_map(direction => {
     passage = try dive.at.passage(direction)
+    far_end = passage.far_end(dive.at)
+    is_charted = dive.slate.passages.has(passage) and dive.slate.chambers.has(far_end)
     Opening {
       direction,
       is_tight: passage.is_tight,
       metres: passage.metres,
       rigging: rigging_of(state.world, dive, passage),
+      leads_to: if is_charted { far_end } else { none },
     }
   })
 
-  :seen(Sight { chamber: dive.at, openings, tank: dive.air.tank, reel: dive.reel })
+  :seen(Sight {
+    chamber: dive.at,
+    openings,
+    tank: dive.air.tank,
+    reel: dive.reel,
+    slate: dive.slate,
+  })
 }
 
 fn rigging_of(world: World, dive: Dive, passage: Passage) -> Rigging {

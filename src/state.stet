@@ -2,6 +2,7 @@
 import server/saved_state
 import server/store
 import ./dive { Dive }
+import ./survey { Survey }
 import ./world { World }
 
 pub const max_divers = 100_000
@@ -16,6 +17,7 @@ pub data Diver {
 // Both tables go by the diver's name. A dive has a row only while the diver is in the water.
 pub data State {
   world: World = World {},
+  survey: Survey = Survey(),
   divers: store.Table<Text, Diver> = store.Table(max_rows: max_divers),
   dives: store.Table<Text, Dive> = store.Table(),
 }
@@ -31,9 +33,16 @@ pub fn State.diver(self, name: Str) -> Diver {
 pub State is saved_state.Stored {
   fn rules(before: State, after: State, edit tx: saved_state.Tx) {
     tx.guard_rule("a tied line stays", keeps_lines(before, after))
+    tx.guard_rule("only a diver who returns adds to the survey", surveys_on_return(before, after))
   }
 }
 
 pub fn keeps_lines(before: State, after: State) -> Bool {
   after.world.lines.first_items(before.world.lines.size) == before.world.lines
+}
+
+pub fn surveys_on_return(before: State, after: State) -> Bool {
+  after.survey == before.survey or before.dives.all().to_list().any(((name, dive)) => {
+    dive.at.is_exit() and not after.dives.has(name) and after.diver(name).came_back
+  })
 }

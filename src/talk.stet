@@ -9,6 +9,7 @@ import server/rules
 import unicode/wrapping
 import ./commands { Command }
 import ./describe
+import ./drawing
 import ./game { Move }
 import ./outcomes { Refusal }
 import ./prose
@@ -68,6 +69,7 @@ fn Session.respond(edit self, command: Command) -> Text {
   match command {
     :play(move) => @play(move)
     :look => @look()
+    :map => @map()
     :help => "{commands.help}\n"
     :quit => "Goodbye.\n"
   }
@@ -76,6 +78,15 @@ fn Session.respond(edit self, command: Command) -> Text {
 fn Session.look(edit self) -> Text {
   @told = senses.perceive(database.state(), @name)
   page(describe.in_full(@told))
+}
+
+fn Session.map(self) -> Text {
+  saved = database.state()
+  match senses.perceive(saved, @name) {
+    :ashore(_) => drawing.draw(saved.survey.chart, none)
+      + page(describe.credits(saved.survey, saved.diver(@name)))
+    :seen(sight) => drawing.draw(sight.slate, sight.chamber)
+  }
 }
 
 // Replies once the move is on disk.
