@@ -54,7 +54,8 @@ pub table Chamber | title: Str | column: Int | row: Int | floor: Floor {
 // An exit is open to the sky, so a dive can end there.
 pub fn Chamber.is_exit(self) -> Bool { self is :basin | :well }
 
-pub type PassageLength = Int where 1 <= it <= 100
+// The slate's reserve of air depends on this limit.
+pub type PassageLength = Int where 1 <= it <= 60
 
 // Nobody gets through a tight passage without touching the floor.
 pub data Passage { from: Chamber, to: Chamber, metres: PassageLength, is_tight: Bool = false }

@@ -3,6 +3,7 @@ import ./cave { Chamber }
 import ./cord { Reel }
 import ./scenery
 import ./senses { Opening, View }
+import ./slate { Advice, Reading }
 import ./state { Diver }
 import ./survey { Survey }
 
@@ -17,7 +18,7 @@ pub fn in_full(view: View) -> List<Text> {
       lines += sight.openings.map(of_opening)
       if sight.chamber.is_exit() { lines.push("There's sky above you, so you can `surface`.") }
       lines.push("[air {sight.tank} L | {of_reel(sight.reel)}]")
-      lines
+      lines + of_reading(sight.reading)
     }
   }
 }
@@ -44,6 +45,26 @@ fn of_opening(opening: Opening) -> Text {
 fn of_reel(reel: Reel) -> Text {
   loose = if reel.is_running { ", {reel.loose_metres()} running" } else { "" }
   "cord {reel.left} m left, {reel.tied} tied{loose}"
+}
+
+fn of_reading(reading: Reading) -> List<Text> {
+  var lines = List<Text>()
+  if reading.way_out is some(way) and way.first_step is some(direction) {
+    turn_at = slate.turnaround_litres(way.metres)
+    lines.push(
+      "[slate: {way.metres} m of line to an exit, going {direction.name} | turn back at {turn_at} L]"
+    )
+  }
+
+  if warning(reading.advice) is some(words) { lines.push(words) }
+  lines
+}
+
+table warning(advice: Advice) -> Str? {
+  :go_on        => none
+  :turn_back    => "Your slate buzzes against your wrist: TURN BACK."
+  :short_of_air => "Your slate buzzes without a pause: TURN BACK. Your tank won't last a gentle swim out."
+  :off_the_line => "Your slate ticks: NO LINE OUT that it knows of, so it can't tell you when to turn back."
 }
 
 pub fn credits(shared: Survey, reader: Diver) -> List<Text> {

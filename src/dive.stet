@@ -3,6 +3,7 @@ import ./air { Air, Pace }
 import ./cave { Chamber, Direction, Passage }
 import ./cord { DiveId, Reel }
 import ./outcomes { Event, Refusal }
+import ./slate { Reading }
 import ./survey { Chart }
 import ./world { World }
 
@@ -26,6 +27,10 @@ pub fn Dive.act(edit self, edit world: World, action: Action) -> List<Event> {
   }
 
   events + @sketch()
+}
+
+pub fn Dive.reading(self) -> Reading {
+  slate.reading(@slate.lines.keys() + @reel.loose, @at, @air.tank)
 }
 
 fn Dive.sketch(edit self) -> List<Event> {

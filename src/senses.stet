@@ -2,13 +2,21 @@
 import ./cave { Chamber, Direction, Passage }
 import ./cord { Reel }
 import ./dive { Dive }
+import ./slate { Reading }
 import ./state { State }
 import ./survey { Chart }
 import ./world { World }
 
 pub type View = ashore(came_back: Bool) | seen(Sight)
 
-pub data Sight { chamber: Chamber, openings: List<Opening>, tank: Size, reel: Reel, slate: Chart }
+pub data Sight {
+  chamber: Chamber,
+  openings: List<Opening>,
+  tank: Size,
+  reel: Reel,
+  slate: Chart,
+  reading: Reading,
+}
 
 // `leads_to` is none unless the slate says.
 pub data Opening {
@@ -42,6 +50,7 @@ pub fn perceive(state: State, name: Str) -> View {
     tank: dive.air.tank,
     reel: dive.reel,
     slate: dive.slate,
+    reading: dive.reading(),
   })
 }
 
