@@ -19,3 +19,7 @@
 - Loose cord is its own diver's alone, and nobody else can see or follow it. It's tied off where the dive ends, even if the diver is lost.
 - A running reel is tied off and stowed when its diver enters a passage that has a line.
 - A chamber is credited to the first diver who returns with it.
+- A fast swim raises silt at both ends of its passage, and so does a squeeze at any pace, though less. Mud gives the most, then sand, then rock.
+- In a haze, a diver sees the chamber but not along its passages, and can't `bridge`.
+- In thick silt, a diver with no line that way finds an opening one time in three. A miss costs 40 L, and reads the same as a wall.
+- A chamber that was only passed through in thick silt isn't discovered. Its passages are.

@@ -8,7 +8,7 @@ pub type Command = play(Move) | look | map | help | quit
 pub const help = """
   dive          go in at the Basin, or name another exit that's on the survey
   n e s w       swim gently (or `north`, or `swim north`): 4 L of air a metre
-  fast n        swim hard: 3 L a metre
+  fast n        swim hard: 3 L a metre, but it stirs up the silt
   tie           tie your cord to the rock, and it runs out as you swim. Tie
                 again to leave it for everyone, or swim back to wind it in
   cut           tie off, and stow the reel

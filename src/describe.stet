@@ -2,8 +2,8 @@
 import ./cave { Chamber }
 import ./cord { Reel }
 import ./scenery
-import ./senses { Opening, View }
-import ./slate { Advice, Reading }
+import ./senses { Opening, Sight, Touch, View }
+import ./slate { Advice }
 import ./state { Diver }
 import ./survey { Survey }
 
@@ -13,13 +13,8 @@ pub fn in_full(view: View) -> List<Text> {
   match view {
     :ashore(true) => ["You're on the bank, with a full tank beside you. Type `dive`, or `help`."]
     :ashore(false) => [lost]
-    :seen(sight) => {
-      var lines: List<Text> = ["== The {sight.chamber.title} ==", scenery.sight(sight.chamber)]
-      lines += sight.openings.map(of_opening)
-      if sight.chamber.is_exit() { lines.push("There's sky above you, so you can `surface`.") }
-      lines.push("[air {sight.tank} L | {of_reel(sight.reel)}]")
-      lines + of_reading(sight.reading)
-    }
+    :under(touch, none) => by_touch(touch) + warning(touch.advice)
+    :under(touch, some(sight)) => by_sight(touch, sight) + gauges(sight) + warning(touch.advice)
   }
 }
 
@@ -28,18 +23,54 @@ pub fn changes(before: View, now: View) -> List<Text> {
   if before == now { [] } else { in_full(now) }
 }
 
-fn of_opening(opening: Opening) -> Text {
-  kind = if opening.is_tight { "a squeeze" } else { "a passage" }
-  rigging: Text = match opening.rigging {
-    :bare => "no line"
-    :gap => "a gap between lines"
-    :own_cord => "your loose cord"
-    :line(laid_by) => "{laid_by}'s line"
+fn by_touch(touch: Touch) -> List<Text> {
+  var lines: List<Text> = [
+    "== Thick silt ==",
+    "Your lamp is a brown smear, and you can't read your gauge. Your hand finds {scenery.touch(touch.rock)}.",
+  ]
+  lines += touch.lines.map(direction => "- A line runs {direction.name}.")
+  if touch.own_cord is some(direction) {
+    lines.push("- Your loose cord trails {direction.name}.")
+  } else if touch.lines.is_empty() {
+    lines.push("You sweep your arm in a circle. There's no line.")
   }
 
-  destination: Text =
-    opening.leads_to.map(chamber => "to the {chamber.title}") else "into the unknown"
-  "- {opening.direction.name}: {kind} of {opening.metres} m {destination}, with {rigging}"
+  lines + at_hand(touch)
+}
+
+fn by_sight(touch: Touch, sight: Sight) -> List<Text> {
+  heading = "== The {touch.rock.title}{if sight.is_hazy { ", through a haze" } else { "" }} =="
+  lines: List<Text> = [heading, scenery.sight(touch.rock)]
+  lines + sight.openings.map(of_opening) + at_hand(touch)
+}
+
+// These are worded to suit both eyes and hands.
+fn at_hand(touch: Touch) -> List<Text> {
+  var lines = List<Text>()
+  if touch.companions > 0 {
+    lines.push(
+      "You share the rock with {touch.companions.with_noun("other diver", "other divers")}."
+    )
+  }
+
+  if touch.rock.is_exit() { lines.push("There's no roof here, so you can `surface`.") }
+  lines
+}
+
+fn of_opening(opening: Opening) -> Text {
+  var text =
+    "- {opening.direction.name}: {if opening.is_tight { "a squeeze" } else { "a passage" }}"
+  if opening.far_end is some(far_end) { text.add(" of {far_end.metres} m") }
+  text.add(opening.leads_to.map(chamber => " to the {chamber.title}") else " into the unknown")
+  text.add(match opening.rigging {
+    :bare if opening.far_end?.is_across_gap == true => ", with a gap to `bridge`"
+    :bare => ", with no line"
+    :own_cord => ", with your loose cord"
+    :line(laid_by) => ", with {laid_by}'s line"
+  })
+
+  if opening.far_end?.is_silty == true { text.add(" (silty)") }
+  text
 }
 
 fn of_reel(reel: Reel) -> Text {
@@ -47,24 +78,27 @@ fn of_reel(reel: Reel) -> Text {
   "cord {reel.left} m left, {reel.tied} tied{loose}"
 }
 
-fn of_reading(reading: Reading) -> List<Text> {
-  var lines = List<Text>()
-  if reading.way_out is some(way) and way.first_step is some(direction) {
+fn gauges(sight: Sight) -> List<Text> {
+  var lines: List<Text> = ["[air {sight.tank} L | {of_reel(sight.reel)}]"]
+  if sight.way_out is some(way) and way.first_step is some(direction) {
     turn_at = slate.turnaround_litres(way.metres)
     lines.push(
       "[slate: {way.metres} m of line to an exit, going {direction.name} | turn back at {turn_at} L]"
     )
   }
 
-  if warning(reading.advice) is some(words) { lines.push(words) }
   lines
 }
 
-table warning(advice: Advice) -> Str? {
-  :go_on        => none
-  :turn_back    => "Your slate buzzes against your wrist: TURN BACK."
-  :short_of_air => "Your slate buzzes without a pause: TURN BACK. Your tank won't last a gentle swim out."
-  :off_the_line => "Your slate ticks: NO LINE OUT that it knows of, so it can't tell you when to turn back."
+fn warning(advice: Advice) -> List<Text> {
+  match advice {
+    :go_on => []
+    :turn_back => ["Your slate buzzes against your wrist: TURN BACK."]
+    :short_of_air => [
+      "Your slate buzzes on and on: TURN BACK. Your tank won't last a gentle swim out.",
+    ]
+    :off_the_line => ["Your slate ticks: NO LINE OUT that it knows of. It can't say when to turn."]
+  }
 }
 
 pub fn credits(shared: Survey, reader: Diver) -> List<Text> {

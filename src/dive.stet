@@ -7,6 +7,8 @@ import ./slate { Reading }
 import ./survey { Chart }
 import ./world { World }
 
+const litres_to_grope = 40
+
 pub data Dive {
   id: DiveId,
   at: Chamber,
@@ -17,32 +19,54 @@ pub data Dive {
 
 pub type Action = swim(Direction, Pace) | tie | cut | bridge(Direction)
 
-// If this fails, discard what it has edited.
-pub fn Dive.act(edit self, edit world: World, action: Action) -> List<Event> {
+// `is_lucky` says whether a diver who gropes for an opening finds it. If this fails, discard what
+// it has edited.
+pub fn Dive.act(edit self, edit world: World, action: Action, is_lucky: Bool) -> List<Event> {
   events = match action {
+    :swim(direction, _) if not @finds_way(world, direction, is_lucky) => @grope()
     :swim(direction, pace) => @swim(edit world, direction, pace)
     :tie => @tie(edit world)
     :cut => @cut(edit world)
     :bridge(direction) => @bridge(edit world, direction)
   }
 
-  events + @sketch()
+  events + @sketch(world)
 }
 
 pub fn Dive.reading(self) -> Reading {
   slate.reading(@slate.lines.keys() + @reel.loose, @at, @air.tank)
 }
 
-fn Dive.sketch(edit self) -> List<Event> {
+// Adds this chamber to the slate, if it's new and can be seen.
+pub fn Dive.sketch(edit self, world: World) -> List<Event> {
+  if world.silt.visibility(@at) is :thick { return [] }
   if @slate.chambers.add(@at) { [:sketched(@at)] } else { [] }
 }
 
 // ## Swimming
 
+// In thick silt, a wall and a missed opening have to give the same answer.
+fn Dive.finds_way(self, world: World, direction: Direction, is_lucky: Bool) -> Bool {
+  if world.silt.visibility(@at) is not :thick { return true }
+  passage = @at.passage(direction) else return false
+  is_lucky or world.has_line_in(passage) or @reel.loose.last() == passage
+}
+
+fn Dive.grope(edit self) -> List<Event> {
+  @air.breathe(litres_to_grope)
+  [:groped]
+}
+
 fn Dive.swim(edit self, edit world: World, direction: Direction, pace: Pace) -> List<Event> {
   passage = @at.passage(direction) else fail Refusal.no_passage
   cord_events = @run_cord(edit world, passage)
   @air.breathe(passage.metres * pace.litres_per_metre)
+  if pace is :fast or passage.is_tight {
+    for end in [passage.from, passage.to] {
+      world.silt.stir(end, if pace is :fast { :kick } else { :brush })
+    }
+  }
+
   @at = passage.far_end(@at)
   @slate.passages.add(passage)
   if world.has_line_in(passage) { @slate.lines.add(passage) }
@@ -91,6 +115,7 @@ fn Dive.cut(edit self, edit world: World) -> List<Event> {
 }
 
 fn Dive.bridge(edit self, edit world: World, direction: Direction) -> List<Event> {
+  if world.silt.visibility(@at) is not :clear { fail Refusal.too_murky }
   passage = @at.passage(direction) else fail Refusal.no_passage
   if not world.is_gap(passage) { fail Refusal.no_gap }
 

@@ -8,10 +8,10 @@ import ./state { State }
 pub type Move = dive(Chamber) | act(Action) | surface
 
 // If this fails, discard the state, as a change to the store does.
-pub fn play(edit state: State, name: Str, move: Move) -> List<Event> {
+pub fn play(edit state: State, name: Str, move: Move, is_lucky: Bool) -> List<Event> {
   match move {
     :dive(entrance) => begin_dive(edit state, name, entrance)
-    :act(action) => act(edit state, name, action)
+    :act(action) => act(edit state, name, action, is_lucky)
     :surface => surface(edit state, name)
   }
 }
@@ -34,9 +34,9 @@ fn begin_dive(edit state: State, name: Str, entrance: Chamber) -> List<Event> {
   [:submerged]
 }
 
-fn act(edit state: State, name: Str, action: Action) -> List<Event> {
+fn act(edit state: State, name: Str, action: Action, is_lucky: Bool) -> List<Event> {
   var dive = state.dives.get(name) else fail Refusal.not_diving
-  events = dive.act(edit state.world, action)
+  events = dive.act(edit state.world, action, is_lucky)
   carry_on_or_lose(edit state, name, dive)
   events
 }

@@ -14,20 +14,20 @@ pub fn new_state() -> State {
 }
 
 // Plays moves that are separated by commas, and returns the events of the last.
-pub fn run(edit state: State, name: Str, script: Str) -> List<Event> {
+pub fn run(edit state: State, name: Str, script: Str, is_lucky: Bool = false) -> List<Event> {
   var events = List<Event>()
   for line in script.split(',') {
     some(:play(move)) = commands.parse(line) else panic("a script has only moves")
-    events = game.play(edit state, name, move)
+    events = game.play(edit state, name, move, is_lucky)
   }
 
   events
 }
 
-// Returns a new cave, as it is after Ann's moves.
+// Returns a new cave, as it is after Ann's moves. She finds each opening that she gropes for.
 pub fn after(script: Str) -> State {
   var state = new_state()
-  _ = run(edit state, "Ann", script)
+  _ = run(edit state, "Ann", script, is_lucky: true)
   state
 }
 

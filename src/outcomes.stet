@@ -6,6 +6,7 @@ import ./survey { Discoveries }
 pub type Event =
   | submerged
   | swam(direction: Direction, metres: Size, pace: Pace)
+  | groped
   | tied_on
   | paid_out
   | wound_in
@@ -25,3 +26,4 @@ pub type Refusal =
   | already_tied
   | reel_is_stowed
   | no_gap
+  | too_murky

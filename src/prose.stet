@@ -6,7 +6,9 @@ pub fn of_event(event: Event) -> Text {
   match event {
     :submerged => "You copy the survey onto your slate, and the water closes over your head."
     :swam(direction, metres, :gentle) => "You glide {metres} m {direction.name}."
-    :swam(direction, metres, :fast) => "You kick hard for {metres} m, {direction.name}."
+    :swam(direction, metres, :fast) =>
+      "You kick hard for {metres} m {direction.name}, and silt boils up around you."
+    :groped => "With no line to follow, you grope along the wall and find no opening. You may have missed it. You're breathing hard."
     :tied_on => "You tie the end of your cord to the rock. It will run out as you swim."
     :paid_out => "The reel turns in your hand."
     :wound_in => "You turn back along your loose cord, winding it in."
@@ -32,6 +34,7 @@ pub table of_refusal(refusal: Refusal) -> Str {
   :already_diving   => "You're already under water."
   :unknown_entrance => "The survey shows no such way in."
   :no_passage       => "There's only rock that way."
+  :too_murky        => "You need clear water to see across a gap. You can still `tie` on and swim."
   :no_sky           => "There's rock overhead. You can only surface at an exit."
   :too_little_cord  => "Your cord won't reach. Turn back, or `cut` it and go on without."
   :already_tied     => "Your cord is already tied to this rock."

@@ -2,60 +2,102 @@
 import ./cave { Chamber, Direction, Passage }
 import ./cord { Reel }
 import ./dive { Dive }
-import ./slate { Reading }
+import ./slate { Advice, WayOut }
 import ./state { State }
 import ./survey { Chart }
 import ./world { World }
 
-pub type View = ashore(came_back: Bool) | seen(Sight)
+// In thick silt there's no Sight.
+pub type View = ashore(came_back: Bool) | under(Touch, Sight?)
+
+// What's within reach of a diver who holds a chamber's tie-off rock.
+pub data Touch {
+  rock: Chamber,
+  lines: List<Direction>,
+  own_cord: Direction?,
+  companions: Size,
+  advice: Advice,  // The slate buzzes, so this needs no eyes.
+}
 
 pub data Sight {
-  chamber: Chamber,
+  is_hazy: Bool,
   openings: List<Opening>,
   tank: Size,
   reel: Reel,
   slate: Chart,
-  reading: Reading,
+  way_out: WayOut?,
 }
 
-// `leads_to` is none unless the slate says.
 pub data Opening {
   direction: Direction,
   is_tight: Bool,
-  metres: Size,
   rigging: Rigging,
-  leads_to: Chamber?,
+  leads_to: Chamber?,  // if the slate says
+  far_end: FarEnd?,    // if the water is clear
 }
 
-pub type Rigging = bare | gap | own_cord | line(laid_by: Text)
+pub type Rigging = bare | own_cord | line(laid_by: Text)
+
+pub data FarEnd { metres: Size, is_across_gap: Bool, is_silty: Bool }
 
 pub fn perceive(state: State, name: Str) -> View {
   dive = state.dives.get(name) else return :ashore(state.diver(name).came_back)
+  under_water(state.world, dive, state.divers_at(dive.at) - 1)
+}
+
+fn under_water(world: World, dive: Dive, companions: Size) -> View {
+  :under(feel(world, dive, companions), see(world, dive))
+}
+
+fn feel(world: World, dive: Dive, companions: Size) -> Touch {
+  Touch {
+    rock: dive.at,
+    lines: Direction.all.filter(
+      direction => dive.at.passage(direction) is some(passage) and world.has_line_in(passage)
+    ),
+    own_cord: dive.reel.loose.last().map(passage => passage.direction_from(dive.at)),
+    companions,
+    advice: dive.reading().advice,
+  }
+}
+
+fn see(world: World, dive: Dive) -> Sight? {
+  visibility = world.silt.visibility(dive.at)
+  if visibility is :thick { return none }
+
+  is_hazy = visibility is :hazy
   openings = Direction.all.filter_map(direction => {
     passage = try dive.at.passage(direction)
-    far_end = passage.far_end(dive.at)
-    is_charted = dive.slate.passages.has(passage) and dive.slate.chambers.has(far_end)
+    beyond = passage.far_end(dive.at)
+    is_charted = dive.slate.passages.has(passage) and dive.slate.chambers.has(beyond)
     Opening {
       direction,
       is_tight: passage.is_tight,
-      metres: passage.metres,
-      rigging: rigging_of(state.world, dive, passage),
-      leads_to: if is_charted { far_end } else { none },
+      rigging: rigging_of(world, dive, passage),
+      leads_to: if is_charted { beyond } else { none },
+      far_end: if is_hazy { none } else { look_along(world, passage, beyond) },
     }
   })
 
-  :seen(Sight {
-    chamber: dive.at,
+  Sight {
+    is_hazy,
     openings,
     tank: dive.air.tank,
     reel: dive.reel,
     slate: dive.slate,
-    reading: dive.reading(),
-  })
+    way_out: dive.reading().way_out,
+  }
 }
 
 fn rigging_of(world: World, dive: Dive, passage: Passage) -> Rigging {
   if dive.reel.loose.last() == passage { return :own_cord }
-  if world.line_in(passage) is some(line) { return :line(line.laid_on.diver) }
-  if world.is_gap(passage) { :gap } else { :bare }
+  if world.line_in(passage) is some(line) { :line(line.laid_on.diver) } else { :bare }
+}
+
+fn look_along(world: World, passage: Passage, beyond: Chamber) -> FarEnd {
+  FarEnd {
+    metres: passage.metres,
+    is_across_gap: world.is_gap(passage),
+    is_silty: world.silt.visibility(beyond) is not :clear,
+  }
 }

@@ -14,7 +14,7 @@ test "a shortcut with no line is ignored, even by a diver who has swum it" {
 
 test "a line counts once the diver has followed it, or copied it from the survey" {
   var state = after(to_the_cloister)
-  _ = run(edit state, "Bo", "{line_the_slot}, w, w, n, n, w, surface")
+  _ = run(edit state, "Bo", "{line_the_slot}, w, w, n, n, w, surface", is_lucky: true)
   expect dive_of(state).reading().way_out?.metres == 115
 
   _ = run(

@@ -1,6 +1,7 @@
 // The saved data, and the rules that every change to it has to follow.
 import server/saved_state
 import server/store
+import ./cave { Chamber }
 import ./dive { Dive }
 import ./survey { Survey }
 import ./world { World }
@@ -14,12 +15,18 @@ pub data Diver {
   came_back: Bool = true,  // from the latest dive
 }
 
+pub data DiveIndexes { chamber: store.Index<Text> }
+
+pub DiveIndexes is store.Indexes<Text, Dive> {
+  fn add_keys(edit self, _name: Text, dive: Dive) { @chamber.add(dive.at.name) }
+}
+
 // Both tables go by the diver's name. A dive has a row only while the diver is in the water.
 pub data State {
   world: World = World {},
   survey: Survey = Survey(),
   divers: store.Table<Text, Diver> = store.Table(max_rows: max_divers),
-  dives: store.Table<Text, Dive> = store.Table(),
+  dives: store.Table<Text, Dive, store.InMemory, DiveIndexes> = store.Table(),
 }
 
 pub State is store.Tables
@@ -28,6 +35,10 @@ pub const database = saved_state.Database<State>.new()
 
 pub fn State.diver(self, name: Str) -> Diver {
   @divers.get(name) else panic("a diver who has signed in is never removed")
+}
+
+pub fn State.divers_at(self, chamber: Chamber) -> Int {
+  @dives.count_by(it => it.chamber, chamber.name)
 }
 
 pub State is saved_state.Stored {

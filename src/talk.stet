@@ -85,15 +85,17 @@ fn Session.map(self) -> Text {
   match senses.perceive(saved, @name) {
     :ashore(_) => drawing.draw(saved.survey.chart, none)
       + page(describe.credits(saved.survey, saved.diver(@name)))
-    :seen(sight) => drawing.draw(sight.slate, sight.chamber)
+    :under(touch, some(sight)) => drawing.draw(sight.slate, touch.rock)
+    :under(_, none) => "You press the slate to your mask, and still can't see it.\n"
   }
 }
 
 // Replies once the move is on disk.
 fn Session.play(edit self, move: Move) -> Text {
   name = @name
+  is_lucky = Random.below(3) == 0
   (events, view) = database.change(rules.no_caller(), (state, _) => {
-    happened = game.play(edit state, name, move)
+    happened = game.play(edit state, name, move, is_lucky)
     (happened, senses.perceive(state, name))
   }) catch e {
     match e {

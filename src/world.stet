@@ -1,8 +1,9 @@
 // What divers have done to the cave. Everyone shares it, and it outlasts each dive.
 import ./cave { Chamber, Direction, Passage }
 import ./cord { DiveId, Line }
+import ./silt { Silt }
 
-pub data World { lines: List<Line> = old_lines }
+pub data World { lines: List<Line> = old_lines, silt: Silt = Silt {} }
 
 // A new cave has what one earlier diver left: a line from the Basin, broken in two places.
 const first_explorer = "old Marrow"

@@ -1,0 +1,38 @@
+import ./helpers { after, dive_of, look, run }
+import ./outcomes { Refusal }
+
+test "thick silt leaves only what a hand can feel" {
+  expect look(after("dive, fast e")) == """
+    == Thick silt ==
+    Your lamp is a brown smear, and you can't read your gauge. Your hand finds a knob of rock beside a sheet of tin.
+    - A line runs south.
+    - A line runs west.
+    """
+}
+
+test "haze hides the far end of each passage" {
+  seen = look(after("dive, e, s, s"))
+  expect seen.contains("- north: a squeeze to the Fork, with no line")
+    and not seen.contains("of 10 m")
+}
+
+test "a line can be followed blind, but a chamber that wasn't seen isn't discovered" {
+  dive = dive_of(after("dive, fast e, s"))
+  expect dive.at == :fork and not dive.slate.chambers.has(:porch)
+  expect dive_of(after("dive, e, s, tie, fast w, e")).at == :fork
+}
+
+test "without a line, a blind diver who misses an opening can't tell it from a wall" {
+  var state = after("dive, e, s, fast w")
+  tank = dive_of(state).air.tank
+  expect run(edit state, "Ann", each("n", "e", "s", "w")) == [:groped]
+  expect dive_of(state).air.tank == tank - 40
+
+  expect run(edit state, "Ann", "n", is_lucky: true) == [:groped]
+  expect run(edit state, "Ann", "e", is_lucky: true) == [:swam(:east, 25, :gentle)]
+}
+
+test "bridging can't be used to probe for passages or lines in silt" {
+  expect after("dive, e, fast s, bridge {each("n", "e", "s", "w")}") fails Refusal.too_murky
+  expect after("dive, fast e, bridge n") fails Refusal.too_murky
+}
