@@ -23,3 +23,6 @@
 - In a haze, a diver sees the chamber but not along its passages, and can't `bridge`.
 - In thick silt, a diver with no line that way finds an opening one time in three. A miss costs 40 L, and reads the same as a wall.
 - A chamber that was only passed through in thick silt isn't discovered. Its passages are.
+- Every 5 seconds the silt drifts, and each diver breathes 3 L, or 15 L in thick silt. That goes on if they hang up, but not while the server is down or can't save.
+- The server holds 100,000 names and 500 dives at once. An address gets 200 sign-ups a day. A name gets 4 commands a second after a burst of 20, and more than that wait their turn. A connection is closed after 30 silent minutes, or a line of over 256 bytes.
+- Two connections under one name steer the same diver.

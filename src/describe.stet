@@ -20,7 +20,31 @@ pub fn in_full(view: View) -> List<Text> {
 
 // What's worth telling a diver who was last told about `before`.
 pub fn changes(before: View, now: View) -> List<Text> {
-  if before == now { [] } else { in_full(now) }
+  if before == now { return [] }
+  :under(old_touch, old_sight) = before else return in_full(now)
+  :under(touch, sight) = now else return in_full(now)
+  if touch.rock != old_touch.rock { return in_full(now) }
+
+  var lines = List<Text>()
+  if change_in_water(old_sight?.is_hazy, sight?.is_hazy) is some(words) { lines.push(words) }
+  if (sight is none) != (old_sight is none) { return lines + in_full(now) }
+
+  if touch.companions > old_touch.companions { lines.push("Another diver bumps in beside you.") }
+  if touch.companions < old_touch.companions { lines.push("A diver who was beside you is gone.") }
+  if sight is some(seen) and old_sight?.reel != seen.reel { lines += gauges(seen) }
+  if touch.advice != old_touch.advice { lines += warning(touch.advice) }
+  lines
+}
+
+// Each is none in thick silt.
+fn change_in_water(was_hazy: Bool?, is_hazy: Bool?) -> Str? {
+  match (was_hazy, is_hazy) {
+    (some(_), none) => "Silt rolls over you, and the cave goes out."
+    (none, some(_)) => "The silt thins, and your lamp finds the walls."
+    (some(false), some(true)) => "A haze of silt drifts in."
+    (some(true), some(false)) => "The water clears."
+    else => none
+  }
 }
 
 fn by_touch(touch: Touch) -> List<Text> {

@@ -8,6 +8,8 @@ import ./survey { Chart }
 import ./world { World }
 
 const litres_to_grope = 40
+const litres_per_calm_tick = 3
+const litres_per_blind_tick = 15
 
 pub data Dive {
   id: DiveId,
@@ -31,6 +33,13 @@ pub fn Dive.act(edit self, edit world: World, action: Action, is_lucky: Bool) ->
   }
 
   events + @sketch(world)
+}
+
+// One tick passes. A diver who can't see breathes faster.
+pub fn Dive.hover(edit self, world: World) {
+  is_blind = world.silt.visibility(@at) is :thick
+  @air.breathe(if is_blind { litres_per_blind_tick } else { litres_per_calm_tick })
+  _ = @sketch(world)
 }
 
 pub fn Dive.reading(self) -> Reading {

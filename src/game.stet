@@ -5,6 +5,11 @@ import ./dive { Action, Dive }
 import ./outcomes { Event, Refusal }
 import ./state { State }
 
+pub const tick_length = 5s
+
+// Every tick saves every dive, so there has to be a limit.
+const max_dives = 500
+
 pub type Move = dive(Chamber) | act(Action) | surface
 
 // If this fails, discard the state, as a change to the store does.
@@ -16,8 +21,23 @@ pub fn play(edit state: State, name: Str, move: Move, is_lucky: Bool) -> List<Ev
   }
 }
 
+pub fn tick(edit state: State) {
+  state.world.silt.drift()
+  for (name, before) in state.dives.all().to_list() {
+    var dive = before
+    dive.hover(state.world)
+    carry_on_or_lose(edit state, name, dive)
+  }
+}
+
+// A tick would change nothing.
+pub fn is_at_rest(state: State) -> Bool {
+  state.dives.size() == 0 and state.world.silt.has_settled()
+}
+
 fn begin_dive(edit state: State, name: Str, entrance: Chamber) -> List<Event> {
   if state.dives.has(name) { fail Refusal.already_diving }
+  if state.dives.size() >= max_dives { fail Refusal.cave_is_full }
   slate = copy state.survey.chart
   if not (entrance.is_exit() and slate.chambers.has(entrance)) { fail Refusal.unknown_entrance }
 

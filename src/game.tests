@@ -34,3 +34,25 @@ test "loose cord stays in the cave, however a dive ends" {
       .sum(line => line.passage.metres)
     == 50
 }
+
+test "a diver who waits out the silt breathes faster meanwhile, and then sees the chamber" {
+  var state = after("dive, fast e")
+  _ = run(edit state, "Bo", "dive")
+  tick(edit state)
+  expect dive_of(state).air.tank == 2400 - 45 - 15 and dive_of(state, "Bo").air.tank == 2400 - 3
+  expect not dive_of(state).slate.chambers.has(:porch)
+
+  for _ in 0..10 { tick(edit state) }
+
+  expect dive_of(state).slate.chambers.has(:porch)
+}
+
+test "the cave has room for 500 divers" {
+  var state = new_state()
+  for i in 0..500 {
+    state.divers.insert("Diver{i}", state.diver("Ann"))
+    _ = run(edit state, "Diver{i}", "dive")
+  }
+
+  expect run(edit state, "Ann", "dive") fails Refusal.cave_is_full
+}

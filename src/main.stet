@@ -10,6 +10,7 @@ import server/listener
 import server/saved_state
 import ./state { database }
 import ./talk
+import ./ticker
 
 data Options is cli.Cli {
   listen: net.Address,  // where players connect
@@ -24,6 +25,7 @@ fn run_listener(address: net.Address) {
     port => Console.line("listening on {address.line_with_port(port)}"),
     connection => talk.handle_connection(edit connection),
     talk.send_goodbye,
+    background: ticker.run,
   )
   if not has_listened { tasks.quit(1) }
 }

@@ -1,7 +1,8 @@
 // These tests run the real main on a simulated network, disk and clock.
 import tasks
 import server/scenarios {
-  checkpoint, power_loss, send_sigterm, start, write_bytes, write_bytes_until,
+  checkpoint, close, power_loss, send_sigterm, set_disk_fault, start, wait, write_bytes,
+  write_bytes_until,
 }
 
 with scenarios
@@ -25,6 +26,17 @@ fn send(connection: Str, script: Str) -> Text {
   }
 
   reply.replace("\n", " ").trim()
+}
+
+// Returns what the server has said without being asked.
+fn receive(connection: Str) -> Text {
+  write_bytes(connection, "", 1s).bytes().utf8_lossy().replace("\n", " ")
+}
+
+// Signs a player in on a connection of the same name, and sends their first commands.
+fn enter(name: Str, script: Str) {
+  _ = sign_in_on(name, name)
+  _ = send(name, script)
 }
 
 test "a name belongs to whoever chose its password, even after a power failure" {
@@ -80,14 +92,79 @@ test "a player dives, mistypes, returns and quits" {
 
 test "when two divers bridge one gap at once, only one spends the cord" {
   with_server(() => {
-    for name in ["ann", "bo"] {
-      _ = sign_in_on(name, name)
-      _ = send(name, "dive, e, s")
-    }
+    for name in ["ann", "bo"] { enter(name, "dive, e, s") }
 
     replies =
       simulate(only: [], () => tasks.map(["ann", "bo"], name => send(name, "bridge e, look")))
     expect replies.count(reply => reply.contains("cord 95 m left, 25 tied")) == 1
     expect replies.count(reply => reply.contains("cord 120 m left, 0 tied")) == 1
+  })
+}
+
+test "one diver's haste blinds another, who is told when the silt rises and when it thins" {
+  with_server(() => {
+    enter("ann", "dive, e")
+    enter("bo", "dive, fast e")
+    news = receive("ann")
+    expect news.starts_with("Silt rolls over you") and news.contains("1 other diver")
+    expect send("ann", "map") == "You press the slate to your mask, and still can't see it."
+
+    wait(1m)
+    expect receive("ann").starts_with("The silt thins, and your lamp finds the walls. == The Porch")
+  })
+}
+
+test "a diver who lingers is warned, and hanging up doesn't save them" {
+  with_server(() => {
+    enter("ann", "dive, e, s" + ", n, s".repeat(9))
+    wait(4m)
+    expect receive("ann").trim() == "Your slate buzzes against your wrist: TURN BACK."
+
+    _ = send("ann", "n, s, n, s, n, s, n, s")
+    close("ann")
+    wait(2m)
+    expect sign_in_on("ann", "ann").contains("Your air ran out")
+    expect send("ann", "map").contains("The survey has 1 of Hollowmere's 36 chambers")
+  })
+}
+
+test "nobody uses air while the server is down or can't save" {
+  with_server(() => {
+    enter("ann", "dive, e")
+    power_loss()
+    wait(2h)
+    start([])
+    expect sign_in_on("again", "ann").contains("[air 2340 L")
+
+    set_disk_fault(:full)
+    expect send("again", "s").starts_with("The server had trouble saving that.")
+    wait(1m)
+    expect send("again", "look").contains("[air 2340 L")
+  })
+}
+
+// These run many times, with a crash, a power loss or a bad disk at each step inside `simulate`.
+test "whatever fails, cord is either loose or tied for everyone, and a confirmed knot holds" {
+  with_server(() => {
+    enter("ann", "dive, e, s, tie, w")
+    reply = simulate(() => send("ann", "cut"))
+
+    seen = sign_in_on("again", "ann")
+    is_tied = seen.contains("Ann's line") and seen.contains("95 m left, 25 tied]")
+    is_loose = seen.contains("your loose cord") and seen.contains("95 m left, 0 tied, 25 running]")
+    expect is_tied or (is_loose and not reply.contains("You tie off"))
+  })
+}
+
+test "whatever fails, a diver is ashore exactly if their discoveries are on the survey" {
+  with_server(() => {
+    enter("bo", "look")
+    enter("ann", "dive, e, w")
+    reply = simulate(() => send("ann", "surface"))
+
+    is_ashore = sign_in_on("ann-again", "ann").contains("You're on the bank")
+    _ = sign_in_on("bo-again", "bo")
+    expect send("bo-again", "map").contains("Ann found the Porch.") == is_ashore
+    expect is_ashore or not reply.contains("You break the surface.")
   })
 }

@@ -19,6 +19,7 @@ pub type Event =
 pub type Refusal =
   | not_diving
   | already_diving
+  | cave_is_full
   | unknown_entrance
   | no_passage
   | no_sky

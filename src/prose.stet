@@ -32,6 +32,7 @@ fn of_discoveries(found: Discoveries) -> Text {
 pub table of_refusal(refusal: Refusal) -> Str {
   :not_diving       => "You're on dry land. Type `dive` to go in."
   :already_diving   => "You're already under water."
+  :cave_is_full     => "The cave is full of divers. Wait for one to come out."
   :unknown_entrance => "The survey shows no such way in."
   :no_passage       => "There's only rock that way."
   :too_murky        => "You need clear water to see across a gap. You can still `tie` on and swim."

@@ -41,8 +41,7 @@ pub fn handle_connection(edit connection: listener.Connection) {
   var session = Session { name, told: senses.perceive(database.state(), name) }
   connection.send("Welcome, {name}.\n{session.look()}\n")
   loop {
-    connection.mark_idle()
-    line = connection.read_line(sign_in.max_line_size)
+    line = read_line_with_news(edit connection, edit session)
     wait_for_turn(edit connection, name)
     command = commands.parse(line) else {
       connection.send("That isn't a command. Type `help` for the list.\n\n")
@@ -51,6 +50,23 @@ pub fn handle_connection(edit connection: listener.Connection) {
 
     connection.send("{session.respond(command)}\n")
     if command is :quit { return }
+  }
+}
+
+// Waits for the player's next line, and meanwhile tells them what changes around them. One who
+// reads slowly skips ahead, so nothing queues up for them.
+fn read_line_with_news(edit connection: listener.Connection, edit session: Session) -> List<u8> {
+  loop {
+    news = session.catch_up(senses.perceive(database.state(), session.name))
+    if not news.is_empty() { connection.send("{page(news)}\n") }
+
+    watch = database.watch(state => senses.perceive(state, session.name) != session.told) catch _ {
+      fail listener.EndReason.aborted
+    }
+
+    connection.mark_idle()
+    return connection.read_line_or(sign_in.max_line_size, watch.key, () => watch.is_due())
+      else continue
   }
 }
 
@@ -71,6 +87,8 @@ fn Session.respond(edit self, command: Command) -> Text {
     :look => @look()
     :map => @map()
     :help => "{commands.help}\n"
+    :quit if @told is :under(_, _) =>
+      "Goodbye. You are still under water, and still using air. Come back soon.\n"
     :quit => "Goodbye.\n"
   }
 }
@@ -107,9 +125,13 @@ fn Session.play(edit self, move: Move) -> Text {
     }
   }
 
+  page(events.map(prose.of_event) + @catch_up(view))
+}
+
+fn Session.catch_up(edit self, take view: View) -> List<Text> {
   news = describe.changes(@told, view)
   @told = view
-  page(events.map(prose.of_event) + news)
+  news
 }
 
 fn page(paragraphs: [Text]) -> Text {
