@@ -13,6 +13,7 @@ pub const help = """
                 again to leave it for everyone, or swim back to wind it in
   cut           tie off, and stow the reel
   bridge n      cross a gap between two lines, and join them
+  arrow         clip an arrow to the line, pointing toward an exit
   surface       climb out at an exit, and add your discoveries to the survey
   map           the shared survey, or under water, the copy on your slate
   look, help, quit
@@ -31,6 +32,7 @@ pub fn parse(line: [u8]) -> Command? {
     ["tie"] => :play(:act(:tie))
     ["cut"] => :play(:act(:cut))
     ["bridge", word] => :play(:act(:bridge(try parse_direction(word))))
+    ["arrow"] => :play(:act(:attach_arrow))
     ["fast", word] | [word, "fast"] | ["swim", word, "fast"] => parse_swim(word, :fast)
     [word] | ["swim" | "go" | "follow", word] => parse_swim(word, :gentle)
     else => none

@@ -59,18 +59,30 @@ fn by_touch(touch: Touch) -> List<Text> {
     lines.push("You sweep your arm in a circle. There's no line.")
   }
 
+  if touch.has_lamp {
+    lines.push("Your fingers close on a lamp. It isn't yours, and it's cold.")
+  }
+
   lines + at_hand(touch)
 }
 
 fn by_sight(touch: Touch, sight: Sight) -> List<Text> {
   heading = "== The {touch.rock.title}{if sight.is_hazy { ", through a haze" } else { "" }} =="
-  lines: List<Text> = [heading, scenery.sight(touch.rock)]
+  var lines: List<Text> = [heading, scenery.sight(touch.rock)]
+  if sight.name_on_lamp is some(name) {
+    lines.push("A dead lamp lies by the rock. It was {name}'s.")
+  }
+
   lines + sight.openings.map(of_opening) + at_hand(touch)
 }
 
 // These are worded to suit both eyes and hands.
 fn at_hand(touch: Touch) -> List<Text> {
   var lines = List<Text>()
+  if touch.arrow is some(arrow) {
+    lines.push("An arrow on the line points {arrow.direction.name}, notched for {arrow.metres} m.")
+  }
+
   if touch.companions > 0 {
     lines.push(
       "You share the rock with {touch.companions.with_noun("other diver", "other divers")}."

@@ -3,9 +3,10 @@ import ./air { Air, Pace }
 import ./cave { Chamber, Direction, Passage }
 import ./cord { DiveId, Reel }
 import ./outcomes { Event, Refusal }
+import ./routes
 import ./slate { Reading }
 import ./survey { Chart }
-import ./world { World }
+import ./world { Arrow, World }
 
 const litres_to_grope = 40
 const litres_per_calm_tick = 3
@@ -19,7 +20,7 @@ pub data Dive {
   reel: Reel = Reel(),
 }
 
-pub type Action = swim(Direction, Pace) | tie | cut | bridge(Direction)
+pub type Action = swim(Direction, Pace) | tie | cut | bridge(Direction) | attach_arrow
 
 // `is_lucky` says whether a diver who gropes for an opening finds it. If this fails, discard what
 // it has edited.
@@ -30,6 +31,7 @@ pub fn Dive.act(edit self, edit world: World, action: Action, is_lucky: Bool) ->
     :tie => @tie(edit world)
     :cut => @cut(edit world)
     :bridge(direction) => @bridge(edit world, direction)
+    :attach_arrow => @attach_arrow(edit world)
   }
 
   events + @sketch(world)
@@ -133,4 +135,19 @@ fn Dive.bridge(edit self, edit world: World, direction: Direction) -> List<Event
   @reel.tie_on()
   crossing = @swim(edit world, direction, :gentle)
   crossing + @cut(edit world)
+}
+
+// ## What a diver leaves for others
+
+fn Dive.attach_arrow(self, edit world: World) -> List<Event> {
+  // Loose cord doesn't count here, since nobody else could follow it.
+  route = routes.way_out(@slate.lines.keys(), @at) else fail Refusal.no_line_out
+  first_step = route.last() else fail Refusal.already_at_exit
+  arrow = Arrow { direction: first_step.direction_from(@at), metres: routes.length(route) }
+  if world.arrows.get(@at) is some(earlier) and earlier.metres <= arrow.metres {
+    fail Refusal.already_marked
+  }
+
+  world.arrows[@at] = arrow
+  [:attached(arrow)]
 }

@@ -44,3 +44,23 @@ test "a knot needs cord to tie" {
   expect after("dive, tie, tie") fails Refusal.already_tied
   expect after("dive, cut") fails Refusal.reel_is_stowed
 }
+
+test "an arrow can be felt by a later diver in thick silt" {
+  var state = after("dive, e, s, arrow")
+  _ = run(edit state, "Bo", "dive, e, fast s")
+  expect look(state, "Bo").starts_with("== Thick silt ==")
+  expect look(state, "Bo").contains("An arrow on the line points north, notched for 35 m.")
+}
+
+test "an arrow needs tied line all the way out" {
+  expect after("dive, e, s, {each("w", "tie, w", "e, e")}, arrow") fails Refusal.no_line_out
+  expect after("dive, arrow") fails Refusal.already_at_exit
+}
+
+test "an arrow is replaced only by one for a shorter way" {
+  marked = "dive, e, s, bridge e, e, s, arrow"
+  expect after("{marked}, arrow") fails Refusal.already_marked
+
+  state = after("{marked}, tie, w, w, n, cut, s, e, e, arrow")
+  expect state.world.arrows.get(:cloister) == Arrow { direction: :west, metres: 75 }
+}

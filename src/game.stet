@@ -64,6 +64,7 @@ fn act(edit state: State, name: Str, action: Action, is_lucky: Bool) -> List<Eve
 fn carry_on_or_lose(edit state: State, name: Str, take dive: Dive) {
   if not dive.air.is_gone() { return state.dives.put(name, dive) }
   _ = dive.tie_off(edit state.world)  // The dropped reel snags on the rock.
+  state.world.lamps[dive.at] = name
   state.dives.remove(name)
 }
 

@@ -1,4 +1,4 @@
-import ./helpers { after, dive_of, new_state, run }
+import ./helpers { after, dive_of, look, new_state, run }
 
 test "a swim costs air by the metre, and less if it's fast" {
   expect dive_of(after("dive, e, s")).air.tank == 2400 - 35 * 4
@@ -17,7 +17,9 @@ test "a diver who runs out of air is lost, and may dive again" {
   for _ in 0..20 { _ = run(edit state, "Ann", "e, w") }
   expect not state.dives.has("Ann") and not state.diver("Ann").came_back
 
-  _ = run(edit state, "Ann", "dive, surface")
+  _ = run(edit state, "Ann", "dive")
+  expect look(state).contains("A dead lamp lies by the rock. It was Ann's.")
+  _ = run(edit state, "Ann", "surface")
   expect state.diver("Ann").dives == 2 and state.diver("Ann").returns == 1
 }
 

@@ -2,6 +2,7 @@
 import ./air { Pace }
 import ./cave { Chamber, Direction }
 import ./survey { Discoveries }
+import ./world { Arrow }
 
 pub type Event =
   | submerged
@@ -12,6 +13,7 @@ pub type Event =
   | wound_in
   | tied_off(metres: Size, meets_line: Bool)
   | stowed
+  | attached(Arrow)
   | sketched(Chamber)
   | surfaced(Discoveries)
 
@@ -28,3 +30,6 @@ pub type Refusal =
   | reel_is_stowed
   | no_gap
   | too_murky
+  | no_line_out
+  | already_at_exit
+  | already_marked

@@ -16,6 +16,7 @@ pub fn of_event(event: Event) -> Text {
     :tied_off(metres, true) =>
       "You tie off {metres} m of new line, joining it to the line that's here."
     :stowed => "You cut the cord at the knot, and stow the reel."
+    :attached(arrow) => "You notch an arrow for {arrow.metres} m, and clip it to the line, pointing {arrow.direction.name}."
     :sketched(chamber) => "This place isn't on your slate. You sketch it in as the {chamber.title}."
     :surfaced(found) => "You break the surface. The air smells of grass. {of_discoveries(found)}"
   }
@@ -35,6 +36,9 @@ pub table of_refusal(refusal: Refusal) -> Str {
   :cave_is_full     => "The cave is full of divers. Wait for one to come out."
   :unknown_entrance => "The survey shows no such way in."
   :no_passage       => "There's only rock that way."
+  :no_line_out      => "An arrow has to be true, and you know of no tied line from here to an exit."
+  :already_at_exit  => "Nobody needs an arrow here. The way out is straight up."
+  :already_marked   => "The arrow that's here shows as short a way out as you know."
   :too_murky        => "You need clear water to see across a gap. You can still `tie` on and swim."
   :no_sky           => "There's rock overhead. You can only surface at an exit."
   :too_little_cord  => "Your cord won't reach. Turn back, or `cut` it and go on without."

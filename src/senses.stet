@@ -5,7 +5,7 @@ import ./dive { Dive }
 import ./slate { Advice, WayOut }
 import ./state { State }
 import ./survey { Chart }
-import ./world { World }
+import ./world { Arrow, World }
 
 // In thick silt there's no Sight.
 pub type View = ashore(came_back: Bool) | under(Touch, Sight?)
@@ -15,6 +15,8 @@ pub data Touch {
   rock: Chamber,
   lines: List<Direction>,
   own_cord: Direction?,
+  arrow: Arrow?,
+  has_lamp: Bool,
   companions: Size,
   advice: Advice,  // The slate buzzes, so this needs no eyes.
 }
@@ -22,6 +24,7 @@ pub data Touch {
 pub data Sight {
   is_hazy: Bool,
   openings: List<Opening>,
+  name_on_lamp: Text?,
   tank: Size,
   reel: Reel,
   slate: Chart,
@@ -56,6 +59,8 @@ fn feel(world: World, dive: Dive, companions: Size) -> Touch {
       direction => dive.at.passage(direction) is some(passage) and world.has_line_in(passage)
     ),
     own_cord: dive.reel.loose.last().map(passage => passage.direction_from(dive.at)),
+    arrow: world.arrows.get(dive.at),
+    has_lamp: world.lamps.has(dive.at),
     companions,
     advice: dive.reading().advice,
   }
@@ -82,6 +87,7 @@ fn see(world: World, dive: Dive) -> Sight? {
   Sight {
     is_hazy,
     openings,
+    name_on_lamp: world.lamps.get(dive.at),
     tank: dive.air.tank,
     reel: dive.reel,
     slate: dive.slate,

@@ -7,6 +7,7 @@ test "thick silt leaves only what a hand can feel" {
     Your lamp is a brown smear, and you can't read your gauge. Your hand finds a knob of rock beside a sheet of tin.
     - A line runs south.
     - A line runs west.
+    An arrow on the line points west, notched for 15 m.
     """
 }
 

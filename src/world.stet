@@ -3,9 +3,19 @@ import ./cave { Chamber, Direction, Passage }
 import ./cord { DiveId, Line }
 import ./silt { Silt }
 
-pub data World { lines: List<Line> = old_lines, silt: Silt = Silt {} }
+// It points along a line, and is notched with the distance to an exit that way.
+pub data Arrow { direction: Direction, metres: Size }
 
-// A new cave has what one earlier diver left: a line from the Basin, broken in two places.
+pub data World {
+  lines: List<Line> = old_lines,
+  arrows: Map<Chamber, Arrow> =
+    Map.of_pairs([(Chamber.porch, Arrow { direction: :west, metres: 15 })]),
+  // who was last lost there
+  lamps: Map<Chamber, Text> = Map.of_pairs([(Chamber.veil, "{first_explorer}")]),
+  silt: Silt = Silt {},
+}
+
+// A new cave has what one earlier diver left: an arrow, a lamp, and a line that's broken twice.
 const first_explorer = "old Marrow"
 
 const old_lines: List<Line> = [
