@@ -28,3 +28,5 @@
 - Two connections under one name steer the same diver.
 - An arrow shows the shortest tied line out that its diver knew, so two divers' arrows may disagree, and their notches say which way is shorter. A chamber has one arrow, which only a shorter way replaces.
 - A chamber keeps the lamp of the last diver who was lost there.
+- A diver brings one spare bottle and can carry two. One opens by itself when the tank runs dry.
+- The slate says to turn when the tank is down to 6 L for each metre of line out, plus 500 L. Spares don't count. With no known line out, it says so and gives no estimate.

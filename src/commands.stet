@@ -14,6 +14,9 @@ pub const help = """
   cut           tie off, and stow the reel
   bridge n      cross a gap between two lines, and join them
   arrow         clip an arrow to the line, pointing toward an exit
+  leave, take   leave a spare bottle of air at the rock, or take one
+  refill        empty a spare (800 L) into your tank. Your slate counts only
+                what's in the tank
   surface       climb out at an exit, and add your discoveries to the survey
   map           the shared survey, or under water, the copy on your slate
   look, help, quit
@@ -33,6 +36,9 @@ pub fn parse(line: [u8]) -> Command? {
     ["cut"] => :play(:act(:cut))
     ["bridge", word] => :play(:act(:bridge(try parse_direction(word))))
     ["arrow"] => :play(:act(:attach_arrow))
+    ["leave"] | ["leave" | "drop", "air" | "bottle" | "spare"] => :play(:act(:leave_spare))
+    ["take"] | ["take" | "get", "air" | "bottle" | "spare"] => :play(:act(:take_spare))
+    ["refill"] => :play(:act(:refill))
     ["fast", word] | [word, "fast"] | ["swim", word, "fast"] => parse_swim(word, :fast)
     [word] | ["swim" | "go" | "follow", word] => parse_swim(word, :gentle)
     else => none

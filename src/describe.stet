@@ -14,7 +14,8 @@ pub fn in_full(view: View) -> List<Text> {
     :ashore(true) => ["You're on the bank, with a full tank beside you. Type `dive`, or `help`."]
     :ashore(false) => [lost]
     :under(touch, none) => by_touch(touch) + warning(touch.advice)
-    :under(touch, some(sight)) => by_sight(touch, sight) + gauges(sight) + warning(touch.advice)
+    :under(touch, some(sight)) =>
+      by_sight(touch, sight) + gauges(touch, sight) + warning(touch.advice)
   }
 }
 
@@ -23,15 +24,22 @@ pub fn changes(before: View, now: View) -> List<Text> {
   if before == now { return [] }
   :under(old_touch, old_sight) = before else return in_full(now)
   :under(touch, sight) = now else return in_full(now)
-  if touch.rock != old_touch.rock { return in_full(now) }
 
   var lines = List<Text>()
+  if touch.spares_used > old_touch.spares_used {
+    lines.push("You crack a spare bottle, and it hisses into your tank.")
+  }
+
+  if touch.rock != old_touch.rock { return lines + in_full(now) }
   if change_in_water(old_sight?.is_hazy, sight?.is_hazy) is some(words) { lines.push(words) }
   if (sight is none) != (old_sight is none) { return lines + in_full(now) }
 
   if touch.companions > old_touch.companions { lines.push("Another diver bumps in beside you.") }
   if touch.companions < old_touch.companions { lines.push("A diver who was beside you is gone.") }
-  if sight is some(seen) and old_sight?.reel != seen.reel { lines += gauges(seen) }
+  if sight is some(seen) and (old_sight?.reel != seen.reel or old_touch.spares != touch.spares) {
+    lines += gauges(touch, seen)
+  }
+
   if touch.advice != old_touch.advice { lines += warning(touch.advice) }
   lines
 }
@@ -83,6 +91,10 @@ fn at_hand(touch: Touch) -> List<Text> {
     lines.push("An arrow on the line points {arrow.direction.name}, notched for {arrow.metres} m.")
   }
 
+  if touch.bottles > 0 {
+    lines.push("Spare air is clipped to the rock: {touch.bottles.with_noun("bottle", "bottles")}.")
+  }
+
   if touch.companions > 0 {
     lines.push(
       "You share the rock with {touch.companions.with_noun("other diver", "other divers")}."
@@ -114,8 +126,8 @@ fn of_reel(reel: Reel) -> Text {
   "cord {reel.left} m left, {reel.tied} tied{loose}"
 }
 
-fn gauges(sight: Sight) -> List<Text> {
-  var lines: List<Text> = ["[air {sight.tank} L | {of_reel(sight.reel)}]"]
+fn gauges(touch: Touch, sight: Sight) -> List<Text> {
+  var lines: List<Text> = ["[air {sight.tank} L + {touch.spares} spare | {of_reel(sight.reel)}]"]
   if sight.way_out is some(way) and way.first_step is some(direction) {
     turn_at = slate.turnaround_litres(way.metres)
     lines.push(

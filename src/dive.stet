@@ -20,7 +20,15 @@ pub data Dive {
   reel: Reel = Reel(),
 }
 
-pub type Action = swim(Direction, Pace) | tie | cut | bridge(Direction) | attach_arrow
+pub type Action =
+  | swim(Direction, Pace)
+  | tie
+  | cut
+  | bridge(Direction)
+  | attach_arrow
+  | leave_spare
+  | take_spare
+  | refill
 
 // `is_lucky` says whether a diver who gropes for an opening finds it. If this fails, discard what
 // it has edited.
@@ -32,6 +40,18 @@ pub fn Dive.act(edit self, edit world: World, action: Action, is_lucky: Bool) ->
     :cut => @cut(edit world)
     :bridge(direction) => @bridge(edit world, direction)
     :attach_arrow => @attach_arrow(edit world)
+    :leave_spare => {
+      @air.leave_spare(edit world.bottles.get_or_insert(@at, 0))
+      [:left_spare]
+    }
+    :take_spare => {
+      @air.take_spare(edit world.bottles.get_or_insert(@at, 0))
+      [:took_spare]
+    }
+    :refill => {
+      @air.refill()
+      []  // The diver feels this, just as when a spare opens by itself.
+    }
   }
 
   events + @sketch(world)
@@ -137,7 +157,7 @@ fn Dive.bridge(edit self, edit world: World, direction: Direction) -> List<Event
   crossing + @cut(edit world)
 }
 
-// ## What a diver leaves for others
+// ## Arrows
 
 fn Dive.attach_arrow(self, edit world: World) -> List<Event> {
   // Loose cord doesn't count here, since nobody else could follow it.

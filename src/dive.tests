@@ -64,3 +64,31 @@ test "an arrow is replaced only by one for a shorter way" {
   state = after("{marked}, tie, w, w, n, cut, s, e, e, arrow")
   expect state.world.arrows.get(:cloister) == Arrow { direction: :west, metres: 75 }
 }
+
+test "air that one diver leaves, a later one can breathe" {
+  var state = after("dive, e, leave, w, surface")
+  _ = run(edit state, "Bo", "dive, e, take" + ", s, n".repeat(5) + ", refill")
+  expect dive_of(state, "Bo").air == Air { tank: 2340, spares: 1, spares_used: 1 }
+  expect run(edit state, "Bo", "take") fails Refusal.no_bottle_here
+}
+
+test "a tank that runs dry is refilled from a spare" {
+  expect dive_of(after("dive" + ", e, w".repeat(20))).air
+    == Air { tank: 800, spares: 0, spares_used: 1 }
+}
+
+test "no bottle is wasted, or comes from nowhere" {
+  expect after("dive, e, refill") fails Refusal.tank_too_full
+  expect after("dive, leave, {each("leave", "refill")}") fails Refusal.no_spare
+  expect after(
+    "dive, leave, surface, ".repeat(2) + "dive, take, take"
+  ) fails Refusal.harness_is_full
+}
+
+test "a gentle swim to the Source and back takes more air than one diver brings" {
+  there_and_back =
+    "e, s, e, e, s, s, w, s, e, e, e, s, w, w, e, e, n, w, w, w, n, e, n, n, w, w, n, w, surface"
+  expect after("dive, {there_and_back}") fails Refusal.not_diving
+  expect after("dive, leave, surface, dive, take, {there_and_back}").survey.finders.get(:source)
+    == "Ann"
+}

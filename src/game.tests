@@ -13,7 +13,7 @@ test "what can't be done is refused" {
 }
 
 test "a diver who runs out of air is lost, and may dive again" {
-  var state = after("dive")
+  var state = after("dive, leave")
   for _ in 0..20 { _ = run(edit state, "Ann", "e, w") }
   expect not state.dives.has("Ann") and not state.diver("Ann").came_back
 
@@ -29,7 +29,7 @@ test "loose cord stays in the cave, however a dive ends" {
     "n, e, cut",
     "n, e, w, e, w, e, w, e, w, e, w, e, w, e, w, e, w, e, w, e, w, e",
   )
-  state = after("dive, e, s, e, e, e, e, tie, {ending}")
+  state = after("dive, leave, e, s, e, e, e, e, tie, {ending}")
   expect state.dives.has("Ann") == ending.ends_with("cut")
   expect state.world.lines
       .filter(line => line.laid_on.diver == "Ann")

@@ -116,7 +116,7 @@ test "one diver's haste blinds another, who is told when the silt rises and when
 
 test "a diver who lingers is warned, and hanging up doesn't save them" {
   with_server(() => {
-    enter("ann", "dive, e, s" + ", n, s".repeat(9))
+    enter("ann", "dive, leave, e, s" + ", n, s".repeat(9))
     wait(4m)
     expect receive("ann").trim() == "Your slate buzzes against your wrist: TURN BACK."
 
@@ -166,5 +166,16 @@ test "whatever fails, a diver is ashore exactly if their discoveries are on the 
     _ = sign_in_on("bo-again", "bo")
     expect send("bo-again", "map").contains("Ann found the Porch.") == is_ashore
     expect is_ashore or not reply.contains("You break the surface.")
+  })
+}
+
+test "when three divers reach for one bottle at once, only one gets it" {
+  with_server(() => {
+    enter("ann", "dive, leave")
+    for name in ["bo", "cy"] { enter(name, "dive") }
+
+    replies = simulate(only: [], () => tasks.map(["ann", "bo", "cy"], name => send(name, "take")))
+    expect replies.count(reply => reply.contains("You unclip a bottle")) == 1
+    expect replies.count(reply => reply.contains("There's no bottle.")) == 2
   })
 }

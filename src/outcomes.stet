@@ -14,6 +14,8 @@ pub type Event =
   | tied_off(metres: Size, meets_line: Bool)
   | stowed
   | attached(Arrow)
+  | left_spare
+  | took_spare
   | sketched(Chamber)
   | surfaced(Discoveries)
 
@@ -33,3 +35,7 @@ pub type Refusal =
   | no_line_out
   | already_at_exit
   | already_marked
+  | no_spare
+  | tank_too_full
+  | no_bottle_here
+  | harness_is_full

@@ -17,6 +17,8 @@ pub fn of_event(event: Event) -> Text {
       "You tie off {metres} m of new line, joining it to the line that's here."
     :stowed => "You cut the cord at the knot, and stow the reel."
     :attached(arrow) => "You notch an arrow for {arrow.metres} m, and clip it to the line, pointing {arrow.direction.name}."
+    :left_spare => "You clip a spare bottle to the rock, for whoever needs it."
+    :took_spare => "You unclip a bottle, and sling it under your arm."
     :sketched(chamber) => "This place isn't on your slate. You sketch it in as the {chamber.title}."
     :surfaced(found) => "You break the surface. The air smells of grass. {of_discoveries(found)}"
   }
@@ -39,6 +41,10 @@ pub table of_refusal(refusal: Refusal) -> Str {
   :no_line_out      => "An arrow has to be true, and you know of no tied line from here to an exit."
   :already_at_exit  => "Nobody needs an arrow here. The way out is straight up."
   :already_marked   => "The arrow that's here shows as short a way out as you know."
+  :no_spare         => "You have no spare bottle."
+  :tank_too_full    => "Your tank hasn't room for a whole bottle yet."
+  :no_bottle_here   => "You feel all round the rock. There's no bottle."
+  :harness_is_full  => "You already have a bottle under each arm."
   :too_murky        => "You need clear water to see across a gap. You can still `tie` on and swim."
   :no_sky           => "There's rock overhead. You can only surface at an exit."
   :too_little_cord  => "Your cord won't reach. Turn back, or `cut` it and go on without."

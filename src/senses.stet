@@ -17,6 +17,9 @@ pub data Touch {
   own_cord: Direction?,
   arrow: Arrow?,
   has_lamp: Bool,
+  bottles: Size,
+  spares: Size,
+  spares_used: Size,
   companions: Size,
   advice: Advice,  // The slate buzzes, so this needs no eyes.
 }
@@ -61,6 +64,9 @@ fn feel(world: World, dive: Dive, companions: Size) -> Touch {
     own_cord: dive.reel.loose.last().map(passage => passage.direction_from(dive.at)),
     arrow: world.arrows.get(dive.at),
     has_lamp: world.lamps.has(dive.at),
+    bottles: world.bottles.get(dive.at) else 0,
+    spares: dive.air.spares,
+    spares_used: dive.air.spares_used,
     companions,
     advice: dive.reading().advice,
   }

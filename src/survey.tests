@@ -12,7 +12,7 @@ test "discoveries are shared only once their diver has surfaced" {
 }
 
 test "a lost diver's line is in the cave, but on no survey until someone follows it and returns" {
-  var state = after("dive, e, s, tie, w, cut" + ", e, w".repeat(11))
+  var state = after("dive, leave, e, s, tie, w, cut" + ", e, w".repeat(11))
   expect not state.dives.has("Ann") and state.survey == Survey()
 
   _ = run(edit state, "Bo", "dive, e, s, w, e, n, w, surface")

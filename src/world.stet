@@ -12,6 +12,7 @@ pub data World {
     Map.of_pairs([(Chamber.porch, Arrow { direction: :west, metres: 15 })]),
   // who was last lost there
   lamps: Map<Chamber, Text> = Map.of_pairs([(Chamber.veil, "{first_explorer}")]),
+  bottles: Map<Chamber, Size> = Map(),  // of spare air
   silt: Silt = Silt {},
 }
 
