@@ -14,6 +14,18 @@ pub type Move = dive(Chamber) | act(Action) | surface
 
 // If this fails, discard the state, as a change to the store does.
 pub fn play(edit state: State, name: Str, move: Move, is_lucky: Bool) -> List<Event> {
+  // Only surfacing changes the survey, and that takes a diver who is at an exit.
+  claim if move is not :surface or fails { identical(state.survey, old state.survey) }
+  claim if move is :surface {
+    succeeds == ((old state.dives).row(name) is some(dive) and dive.at.is_exit())
+  }
+
+  // A diver who returns adds every chamber and passage on their slate.
+  claim if move is :surface and succeeds and (old state.dives).row(name) is some(dive) {
+    state.survey.chart.chambers.has_all(dive.slate.chambers)
+      and state.survey.chart.passages.has_all(dive.slate.passages)
+  }
+
   match move {
     :dive(entrance) => begin_dive(edit state, name, entrance)
     :act(action) => act(edit state, name, action, is_lucky)
@@ -22,6 +34,8 @@ pub fn play(edit state: State, name: Str, move: Move, is_lucky: Bool) -> List<Ev
 }
 
 pub fn tick(edit state: State) {
+  claim identical(state.survey, old state.survey)
+
   state.world.silt.drift()
   for (name, before) in state.dives.all().to_list() {
     var dive = before

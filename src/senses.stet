@@ -52,7 +52,24 @@ pub fn perceive(state: State, name: Str) -> View {
 }
 
 fn under_water(world: World, dive: Dive, companions: Size) -> View {
+  claim (result is :under(_, none)) == (world.silt.level(dive.at) >= 300)
+
   :under(feel(world, dive, companions), see(world, dive))
+}
+
+// A diver in thick silt can't tell apart two caves that feel the same at their rock, however the
+// lines, markers, bottles and silt differ elsewhere.
+pub proof fn thick_silt_hides_the_rest(a: World, b: World, dive: Dive, companions: Size) {
+  require a.silt.visibility(dive.at) is :thick, b.silt.visibility(dive.at) is :thick
+  require every passage: Passage {
+    if passage.touches(dive.at) { a.has_line_in(passage) == b.has_line_in(passage) }
+  }
+
+  require a.arrows.get(dive.at) == b.arrows.get(dive.at)
+  require a.bottles.get(dive.at) == b.bottles.get(dive.at)
+  require a.lamps.has(dive.at) == b.lamps.has(dive.at)
+
+  claim under_water(a, dive, companions) == under_water(b, dive, companions)
 }
 
 fn feel(world: World, dive: Dive, companions: Size) -> Touch {
