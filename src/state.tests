@@ -1,0 +1,123 @@
+// Two divers play at random, and each rule in NOTES.md is checked after every move.
+import random
+import ./cave { Direction, Passage }
+import ./game
+import ./helpers { after, look, new_state, run }
+import ./prose
+
+const other_moves: List<Text> = [
+  "dive", "dive well", "surface", "tie", "tie", "tie", "cut", "arrow", "leave", "take", "refill",
+]
+
+fn random_move(edit rng: random.Rng) -> Text {
+  direction = Direction.all[rng.below(4)].name
+  match rng.below(12) {
+    0..=5 => direction
+    6 => "fast {direction}"
+    7 => "bridge {direction}"
+    else => other_moves[rng.below(other_moves.size)]
+  }
+}
+
+// Tries every way along the lines that doesn't cross itself.
+fn plain_distance(lines: Set<Passage>, at: Chamber, visited: List<Chamber> = []) -> Int? {
+  if at is :basin | :well { return 0 }
+  if visited.has(at) { return none }
+
+  var lengths = List<Int>()
+  for line in lines {
+    for (near, far) in [(line.from, line.to), (line.to, line.from)] {
+      if near == at and plain_distance(lines, far, visited + [at]) is some(rest) {
+        lengths.push(line.metres + rest)
+      }
+    }
+  }
+
+  lengths.min()
+}
+
+fn all_air(state: State) -> Int {
+  state.dives.all().values().sum(dive => dive.air.tank + 800 * dive.air.spares)
+    + 800 * state.world.bottles.values().sum()
+}
+
+fn check_cord_slates_and_arrows(state: State) {
+  real_lines = Set.of(state.world.lines.map(line => line.passage))
+  for dive in state.dives.all().values() {
+    in_cave = state.world.lines.filter(line => line.laid_on == dive.id).map(line => line.passage)
+      + dive.reel.loose
+    expect in_cave.sum(passage => passage.metres) + dive.reel.left == 120
+
+    expect real_lines.has_all(dive.slate.lines)
+    expect dive.reading().way_out?.metres
+      == plain_distance(dive.slate.lines.union(Set.of(dive.reel.loose)), dive.at)
+  }
+
+  for chamber, arrow in state.world.arrows {
+    passage = chamber.passage(arrow.direction) else panic("an arrow points at rock")
+    expect real_lines.has(passage)
+    expect plain_distance(real_lines, passage.far_end(chamber), [chamber]) is some(rest)
+      and passage.metres + rest <= arrow.metres
+  }
+}
+
+// Returns the same cave with nothing in it but what's at one rock.
+fn emptied_except(state: State, rock: Chamber) -> State {
+  var emptied = copy state
+  emptied.world.lines.retain(line => line.passage.from == rock or line.passage.to == rock)
+  emptied.world.arrows.retain((chamber, _) => chamber == rock)
+  emptied.world.lamps.retain((chamber, _) => chamber == rock)
+  emptied.world.bottles.retain((chamber, _) => chamber == rock)
+  emptied.world.silt.levels.retain((chamber, _) => chamber == rock)
+  emptied.survey = Survey()
+  for (name, dive) in state.dives.all().to_list() {
+    if dive.at != rock { emptied.dives.remove(name) }
+  }
+
+  emptied
+}
+
+// Plays a move as the store would, and returns all that the player can then read.
+fn attempt(edit state: State, name: Str, move: Str, is_lucky: Bool) -> Text {
+  var draft = copy state
+  events = run(edit draft, name, move, is_lucky) catch refusal { return prose.of_refusal(refusal) }
+  state = draft
+  events.map(prose.of_event).join("\n") + look(state, name)
+}
+
+test "the rules hold through random play" (seed: u32) {
+  set_time_limit(120s)
+  var state = new_state(), rng = random.new(seed)
+  for _ in 0..300 {
+    before = copy state
+    name = if rng.chance(0.5) { "Ann" } else { "Bo" }
+    move = random_move(edit rng)
+    is_lucky = rng.chance(0.5)
+    reply = attempt(edit state, name, move, is_lucky)
+
+    // A blind diver who hasn't left their rock has learned nothing of the rest of the cave.
+    if before.dives.get(name)?.at is some(rock)
+        and state.dives.get(name)?.at == rock
+        and before.world.silt.visibility(rock) is :thick {
+      var emptied = emptied_except(before, rock)
+      expect attempt(edit emptied, name, move, is_lucky) == reply
+    }
+
+    if rng.chance(0.3) { game.tick(edit state) }
+    check_cord_slates_and_arrows(state)
+    expect keeps_lines(before, state) and surveys_on_return(before, state)
+    expect move.starts_with("dive") or all_air(state) <= all_air(before)
+  }
+}
+
+test "the store's rules refuse a missing line, and a survey from a diver who didn't return" {
+  before = after("dive, e, w")
+  var vandalized = copy before
+  _ = vandalized.world.lines.pop()
+  expect not keeps_lines(before, vandalized)
+
+  var forged = copy before
+  forged.survey = after("dive, e, w, surface").survey
+  if each(false, true) { forged.dives.remove("Ann") }
+  expect not surveys_on_return(before, forged)
+}
