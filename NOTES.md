@@ -18,13 +18,15 @@
 ## Other rules
 - Loose cord is its own diver's alone, and nobody else can see or follow it. It's tied off where the dive ends, even if the diver is lost.
 - A running reel is tied off and stowed when its diver enters a passage that has a line.
+- A swim that would take more cord than is left is refused, and costs no air. That's felt as the cord coming taut, so it happens in thick silt too.
+- A diver is lost when their last litre is gone, even under an exit.
 - A chamber is credited to the first diver who returns with it.
 - A fast swim raises silt at both ends of its passage, and so does a squeeze at any pace, though less. Mud gives the most, then sand, then rock.
 - In a haze, a diver sees the chamber but not along its passages, and can't `bridge`.
 - In thick silt, a diver with no line that way finds an opening one time in three. A miss costs 40 L, and reads the same as a wall.
 - A chamber that was only passed through in thick silt isn't discovered. Its passages are.
 - Every 5 seconds the silt drifts, and each diver breathes 3 L, or 15 L in thick silt. That goes on if they hang up, but not while the server is down or can't save.
-- The server holds 100,000 names and 500 dives at once. An address gets 200 sign-ups a day. A name gets 4 commands a second after a burst of 20, and more than that wait their turn. A connection is closed after 30 silent minutes, or a line of over 256 bytes.
+- The server holds 100,000 names and 500 dives at once. An address gets 200 sign-ups a day. A name gets 4 commands a second after a burst of 20, and more than that wait their turn. A connection is closed after 30 silent minutes (2 before sign-in), or a line of over 256 bytes.
 - Two connections under one name steer the same diver.
 - An arrow shows the shortest tied line out that its diver knew, so two divers' arrows may disagree, and their notches say which way is shorter. A chamber has one arrow, which only a shorter way replaces.
 - A chamber keeps the lamp of the last diver who was lost there.

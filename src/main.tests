@@ -179,3 +179,13 @@ test "when three divers reach for one bottle at once, only one gets it" {
     expect replies.count(reply => reply.contains("There's no bottle.")) == 2
   })
 }
+
+test "a player may be silent for longer than a stranger" {
+  with_server(() => {
+    _ = receive("stranger")
+    _ = sign_in_on("ann", "ann")
+    wait(3m)
+    expect receive("stranger").starts_with("You've been silent too long.")
+    expect send("ann", "look").starts_with("You're on the bank")
+  })
+}

@@ -47,7 +47,7 @@ pub table of_refusal(refusal: Refusal) -> Str {
   :harness_is_full  => "You already have a bottle under each arm."
   :too_murky        => "You need clear water to see across a gap. You can still `tie` on and swim."
   :no_sky           => "There's rock overhead. You can only surface at an exit."
-  :too_little_cord  => "Your cord won't reach. Turn back, or `cut` it and go on without."
+  :too_little_cord  => "Your cord comes taut short of the next rock, and you pull yourself back. To go on without a line, `cut` it."
   :already_tied     => "Your cord is already tied to this rock."
   :reel_is_stowed   => "Your reel is stowed. Use `tie` to start a line."
   :no_gap           => "A bridge needs a line at each end and none between. Use `tie` to start a new line."

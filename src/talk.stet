@@ -18,7 +18,7 @@ import ./sign_in
 import ./state { database }
 
 pub const options: listener.Options = listener.Options {
-  idle_timeout: 30m,
+  idle_timeout: 2m,  // until the player has signed in
   shutdown_timeout: 4s,
   request_read_timeout: 2m,
   files_per_connection: 0,
@@ -38,6 +38,8 @@ const banner = """
 pub fn handle_connection(edit connection: listener.Connection) {
   connection.send("{banner}\n\n")
   name = sign_in.identify(edit connection) else return
+  connection.idle_timeout = 30m
+
   var session = Session { name, told: senses.perceive(database.state(), name) }
   connection.send("Welcome, {name}.\n{session.look()}\n")
   loop {
@@ -102,6 +104,7 @@ fn Session.map(self) -> Text {
   saved = database.state()
   match senses.perceive(saved, @name) {
     :ashore(_) => drawing.draw(saved.survey.chart, none)
+      + "\n"
       + page(describe.credits(saved.survey, saved.diver(@name)))
     :under(touch, some(sight)) => drawing.draw(sight.slate, touch.rock)
     :under(_, none) => "You press the slate to your mask, and still can't see it.\n"
