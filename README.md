@@ -33,10 +33,11 @@ The cave is saved in `data/`, or in the folder that `--data` names. Connect with
 - **Silt.** In thick silt a diver sees nothing, and what they feel is the same whatever lines, markers, bottles and silt are elsewhere in the cave. The wording, the count of divers at the rock, and the replies to commands are only tested.
 - **The slate.** Of the lines that it's given, it measures the shortest connected way to an exit, and warns by that length and the air in the tank. A diver on a line who hasn't been warned has the air to swim one more passage, come back and get out, apart from what they spend waiting or groping. That it's given just the lines that the diver knows, and the direction that it shows, are only tested.
 - **Cord.** A reel's tied, loose and remaining cord always add up to the 120 m brought in, and tying off adds exactly the loose cord to the cave. That swimming works the reel as it should is only tested.
-- **The survey.** No move but surfacing changes it, and nor does time. A diver can surface exactly when they're at an exit, and that adds every chamber and passage on their slate. That it adds their lines too, and who gets the credit, are only tested.
+- **The survey.** No move but surfacing changes it, and nor does time. A diver can surface exactly when they're at an exit, and that adds the chambers, passages and lines on their slate, and the cord that they tie off there. It adds nothing else, and removes nothing. They get the credit for just the chambers that are new.
 - **Spare air.** Leaving, taking or opening a bottle neither makes nor loses air. That it's the right rock's bottle, and that only one of several divers gets it, are only tested.
+- **Tied lines.** No change removes or alters one.
 
-Two rules are checked before each save: no tied line is removed or changed, and the survey changes only as a diver returns.
+The rules on the survey and on tied lines are also checked before each save.
 
 The rest is only tested, including that arrows point to exits, how silt drifts, signing in, and that a confirmed move survives a crash.
 

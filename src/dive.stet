@@ -131,6 +131,10 @@ fn Dive.tie(edit self, edit world: World) -> List<Event> {
 
 // Ties any loose cord to the rock here, which makes it everyone's.
 pub fn Dive.tie_off(edit self, edit world: World) -> List<Event> {
+  claim every passage: Passage {
+    @slate.lines.has(passage) == ((old @slate.lines).has(passage) or (old @reel.loose).has(passage))
+  }
+
   if @reel.loose.is_empty() { return [] }
   event = Event.tied_off(@reel.loose_metres(), world.has_line_at(@at))
   @slate.lines.extend(@reel.loose)

@@ -3,7 +3,7 @@ import ./cave { Chamber }
 import ./cord { DiveId }
 import ./dive { Action, Dive }
 import ./outcomes { Event, Refusal }
-import ./state { State }
+import ./state { is_credited, is_surveyed_return, State }
 
 pub const tick_length = 5s
 
@@ -20,11 +20,8 @@ pub fn play(edit state: State, name: Str, move: Move, is_lucky: Bool) -> List<Ev
     succeeds == ((old state.dives).row(name) is some(dive) and dive.at.is_exit())
   }
 
-  // A diver who returns adds every chamber and passage on their slate.
-  claim if move is :surface and succeeds and (old state.dives).row(name) is some(dive) {
-    state.survey.chart.chambers.has_all(dive.slate.chambers)
-      and state.survey.chart.passages.has_all(dive.slate.passages)
-  }
+  // A diver who returns adds their chambers, passages and lines, and nothing else.
+  claim if move is :surface and succeeds { is_surveyed_return(old state, state, name) }
 
   match move {
     :dive(entrance) => begin_dive(edit state, name, entrance)
@@ -83,11 +80,16 @@ fn carry_on_or_lose(edit state: State, name: Str, take dive: Dive) {
 }
 
 fn surface(edit state: State, name: Str) -> List<Event> {
+  claim if succeeds { is_surveyed_return(old state, state, name) }
+
   var dive = state.dives.get(name) else fail Refusal.not_diving
   if not dive.at.is_exit() { fail Refusal.no_sky }
   last_knot = dive.tie_off(edit state.world)
   discoveries = state.survey.lacks(dive.slate)
   state.survey.add(dive.slate, name)
+  prove every chamber: Chamber {
+    is_credited(old state.survey, state.survey, name, dive.slate, chamber)
+  }
 
   var diver = state.diver(name)
   diver.returns += 1

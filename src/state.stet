@@ -3,7 +3,7 @@ import server/saved_state
 import server/store
 import ./cave { Chamber }
 import ./dive { Dive }
-import ./survey { Survey }
+import ./survey { Chart, Survey }
 import ./world { World }
 
 pub const max_divers = 100_000
@@ -43,8 +43,20 @@ pub fn State.divers_at(self, chamber: Chamber) -> Int {
 
 pub State is saved_state.Stored {
   fn rules(before: State, after: State, edit tx: saved_state.Tx) {
-    tx.guard_rule("a tied line stays", keeps_lines(before, after))
-    tx.guard_rule("only a diver who returns adds to the survey", surveys_on_return(before, after))
+    lines_stay = tx.keeps_rule("a tied line stays", keeps_lines(before, after))
+    proved require lines_stay
+
+    only_on_return = tx.keeps_rule(
+      "the survey changes only by what a returning diver brings",
+      surveys_only_on_return(before, after),
+    )
+    proved require only_on_return
+
+    on_every_return = tx.keeps_rule(
+      "the survey gets all that a returning diver brings",
+      surveys_every_return(before, after),
+    )
+    proved require on_every_return
   }
 }
 
@@ -52,8 +64,48 @@ pub fn keeps_lines(before: State, after: State) -> Bool {
   after.world.lines.first_items(before.world.lines.size) == before.world.lines
 }
 
-pub fn surveys_on_return(before: State, after: State) -> Bool {
-  after.survey == before.survey or before.dives.all().to_list().any(((name, dive)) => {
-    dive.at.is_exit() and not after.dives.has(name) and after.diver(name).came_back
+pub fn surveys_only_on_return(before: State, after: State) -> Bool {
+  after.survey == before.survey
+    or before.dives.all().keys().any(name => is_surveyed_return(before, after, name))
+}
+
+pub fn surveys_every_return(before: State, after: State) -> Bool {
+  after.divers.all_changes(before.divers, (name, was, now) => {
+    was?.came_back != false or now?.came_back != true or is_surveyed_return(before, after, name)
   })
+}
+
+// This diver has climbed out at an exit, and the survey has gained just what they brought.
+pub fn is_surveyed_return(before: State, after: State, name: Str) -> Bool {
+  dive = before.dives.get(name) else return false
+  dive.at.is_exit()
+    and not after.dives.has(name)
+    and after.divers.get(name)?.came_back == true
+    and gains_just(before.survey, after.survey, name, dive)
+}
+
+// The loose cord counts, since it's tied off as its diver surfaces.
+fn gains_just(was: Survey, now: Survey, name: Str, dive: Dive) -> Bool {
+  has_just(now.chart.chambers, was.chart.chambers, dive.slate.chambers, [])
+    and has_just(now.chart.passages, was.chart.passages, dive.slate.passages, [])
+    and has_just(now.chart.lines, was.chart.lines, dive.slate.lines, dive.reel.loose)
+    and Chamber.all.all(chamber => is_credited(was, now, name, dive.slate, chamber))
+}
+
+pub fn is_credited(was: Survey, now: Survey, name: Str, slate: Chart, chamber: Chamber) -> Bool {
+  is_new = slate.chambers.has(chamber) and not was.chart.chambers.has(chamber)
+  if is_new { return now.finders.get(chamber) == name }
+  now.finders.get(chamber) == was.finders.get(chamber)
+}
+
+// `whole` has everything in the other three, and nothing else.
+fn has_just<T: Key>(whole: Set<T>, a: Set<T>, b: Set<T>, more: [T]) -> Bool {
+  claim result == every item: T {
+    whole.has(item) == (a.has(item) or b.has(item) or more.has(item))
+  }
+
+  whole.has_all(a)
+    and whole.has_all(b)
+    and more.all(item => whole.has(item))
+    and whole.all(item => a.has(item) or b.has(item) or more.has(item))
 }

@@ -35,6 +35,15 @@ pub fn Survey.add(edit self, slate: Chart, diver: Str) {
   claim @chart.passages == (old @chart.passages).union(slate.passages)
   claim @chart.lines == (old @chart.lines).union(slate.lines)
 
+  // The diver is credited with the new chambers, and nobody loses a credit for an old one.
+  claim every chamber: Chamber {
+    if slate.chambers.has(chamber) and not (old @chart.chambers).has(chamber) {
+      @finders.get(chamber) == diver
+    } else {
+      @finders.get(chamber) == (old @finders).get(chamber)
+    }
+  }
+
   for chamber in slate.chambers.difference(@chart.chambers) { @finders[chamber] = diver }
 
   @chart.chambers.add_all(slate.chambers)
