@@ -131,7 +131,15 @@ pub fn Passage.direction_from(self, near: Chamber) -> Direction {
   if far.column > near.column { :east } else { :west }
 }
 
+// It's one of Hollowmere's, and not just any value of the type.
+pub spec fn Passage.is_real(self) -> Bool {
+  opaque
+  passages.has(self)
+}
+
 pub fn Chamber.passage(self, direction: Direction) -> Passage? {
+  claim if result is some(passage) { passage.is_real() and passage.touches(self) }
+
   passages.first_where(
     passage => passage.touches(self) and passage.direction_from(self) == direction
   )

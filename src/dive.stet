@@ -2,6 +2,7 @@
 import ./air { Air, Pace }
 import ./cave { Chamber, Direction, Passage }
 import ./cord { DiveId, Reel }
+import ./invariants { has_kept_lines, knows_real_lines, lies_in_passages }
 import ./outcomes { Event, Refusal }
 import ./routes
 import ./slate { Reading }
@@ -33,6 +34,11 @@ pub type Action =
 // `is_lucky` says whether a diver who gropes for an opening finds it. If this fails, discard what
 // it has edited.
 pub fn Dive.act(edit self, edit world: World, action: Action, is_lucky: Bool) -> List<Event> {
+  claim has_kept_lines(old world, world)
+  claim if succeeds and lies_in_passages(old world) and knows_real_lines(old self, old world) {
+    lies_in_passages(world) and knows_real_lines(self, world)
+  }
+
   events = match action {
     :swim(direction, _) if not @finds_way(world, direction, is_lucky) => @grope()
     :swim(direction, pace) => @swim(edit world, direction, pace)
@@ -89,6 +95,11 @@ fn Dive.grope(edit self) -> List<Event> {
 }
 
 fn Dive.swim(edit self, edit world: World, direction: Direction, pace: Pace) -> List<Event> {
+  claim has_kept_lines(old world, world)
+  claim if succeeds and lies_in_passages(old world) and knows_real_lines(old self, old world) {
+    lies_in_passages(world) and knows_real_lines(self, world)
+  }
+
   passage = @at.passage(direction) else fail Refusal.no_passage
   cord_events = @run_cord(edit world, passage)
   @air.breathe(passage.metres * pace.litres_per_metre)
@@ -131,6 +142,11 @@ fn Dive.tie(edit self, edit world: World) -> List<Event> {
 
 // Ties any loose cord to the rock here, which makes it everyone's.
 pub fn Dive.tie_off(edit self, edit world: World) -> List<Event> {
+  claim has_kept_lines(old world, world)
+  claim if lies_in_passages(old world) and knows_real_lines(old self, old world) {
+    lies_in_passages(world) and knows_real_lines(self, world)
+  }
+
   claim every passage: Passage {
     @slate.lines.has(passage) == ((old @slate.lines).has(passage) or (old @reel.loose).has(passage))
   }

@@ -2,6 +2,7 @@
 import ./cave { Chamber }
 import ./cord { DiveId }
 import ./dive { Action, Dive }
+import ./invariants { has_kept_lines, knows_real_lines, lies_in_passages, lines_are_real }
 import ./outcomes { Event, Refusal }
 import ./state { is_credited, is_surveyed_return, State }
 
@@ -22,6 +23,7 @@ pub fn play(edit state: State, name: Str, move: Move, is_lucky: Bool) -> List<Ev
 
   // A diver who returns adds their chambers, passages and lines, and nothing else.
   claim if move is :surface and succeeds { is_surveyed_return(old state, state, name) }
+  claim if succeeds and lines_are_real(old state) { lines_are_real(state) }
 
   match move {
     :dive(entrance) => begin_dive(edit state, name, entrance)
@@ -32,10 +34,13 @@ pub fn play(edit state: State, name: Str, move: Move, is_lucky: Bool) -> List<Ev
 
 pub fn tick(edit state: State) {
   claim identical(state.survey, old state.survey)
+  claim if lines_are_real(old state) { lines_are_real(state) }
 
   state.world.silt.drift()
-  for (name, before) in state.dives.all().to_list() {
-    var dive = before
+  for name in state.dives.all().keys() {
+    invariant if lines_are_real(old state) { lines_are_real(state) }
+
+    var dive = state.dives.get(name) else panic("a diver's tick ends no other dive")
     dive.hover(state.world)
     carry_on_or_lose(edit state, name, dive)
   }
@@ -47,6 +52,8 @@ pub fn is_at_rest(state: State) -> Bool {
 }
 
 fn begin_dive(edit state: State, name: Str, entrance: Chamber) -> List<Event> {
+  claim if succeeds and lines_are_real(old state) { lines_are_real(state) }
+
   if state.dives.has(name) { fail Refusal.already_diving }
   if state.dives.size() >= max_dives { fail Refusal.cave_is_full }
   slate = copy state.survey.chart
@@ -66,6 +73,8 @@ fn begin_dive(edit state: State, name: Str, entrance: Chamber) -> List<Event> {
 }
 
 fn act(edit state: State, name: Str, action: Action, is_lucky: Bool) -> List<Event> {
+  claim if succeeds and lines_are_real(old state) { lines_are_real(state) }
+
   var dive = state.dives.get(name) else fail Refusal.not_diving
   events = dive.act(edit state.world, action, is_lucky)
   carry_on_or_lose(edit state, name, dive)
@@ -73,6 +82,10 @@ fn act(edit state: State, name: Str, action: Action, is_lucky: Bool) -> List<Eve
 }
 
 fn carry_on_or_lose(edit state: State, name: Str, take dive: Dive) {
+  claim if lines_are_real(old state) and knows_real_lines(old dive, old state.world) {
+    lines_are_real(state)
+  }
+
   if not dive.air.is_gone() { return state.dives.put(name, dive) }
   _ = dive.tie_off(edit state.world)  // The dropped reel snags on the rock.
   state.world.lamps[dive.at] = name
@@ -81,6 +94,7 @@ fn carry_on_or_lose(edit state: State, name: Str, take dive: Dive) {
 
 fn surface(edit state: State, name: Str) -> List<Event> {
   claim if succeeds { is_surveyed_return(old state, state, name) }
+  claim if succeeds and lines_are_real(old state) { lines_are_real(state) }
 
   var dive = state.dives.get(name) else fail Refusal.not_diving
   if not dive.at.is_exit() { fail Refusal.no_sky }

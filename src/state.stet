@@ -3,6 +3,7 @@ import server/saved_state
 import server/store
 import ./cave { Chamber }
 import ./dive { Dive }
+import ./invariants
 import ./survey { Chart, Survey }
 import ./world { World }
 
@@ -57,6 +58,8 @@ pub State is saved_state.Stored {
       surveys_every_return(before, after),
     )
     proved require on_every_return
+
+    proved require if invariants.is_sound(before) { invariants.is_sound(after) }
   }
 }
 
