@@ -2,7 +2,7 @@
 import ./air { Air, Pace }
 import ./cave { Chamber, Direction, Passage }
 import ./cord { DiveId, Reel }
-import ./invariants { has_kept_lines, knows_real_lines, lies_in_passages }
+import ./invariants { has_kept_lines, knows_real_lines, learns_by_touch, lies_in_passages }
 import ./outcomes { Event, Refusal }
 import ./routes
 import ./slate { Reading }
@@ -34,6 +34,7 @@ pub type Action =
 // `is_lucky` says whether a diver who gropes for an opening finds it. If this fails, discard what
 // it has edited.
 pub fn Dive.act(edit self, edit world: World, action: Action, is_lucky: Bool) -> List<Event> {
+  claim if succeeds { learns_by_touch(old self, self) }
   claim has_kept_lines(old world, world)
   claim if succeeds and lies_in_passages(old world) and knows_real_lines(old self, old world) {
     lies_in_passages(world) and knows_real_lines(self, world)
@@ -70,6 +71,11 @@ pub fn Dive.hover(edit self, world: World) {
   _ = @sketch(world)
 }
 
+// The diver has this line on their slate, or it's their own loose cord.
+pub spec fn Dive.knows_line_in(self, passage: Passage) -> Bool {
+  @slate.lines.has(passage) or @reel.loose.has(passage)
+}
+
 pub fn Dive.reading(self) -> Reading {
   slate.reading(@slate.lines.keys() + @reel.loose, @at, @air.tank)
 }
@@ -95,6 +101,15 @@ fn Dive.grope(edit self) -> List<Event> {
 }
 
 fn Dive.swim(edit self, edit world: World, direction: Direction, pace: Pace) -> List<Event> {
+  claim if succeeds { learns_by_touch(old self, self) }
+
+  // A diver who follows a line knows of it from then on.
+  claim if succeeds {
+    (old @at).passage(direction) is some(passage)
+      and @at == passage.far_end(old @at)
+      and (if world.has_line_in(passage) { @slate.lines.has(passage) })
+  }
+
   claim has_kept_lines(old world, world)
   claim if succeeds and lies_in_passages(old world) and knows_real_lines(old self, old world) {
     lies_in_passages(world) and knows_real_lines(self, world)

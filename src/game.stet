@@ -2,7 +2,7 @@
 import ./cave { Chamber }
 import ./cord { DiveId }
 import ./dive { Action, Dive }
-import ./invariants { has_kept_lines, knows_real_lines, lies_in_passages, lines_are_real }
+import ./invariants { have_only_waited, knows_real_lines, learn_by_touch, lines_are_real }
 import ./outcomes { Event, Refusal }
 import ./state { is_credited, is_surveyed_return, State }
 
@@ -24,6 +24,7 @@ pub fn play(edit state: State, name: Str, move: Move, is_lucky: Bool) -> List<Ev
   // A diver who returns adds their chambers, passages and lines, and nothing else.
   claim if move is :surface and succeeds { is_surveyed_return(old state, state, name) }
   claim if succeeds and lines_are_real(old state) { lines_are_real(state) }
+  claim if succeeds { learn_by_touch(old state, state) }
 
   match move {
     :dive(entrance) => begin_dive(edit state, name, entrance)
@@ -35,10 +36,12 @@ pub fn play(edit state: State, name: Str, move: Move, is_lucky: Bool) -> List<Ev
 pub fn tick(edit state: State) {
   claim identical(state.survey, old state.survey)
   claim if lines_are_real(old state) { lines_are_real(state) }
+  claim have_only_waited(old state, state)
 
   state.world.silt.drift()
   for name in state.dives.all().keys() {
     invariant if lines_are_real(old state) { lines_are_real(state) }
+    invariant have_only_waited(old state, state)
 
     var dive = state.dives.get(name) else panic("a diver's tick ends no other dive")
     dive.hover(state.world)
@@ -73,6 +76,7 @@ fn begin_dive(edit state: State, name: Str, entrance: Chamber) -> List<Event> {
 }
 
 fn act(edit state: State, name: Str, action: Action, is_lucky: Bool) -> List<Event> {
+  claim if succeeds { learn_by_touch(old state, state) }
   claim if succeeds and lines_are_real(old state) { lines_are_real(state) }
 
   var dive = state.dives.get(name) else fail Refusal.not_diving

@@ -9,6 +9,8 @@ import ./world { World }
 
 pub spec fn is_sound(state: State) -> Bool { lines_are_real(state) }
 
+pub spec fn is_fair_change(before: State, after: State) -> Bool { learn_by_touch(before, after) }
+
 pub proof fn new_cave_is_sound() { claim is_sound(State {}) }
 
 // ## Real lines
@@ -48,4 +50,48 @@ pub spec fn has_kept_lines(was: World, now: World) -> Bool {
   every passage: Passage {
     if was.has_line_in(passage) { now.has_line_in(passage) }
   }
+}
+
+// ## Known lines
+
+// A dive begins with the survey's lines. After that, the only line that a diver can come to know
+// is the one in the passage that they have just swum.
+pub spec fn learn_by_touch(before: State, after: State) -> Bool {
+  every name: Text {
+    if after.dives.row(name) is some(now) {
+      if before.dives.row(name) is some(was) {
+        learns_by_touch(was, now)
+      } else {
+        every passage: Passage {
+          now.knows_line_in(passage) == before.survey.chart.lines.has(passage)
+        }
+      }
+    }
+  }
+}
+
+pub spec fn learns_by_touch(was: Dive, now: Dive) -> Bool {
+  every passage: Passage {
+    (if was.slate.lines.has(passage) { now.slate.lines.has(passage) })
+      and (if now.knows_line_in(passage) and not was.knows_line_in(passage) {
+        passage.touches(was.at) and now.at == passage.far_end(was.at)
+      })
+  }
+}
+
+pub spec fn have_only_waited(before: State, after: State) -> Bool {
+  every name: Text {
+    if after.dives.row(name) is some(now) {
+      before.dives.row(name) is some(was) and has_only_waited(was, now)
+    }
+  }
+}
+
+// Nothing has changed but the diver's air, and the chambers on their slate.
+pub spec fn has_only_waited(was: Dive, now: Dive) -> Bool {
+  identical(now, Dive {
+    ..was,
+    air: now.air,
+    slate: Chart { ..was.slate, chambers: now.slate.chambers },
+  })
 }

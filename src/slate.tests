@@ -1,4 +1,5 @@
 import random
+import ./game
 import ./helpers { after, dive_of, look, run }
 
 fn way_out_after(script: Str) -> WayOut? { dive_of(after(script)).reading().way_out }
@@ -23,6 +24,14 @@ test "a line counts once the diver has followed it, or copied it from the survey
     each("w, w, n, e, e, s", "n, w, w, n, w, surface, dive, e, s, e, e, s"),
   )
   expect dive_of(state).reading().way_out == WayOut { metres: 75, first_step: :west }
+}
+
+test "a line that's tied during a dive doesn't count just because the diver is beside it" {
+  var state = after(to_the_cloister)
+  _ = run(edit state, "Bo", line_the_slot, is_lucky: true)
+  _ = run(edit state, "Ann", "leave")
+  game.tick(edit state)
+  expect dive_of(state).reading().way_out == WayOut { metres: 115, first_step: :north }
 }
 
 test "a diver's own loose cord counts, but a line beyond a gap doesn't" {

@@ -60,6 +60,7 @@ pub State is saved_state.Stored {
     proved require on_every_return
 
     proved require if invariants.is_sound(before) { invariants.is_sound(after) }
+    proved require if invariants.is_sound(before) { invariants.is_fair_change(before, after) }
   }
 }
 
