@@ -31,7 +31,7 @@ The cave is saved in `data/`, or in the folder that `--data` names. Connect with
 ## What's proved
 
 - **Silt.** In thick silt a diver sees nothing, and what they feel is the same whatever lines, markers, bottles and silt are elsewhere in the cave. The wording, the count of divers at the rock, and the replies to commands are only tested.
-- **The slate.** Of the lines that it's given, it measures the shortest connected way to an exit, and warns by that length and the air in the tank. A diver on a line who hasn't been warned has the air to swim one more passage, come back and get out, apart from what they spend waiting or groping. That it's given just the lines that the diver knows, and the direction that it shows, are only tested.
+- **The slate.** A diver knows the lines that were on the survey when the dive began, and learns of another only by swimming its passage. Each of them is really there. Along those lines and the diver's own loose cord, the slate measures the shortest connected way to an exit, shows the direction in which that way begins, and warns by its length and the air in the tank. A diver on a line who hasn't been warned has the air to swim one more passage, come back and get out, apart from what they spend waiting or groping. The wording is only tested.
 - **Cord.** A reel's tied, loose and remaining cord always add up to the 120 m brought in, and tying off adds exactly the loose cord to the cave. That swimming works the reel as it should is only tested.
 - **The survey.** No move but surfacing changes it, and nor does time. A diver can surface exactly when they're at an exit, and that adds the chambers, passages and lines on their slate, and the cord that they tie off there. It adds nothing else, and removes nothing. They get the credit for just the chambers that are new.
 - **Spare air.** Leaving, taking or opening a bottle neither makes nor loses air. That it's the right rock's bottle, and that only one of several divers gets it, are only tested.

@@ -144,3 +144,26 @@ pub fn Chamber.passage(self, direction: Direction) -> Passage? {
     passage => passage.touches(self) and passage.direction_from(self) == direction
   )
 }
+
+const directions_are_distinct: Bool = passages.all(passage => is_found_by_direction(passage))
+
+fn is_found_by_direction(passage: Passage) -> Bool {
+  passage.from.passage(passage.direction_from(passage.from)) == passage
+    and passage.to.passage(passage.direction_from(passage.to)) == passage
+}
+
+// No two passages leave a chamber in the same direction, so a direction stands for one passage.
+pub proof fn direction_finds(passage: Passage, near: Chamber) {
+  require passage.is_real(), passage.touches(near)
+  claim near.passage(passage.direction_from(near)) == passage
+
+  prove directions_are_distinct
+
+  each_is_found(passages, passage)
+}
+
+// This is about any list, so that the proof needn't go through the passages one at a time.
+proof fn each_is_found(some_passages: [Passage], passage: Passage) {
+  require some_passages.all(each => is_found_by_direction(each)), some_passages.has(passage)
+  claim is_found_by_direction(passage)
+}

@@ -4,7 +4,7 @@ import ./cave { Chamber, Direction, Passage }
 import ./cord { DiveId, Reel }
 import ./invariants { has_kept_lines, knows_real_lines, learns_by_touch, lies_in_passages }
 import ./outcomes { Event, Refusal }
-import ./routes
+import ./routes { exact_length, leads_out, sets_off }
 import ./slate { Reading }
 import ./survey { Chart }
 import ./world { Arrow, World }
@@ -34,6 +34,13 @@ pub type Action =
 // `is_lucky` says whether a diver who gropes for an opening finds it. If this fails, discard what
 // it has edited.
 pub fn Dive.act(edit self, edit world: World, action: Action, is_lucky: Bool) -> List<Event> {
+  // However thick the silt, a diver can always follow a tied line, or their own cord back.
+  claim if action is :swim(direction, _)
+      and (old @at).passage(direction) is some(passage)
+      and ((old world).has_line_in(passage) or (old @reel.loose).last() == passage) {
+    succeeds and @at == passage.far_end(old @at)
+  }
+
   claim if succeeds { learns_by_touch(old self, self) }
   claim has_kept_lines(old world, world)
   claim if succeeds and lies_in_passages(old world) and knows_real_lines(old self, old world) {
@@ -76,7 +83,32 @@ pub spec fn Dive.knows_line_in(self, passage: Passage) -> Bool {
   @slate.lines.has(passage) or @reel.loose.has(passage)
 }
 
+// It goes from the diver to an exit, and they know of a line in each of its passages.
+pub spec fn Dive.knows_way(self, route: [Passage]) -> Bool {
+  leads_out(route, @at) and every step in route { @knows_line_in(step) }
+}
+
 pub fn Dive.reading(self) -> Reading {
+  claim every route: [Passage] {
+    if @knows_way(route) {
+      result.way_out is some(way) and way.metres <= exact_length(route)
+    }
+  }
+
+  claim if result.way_out is some(way)
+      and (every line: Passage {
+        if @knows_line_in(line) { line.is_real() }
+      }) {
+    any route: [Passage] {
+      @knows_way(route)
+        and exact_length(route) == way.metres
+        and sets_off(route, @at, way.first_step)
+    }
+  }
+
+  claim (result.advice is :go_on)
+    == (result.way_out is some(way) and @air.tank > 6 * way.metres + 500)
+
   slate.reading(@slate.lines.keys() + @reel.loose, @at, @air.tank)
 }
 

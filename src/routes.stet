@@ -1,13 +1,22 @@
 // Finds the shortest way to an exit that never leaves a given set of lines.
 //
 // A route lists its passages from the exit inward, so a diver who is leaving swims the last first.
-import ./cave { Chamber, Passage }
+import ./cave { Chamber, Direction, Passage }
+
+// Each passage begins where the one before it ended, and the last one ends at an exit.
+pub spec fn leads_out(route: [Passage], start: Chamber) -> Bool {
+  step = route.last() else return start.is_exit()
+  step.touches(start) and leads_out(route[..route.size - 1], step.far_end(start))
+}
 
 pub spec fn is_route(lines: [Passage], route: [Passage], start: Chamber) -> Bool {
-  step = route.last() else return start.is_exit()
-  lines.has(step)
-    and step.touches(start)
-    and is_route(lines, route[..route.size - 1], step.far_end(start))
+  leads_out(route, start) and every step in route { lines.has(step) }
+}
+
+// A diver who swims in this direction takes the route's first passage.
+pub spec fn sets_off(route: [Passage], start: Chamber, direction: Direction?) -> Bool {
+  way = direction else return route.is_empty()
+  route.last() is some(step) and start.passage(way) == step
 }
 
 pub spec fn exact_length(route: [Passage]) -> Int { route.sum(passage => passage.metres) }

@@ -2,6 +2,8 @@
 import ./cave { Chamber, Direction, Passage }
 import ./cord { Reel }
 import ./dive { Dive }
+import ./invariants
+import ./routes { exact_length, sets_off }
 import ./slate { Advice, WayOut }
 import ./state { State }
 import ./survey { Chart }
@@ -47,8 +49,40 @@ pub type Rigging = bare | own_cord | line(laid_by: Text)
 pub data FarEnd { metres: Size, is_across_gap: Bool, is_silty: Bool }
 
 pub fn perceive(state: State, name: Str) -> View {
+  // What a diver feels and sees of a slate is their own slate's reading.
+  claim if state.dives.row(name) is some(dive) {
+    result is :under(touch, sight)
+      and touch.advice == dive.reading().advice
+      and (if sight is some(seen) { seen.way_out == dive.reading().way_out })
+  }
+
   dive = state.dives.get(name) else return :ashore(state.diver(name).came_back)
   under_water(state.world, dive, state.divers_at(dive.at) - 1)
+}
+
+// The way out that a diver is shown is one that they know, with cord really lying all along it,
+// and it begins in the direction that's shown.
+pub proof fn slate_shows_a_real_way(state: State, name: Str) {
+  require invariants.is_sound(state)
+
+  claim if state.dives.row(name) is some(dive)
+      and perceive(state, name) is :under(_, some(sight))
+      and sight.way_out is some(way) {
+    any route: [Passage] {
+      dive.knows_way(route)
+        and exact_length(route) == way.metres
+        and sets_off(route, dive.at, way.first_step)
+        and every step in route { state.world.has_line_in(step) or dive.reel.loose.has(step) }
+    }
+  }
+
+  if state.dives.row(name) is some(dive) {
+    prove every line: Passage {
+      if dive.knows_line_in(line) {
+        line.is_real() and (state.world.has_line_in(line) or dive.reel.loose.has(line))
+      }
+    }
+  }
 }
 
 fn under_water(world: World, dive: Dive, companions: Size) -> View {

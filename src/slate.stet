@@ -1,7 +1,7 @@
 // The dive slate's sums: how far it is to an exit, and when to turn back.
 import ./air { Litres, Pace }
 import ./cave { Chamber, Direction, Passage, PassageLength }
-import ./routes { exact_length, is_route }
+import ./routes { exact_length, is_route, sets_off }
 
 // This covers a swim through the longest passage and back.
 const reserve_litres = 500
@@ -15,10 +15,15 @@ pub data Reading { way_out: WayOut?, advice: Advice }
 
 // It's given only the lines that the diver knows, so it can't count on any other way.
 pub fn reading(known_lines: [Passage], at: Chamber, tank: Litres) -> Reading {
-  // The distance is that of a route along those lines, and no such route is shorter.
+  // The distance is that of a route along those lines, and no such route is shorter. The
+  // direction is where that same route begins.
   claim if result.way_out is some(way) {
     any route: [Passage] {
-      is_route(known_lines, route, at) and exact_length(route) == way.metres
+      is_route(known_lines, route, at)
+        and exact_length(route) == way.metres
+        and (if every line in known_lines { line.is_real() } {
+          sets_off(route, at, way.first_step)
+        })
     }
   }
 
@@ -35,6 +40,12 @@ pub fn reading(known_lines: [Passage], at: Chamber, tank: Litres) -> Reading {
     else return Reading { way_out: none, advice: :off_the_line }
   metres = routes.length(shortest)
   first_step = shortest.last().map(passage => passage.direction_from(at))
+  prove every step in shortest {
+    if step.is_real() and step.touches(at) { at.passage(step.direction_from(at)) == step }
+  } by {
+    cave.direction_finds(step, at)
+  }
+
   Reading { way_out: WayOut { metres, first_step }, advice: advise(metres, tank) }
 }
 

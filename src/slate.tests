@@ -8,6 +8,11 @@ fn way_out_after(script: Str) -> WayOut? { dive_of(after(script)).reading().way_
 const to_the_cloister = "dive, e, s, bridge e, e, s"
 const line_the_slot = "dive, e, s, tie, s, e, e, cut"
 
+test "the slate shows the distance, the direction and when to turn" {
+  expect look(after(to_the_cloister))
+    .contains("[slate: 115 m of line to an exit, going north | turn back at 1190 L]")
+}
+
 test "a shortcut with no line is ignored, even by a diver who has swum it" {
   way = way_out_after(to_the_cloister + each("", ", w, w, n, s, e, e"))
   expect way == WayOut { metres: 115, first_step: :north }

@@ -41,6 +41,16 @@ fn all_air(state: State) -> Int {
     + 800 * state.world.bottles.values().sum()
 }
 
+// A blind and unlucky diver who goes the way that the slate says gets a whole passage nearer.
+fn check_first_step(take dive: Dive, take world: World) {
+  way = dive.reading().way_out else return
+  direction = way.first_step else return
+  passage = dive.at.passage(direction) else panic("a slate points at rock")
+  world.silt.levels[dive.at] = 1000
+  _ = dive.act(edit world, :swim(direction, :gentle), is_lucky: false)
+  expect dive.reading().way_out?.metres == way.metres - passage.metres
+}
+
 fn check_cord_slates_and_arrows(state: State) {
   real_lines = Set.of(state.world.lines.map(line => line.passage))
   for dive in state.dives.all().values() {
@@ -51,6 +61,7 @@ fn check_cord_slates_and_arrows(state: State) {
     expect real_lines.has_all(dive.slate.lines)
     expect dive.reading().way_out?.metres
       == plain_distance(dive.slate.lines.union(Set.of(dive.reel.loose)), dive.at)
+    check_first_step(dive, state.world)
   }
 
   for chamber, arrow in state.world.arrows {
