@@ -2,7 +2,9 @@
 import ./air { Air, Pace }
 import ./cave { Chamber, Direction, Passage }
 import ./cord { DiveId, Reel }
-import ./invariants { has_kept_lines, knows_real_lines, learns_by_touch, lies_in_passages }
+import ./invariants {
+  arrows_lead_out, has_kept_lines, is_shown_by, knows_real_lines, learns_by_touch, lies_in_passages,
+}
 import ./outcomes { Event, Refusal }
 import ./routes { exact_length, leads_out, sets_off }
 import ./slate { Reading }
@@ -44,7 +46,9 @@ pub fn Dive.act(edit self, edit world: World, action: Action, is_lucky: Bool) ->
   claim if succeeds { learns_by_touch(old self, self) }
   claim has_kept_lines(old world, world)
   claim if succeeds and lies_in_passages(old world) and knows_real_lines(old self, old world) {
-    lies_in_passages(world) and knows_real_lines(self, world)
+    lies_in_passages(world)
+      and knows_real_lines(self, world)
+      and (if arrows_lead_out(old world) { arrows_lead_out(world) })
   }
 
   events = match action {
@@ -189,6 +193,7 @@ fn Dive.tie(edit self, edit world: World) -> List<Event> {
 
 // Ties any loose cord to the rock here, which makes it everyone's.
 pub fn Dive.tie_off(edit self, edit world: World) -> List<Event> {
+  claim if arrows_lead_out(old world) { arrows_lead_out(world) }
   claim has_kept_lines(old world, world)
   claim if lies_in_passages(old world) and knows_real_lines(old self, old world) {
     lies_in_passages(world) and knows_real_lines(self, world)
@@ -227,6 +232,12 @@ fn Dive.bridge(edit self, edit world: World, direction: Direction) -> List<Event
 // ## Arrows
 
 fn Dive.attach_arrow(self, edit world: World) -> List<Event> {
+  claim if lies_in_passages(old world)
+      and knows_real_lines(self, old world)
+      and arrows_lead_out(old world) {
+    arrows_lead_out(world)
+  }
+
   // Loose cord doesn't count here, since nobody else could follow it.
   route = routes.way_out(@slate.lines.keys(), @at) else fail Refusal.no_line_out
   first_step = route.last() else fail Refusal.already_at_exit
@@ -236,5 +247,11 @@ fn Dive.attach_arrow(self, edit world: World) -> List<Event> {
   }
 
   world.arrows[@at] = arrow
+  prove if lies_in_passages(old world) and knows_real_lines(self, old world) {
+    is_shown_by(route, @at, arrow, world)
+  } by {
+    cave.direction_finds(first_step, @at)
+  }
+
   [:attached(arrow)]
 }

@@ -2,7 +2,7 @@
 import ./cave { Chamber }
 import ./cord { DiveId }
 import ./dive { Action, Dive }
-import ./invariants { have_only_waited, knows_real_lines, learn_by_touch, lines_are_real }
+import ./invariants { have_only_waited, knows_real_lines, learn_by_touch, is_sound }
 import ./outcomes { Event, Refusal }
 import ./state { is_credited, is_surveyed_return, State }
 
@@ -23,7 +23,7 @@ pub fn play(edit state: State, name: Str, move: Move, is_lucky: Bool) -> List<Ev
 
   // A diver who returns adds their chambers, passages and lines, and nothing else.
   claim if move is :surface and succeeds { is_surveyed_return(old state, state, name) }
-  claim if succeeds and lines_are_real(old state) { lines_are_real(state) }
+  claim if succeeds and is_sound(old state) { is_sound(state) }
   claim if succeeds { learn_by_touch(old state, state) }
 
   match move {
@@ -35,12 +35,12 @@ pub fn play(edit state: State, name: Str, move: Move, is_lucky: Bool) -> List<Ev
 
 pub fn tick(edit state: State) {
   claim identical(state.survey, old state.survey)
-  claim if lines_are_real(old state) { lines_are_real(state) }
+  claim if is_sound(old state) { is_sound(state) }
   claim have_only_waited(old state, state)
 
   state.world.silt.drift()
   for name in state.dives.all().keys() {
-    invariant if lines_are_real(old state) { lines_are_real(state) }
+    invariant if is_sound(old state) { is_sound(state) }
     invariant have_only_waited(old state, state)
 
     var dive = state.dives.get(name) else panic("a diver's tick ends no other dive")
@@ -55,7 +55,7 @@ pub fn is_at_rest(state: State) -> Bool {
 }
 
 fn begin_dive(edit state: State, name: Str, entrance: Chamber) -> List<Event> {
-  claim if succeeds and lines_are_real(old state) { lines_are_real(state) }
+  claim if succeeds and is_sound(old state) { is_sound(state) }
 
   if state.dives.has(name) { fail Refusal.already_diving }
   if state.dives.size() >= max_dives { fail Refusal.cave_is_full }
@@ -77,7 +77,7 @@ fn begin_dive(edit state: State, name: Str, entrance: Chamber) -> List<Event> {
 
 fn act(edit state: State, name: Str, action: Action, is_lucky: Bool) -> List<Event> {
   claim if succeeds { learn_by_touch(old state, state) }
-  claim if succeeds and lines_are_real(old state) { lines_are_real(state) }
+  claim if succeeds and is_sound(old state) { is_sound(state) }
 
   var dive = state.dives.get(name) else fail Refusal.not_diving
   events = dive.act(edit state.world, action, is_lucky)
@@ -86,9 +86,7 @@ fn act(edit state: State, name: Str, action: Action, is_lucky: Bool) -> List<Eve
 }
 
 fn carry_on_or_lose(edit state: State, name: Str, take dive: Dive) {
-  claim if lines_are_real(old state) and knows_real_lines(old dive, old state.world) {
-    lines_are_real(state)
-  }
+  claim if is_sound(old state) and knows_real_lines(old dive, old state.world) { is_sound(state) }
 
   if not dive.air.is_gone() { return state.dives.put(name, dive) }
   _ = dive.tie_off(edit state.world)  // The dropped reel snags on the rock.
@@ -98,7 +96,7 @@ fn carry_on_or_lose(edit state: State, name: Str, take dive: Dive) {
 
 fn surface(edit state: State, name: Str) -> List<Event> {
   claim if succeeds { is_surveyed_return(old state, state, name) }
-  claim if succeeds and lines_are_real(old state) { lines_are_real(state) }
+  claim if succeeds and is_sound(old state) { is_sound(state) }
 
   var dive = state.dives.get(name) else fail Refusal.not_diving
   if not dive.at.is_exit() { fail Refusal.no_sky }

@@ -3,15 +3,23 @@
 // None of this runs. `State.rules` has every change prove it.
 import ./cave { Chamber, Passage }
 import ./dive { Dive }
+import ./routes { exact_length, leads_out, never_returns, sets_off }
 import ./state { State }
 import ./survey { Chart }
-import ./world { World }
+import ./world { Arrow, World }
 
-pub spec fn is_sound(state: State) -> Bool { lines_are_real(state) }
+pub spec fn is_sound(state: State) -> Bool {
+  lines_are_real(state) and arrows_lead_out(state.world)
+}
 
 pub spec fn is_fair_change(before: State, after: State) -> Bool { learn_by_touch(before, after) }
 
-pub proof fn new_cave_is_sound() { claim is_sound(State {}) }
+pub proof fn new_cave_is_sound() {
+  claim is_sound(State {})
+
+  first_line = Passage { from: :basin, to: :porch, metres: 15 }
+  prove is_shown_by([first_line], :porch, Arrow { direction: :west, metres: 15 }, World {})
+}
 
 // ## Real lines
 
@@ -94,4 +102,26 @@ pub spec fn has_only_waited(was: Dive, now: Dive) -> Bool {
     air: now.air,
     slate: Chart { ..was.slate, chambers: now.slate.chambers },
   })
+}
+
+// ## Arrows
+
+pub spec fn arrows_lead_out(world: World) -> Bool {
+  every chamber: Chamber {
+    if world.arrows.get(chamber) is some(arrow) { points_out(arrow, chamber, world) }
+  }
+}
+
+pub spec fn points_out(arrow: Arrow, at: Chamber, world: World) -> Bool {
+  any route: [Passage] { is_shown_by(route, at, arrow, world) }
+}
+
+// The route goes the way that the arrow points, and reaches an exit without passing the arrow
+// again. It has tied line all along it, and is as long as the notch says.
+pub spec fn is_shown_by(route: [Passage], at: Chamber, arrow: Arrow, world: World) -> Bool {
+  sets_off(route, at, arrow.direction)
+    and leads_out(route, at)
+    and never_returns(route, at)
+    and (every step in route { world.has_line_in(step) })
+    and exact_length(route) == arrow.metres
 }

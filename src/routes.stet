@@ -19,6 +19,12 @@ pub spec fn sets_off(route: [Passage], start: Chamber, direction: Direction?) ->
   route.last() is some(step) and start.passage(way) == step
 }
 
+// Once it has left `start`, it doesn't come back. Any line would do for an arrow without this,
+// since a route could go along it and then turn round.
+pub spec fn never_returns(route: [Passage], start: Chamber) -> Bool {
+  every i in 0..route.size - 1 { not route[i].touches(start) }
+}
+
 pub spec fn exact_length(route: [Passage]) -> Int { route.sum(passage => passage.metres) }
 
 pub fn length(route: [Passage]) -> Size {
@@ -30,6 +36,7 @@ pub fn length(route: [Passage]) -> Size {
 // Returns none if the lines don't connect `start` to an exit.
 pub fn way_out(lines: [Passage], start: Chamber) -> List<Passage>? {
   claim if result is some(route) { is_route(lines, route, start) }
+  claim if result is some(route) { never_returns(route, start) }
   claim every other: [Passage] {
     if is_route(lines, other, start) {
       result is some(route) and exact_length(route) <= exact_length(other)
@@ -41,6 +48,11 @@ pub fn way_out(lines: [Passage], start: Chamber) -> List<Passage>? {
     if is_route(lines, other, start) { is_within(best, start, exact_length(other)) }
   } by {
     none_is_shorter(lines, best, other, start)
+  }
+
+  spec found = best.get(start) else []
+  prove every i in 0..found.size - 1 { not found[i].touches(start) } by {
+    if found[i].touches(start) { return_is_longer(lines, best, found, start, i) }
   }
 
   best.get(start)
@@ -112,5 +124,33 @@ proof fn none_is_shorter(lines: [Passage], best: Routes, other: [Passage], start
 
   if other.last() is some(step) {
     none_is_shorter(lines, best, other[..other.size - 1], step.far_end(start))
+  }
+}
+
+// A route that passes `start` again is longer than the best one from there.
+proof fn return_is_longer(
+  lines: [Passage],
+  best: Routes,
+  route: [Passage],
+  start: Chamber,
+  i: Int,
+) {
+  require are_sound(lines, best), are_settled(lines, best), is_route(lines, route, start)
+  require 0 <= i < route.size - 1, route[i].touches(start)
+  claim is_within(best, start, exact_length(route) - 1)
+
+  rest_leads_out(route, start, i)
+  rest = if leads_out(route[..i + 1], start) { route[..i + 1] } else { route[..i] }
+  prove leads_out(rest, start)
+  prove exact_length(rest) < exact_length(route)
+  none_is_shorter(lines, best, rest, start)
+}
+
+proof fn rest_leads_out(route: [Passage], start: Chamber, i: Int) {
+  require leads_out(route, start), 0 <= i < route.size
+  claim leads_out(route[..i + 1], route[i].from) or leads_out(route[..i + 1], route[i].to)
+
+  if i < route.size - 1 {
+    rest_leads_out(route[..route.size - 1], route[route.size - 1].far_end(start), i)
   }
 }
