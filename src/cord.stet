@@ -50,6 +50,7 @@ pub fn Reel.wind_in(edit self) {
 // Turns the loose cord into lines of the cave's.
 pub fn Reel.tie_off(edit self, edit lines: List<Line>, dive: DiveId) {
   // The cave gains exactly the cord that the reel counts as tied, and loses no line.
+  claim has_gained(old lines, lines, dive, @tied - old @tied)
   claim lines.sum(line => line.passage.metres) - @tied
     == (old lines).sum(line => line.passage.metres) - old @tied
   claim lines == old lines + (old @loose).map(passage => Line { passage, laid_on: dive })
@@ -64,4 +65,16 @@ pub fn Reel.stow(edit self) {
   require @loose.is_empty()
 
   @is_running = false
+}
+
+// The metres that one dive has tied in the cave.
+pub spec fn tied_on(dive: DiveId, lines: [Line]) -> Int {
+  lines.sum(line => if line.laid_on == dive { Int(line.passage.metres) } else { 0 })
+}
+
+// The lines have gained this many metres from one dive, and no other dive's cord has changed.
+pub spec fn has_gained(was: [Line], now: [Line], dive: DiveId, metres: Int) -> Bool {
+  every id: DiveId {
+    tied_on(id, now) == tied_on(id, was) + if id == dive { metres } else { 0 }
+  }
 }

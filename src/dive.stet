@@ -1,7 +1,7 @@
 // One diver in the water, and what they can do there.
 import ./air { Air, Pace }
 import ./cave { Chamber, Direction, Passage }
-import ./cord { DiveId, Reel }
+import ./cord { DiveId, has_gained, Reel }
 import ./invariants {
   arrows_lead_out, has_kept_lines, is_shown_by, knows_real_lines, learns_by_touch, lies_in_passages,
 }
@@ -45,6 +45,8 @@ pub fn Dive.act(edit self, edit world: World, action: Action, is_lucky: Bool) ->
 
   claim if succeeds { learns_by_touch(old self, self) }
   claim has_kept_lines(old world, world)
+  claim @id == old @id
+    and has_gained(old world.lines, world.lines, @id, @reel.tied - old @reel.tied)
   claim if succeeds and lies_in_passages(old world) and knows_real_lines(old self, old world) {
     lies_in_passages(world)
       and knows_real_lines(self, world)
@@ -147,6 +149,8 @@ fn Dive.swim(edit self, edit world: World, direction: Direction, pace: Pace) -> 
   }
 
   claim has_kept_lines(old world, world)
+  claim @id == old @id
+    and has_gained(old world.lines, world.lines, @id, @reel.tied - old @reel.tied)
   claim if succeeds and lies_in_passages(old world) and knows_real_lines(old self, old world) {
     lies_in_passages(world) and knows_real_lines(self, world)
   }
@@ -195,6 +199,8 @@ fn Dive.tie(edit self, edit world: World) -> List<Event> {
 pub fn Dive.tie_off(edit self, edit world: World) -> List<Event> {
   claim if arrows_lead_out(old world) { arrows_lead_out(world) }
   claim has_kept_lines(old world, world)
+  claim @id == old @id
+    and has_gained(old world.lines, world.lines, @id, @reel.tied - old @reel.tied)
   claim if lies_in_passages(old world) and knows_real_lines(old self, old world) {
     lies_in_passages(world) and knows_real_lines(self, world)
   }

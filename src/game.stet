@@ -2,7 +2,7 @@
 import ./cave { Chamber }
 import ./cord { DiveId }
 import ./dive { Action, Dive }
-import ./invariants { have_only_waited, knows_real_lines, learn_by_touch, is_sound }
+import ./invariants { have_only_waited, learn_by_touch, is_sound, is_sound_with }
 import ./outcomes { Event, Refusal }
 import ./state { is_credited, is_surveyed_return, State }
 
@@ -86,7 +86,7 @@ fn act(edit state: State, name: Str, action: Action, is_lucky: Bool) -> List<Eve
 }
 
 fn carry_on_or_lose(edit state: State, name: Str, take dive: Dive) {
-  claim if is_sound(old state) and knows_real_lines(old dive, old state.world) { is_sound(state) }
+  claim if is_sound_with(old state, name, old dive) { is_sound(state) }
 
   if not dive.air.is_gone() { return state.dives.put(name, dive) }
   _ = dive.tie_off(edit state.world)  // The dropped reel snags on the rock.

@@ -2,14 +2,30 @@
 //
 // None of this runs. `State.rules` has every change prove it.
 import ./cave { Chamber, Passage }
+import ./cord { DiveId, tied_on }
 import ./dive { Dive }
 import ./routes { exact_length, leads_out, never_returns, sets_off }
 import ./state { State }
 import ./survey { Chart }
-import ./world { Arrow, World }
+import ./world { Arrow, is_first_explorer, World }
 
 pub spec fn is_sound(state: State) -> Bool {
-  lines_are_real(state) and arrows_lead_out(state.world)
+  lines_are_real(state) and arrows_lead_out(state.world) and cord_adds_up(state)
+}
+
+// It would be sound if this diver's row held `dive`.
+pub spec fn is_sound_with(state: State, name: Str, dive: Dive) -> Bool {
+  lines_are_real(state)
+    and knows_real_lines(dive, state.world)
+    and arrows_lead_out(state.world)
+    and dives_start_afresh(state)
+    and is_latest(dive.id, name, state)
+    and has_all_its_cord(dive, state.world)
+    and every other: Text {
+      if other != name and state.dives.row(other) is some(theirs) {
+        is_latest(theirs.id, other, state) and has_all_its_cord(theirs, state.world)
+      }
+    }
 }
 
 pub spec fn is_fair_change(before: State, after: State) -> Bool { learn_by_touch(before, after) }
@@ -124,4 +140,42 @@ pub spec fn is_shown_by(route: [Passage], at: Chamber, arrow: Arrow, world: Worl
     and never_returns(route, at)
     and (every step in route { world.has_line_in(step) })
     and exact_length(route) == arrow.metres
+}
+
+// ## Cord
+
+// For each dive, the cord that's tied in the cave, trailing loose and left on the reel comes to the
+// 120 m brought in.
+pub spec fn cord_adds_up(state: State) -> Bool {
+  dives_start_afresh(state) and every name: Text {
+    if state.dives.row(name) is some(dive) {
+      is_latest(dive.id, name, state) and has_all_its_cord(dive, state.world)
+    }
+  }
+}
+
+pub spec fn has_all_its_cord(dive: Dive, world: World) -> Bool {
+  tied_on(dive.id, world.lines) + dive.reel.loose.sum(passage => passage.metres) + dive.reel.left
+    == 120
+}
+
+pub spec fn is_latest(id: DiveId, name: Str, state: State) -> Bool {
+  id.diver == name and state.divers.row(name) is some(diver) and id.number == diver.dives
+}
+
+// No cord is marked as coming from a dive that hasn't begun, and nobody can be given the first
+// explorer's.
+pub spec fn dives_start_afresh(state: State) -> Bool {
+  (every name: Text {
+    if is_first_explorer(name) { state.divers.row(name) is none }
+  })
+    and every id: DiveId {
+      if not (is_first_explorer(id.diver) or has_begun(id, state)) {
+        tied_on(id, state.world.lines) == 0
+      }
+    }
+}
+
+pub spec fn has_begun(id: DiveId, state: State) -> Bool {
+  state.divers.row(id.diver) is some(diver) and id.number <= diver.dives
 }

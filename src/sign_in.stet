@@ -6,6 +6,7 @@ import server/listener
 import server/rate
 import server/rules
 import ./state { database, Diver, max_divers }
+import ./world
 
 pub const max_line_size = 256
 
@@ -89,7 +90,7 @@ fn sign_up(edit connection: listener.Connection, name: Str) {
 fn register(name: Str, password: Str) {
   password_hash = account.check_and_hash(password, account.PasswordRules {})
   database.change(rules.no_caller(), (state, _) => {
-    if state.divers.has(name) {
+    if state.divers.has(name) or world.is_first_explorer(name) {
       fail TurnedAway { message: "Someone has just taken that name." }
     }
 

@@ -19,6 +19,8 @@ pub data World {
 // A new cave has what one earlier diver left: an arrow, a lamp, and a line that's broken twice.
 const first_explorer = "old Marrow"
 
+pub fn is_first_explorer(name: Str) -> Bool { name == first_explorer }
+
 const old_lines: List<Line> = [
   old_line(:basin, :east),
   old_line(:porch, :south),
