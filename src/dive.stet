@@ -77,6 +77,13 @@ pub fn Dive.act(edit self, edit world: World, action: Action, is_lucky: Bool) ->
   events + @sketch(world)
 }
 
+// Returns the dive as an action leaves it, which a claim can't otherwise name once the diver is
+// lost.
+pub fn Dive.after(take self, take world: World, action: Action, is_lucky: Bool) -> Dive {
+  _ = @act(edit world, action, is_lucky)
+  self
+}
+
 // One tick passes. A diver who can't see breathes faster.
 pub fn Dive.hover(edit self, world: World) {
   is_blind = world.silt.visibility(@at) is :thick
@@ -140,6 +147,20 @@ fn Dive.grope(edit self) -> List<Event> {
 
 fn Dive.swim(edit self, edit world: World, direction: Direction, pace: Pace) -> List<Event> {
   claim if succeeds { learns_by_touch(old self, self) }
+
+  // A running reel gives up the length of a bare passage, and takes it back if the diver turns
+  // round.
+  claim if succeeds and (old @at).passage(direction) is some(passage) {
+    if not old @reel.is_running {
+      @reel.left == old @reel.left
+    } else if (old @reel.loose).last() == passage {
+      @reel.left == old @reel.left + passage.metres
+    } else if (old world).has_line_in(passage) {
+      @reel.left == old @reel.left and not @reel.is_running
+    } else {
+      @reel.left == old @reel.left - passage.metres and @reel.loose == old @reel.loose + [passage]
+    }
+  }
 
   // A diver who follows a line knows of it from then on.
   claim if succeeds {

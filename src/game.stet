@@ -2,7 +2,10 @@
 import ./cave { Chamber }
 import ./cord { DiveId }
 import ./dive { Action, Dive }
-import ./invariants { have_only_waited, learn_by_touch, is_sound, is_sound_with }
+import ./invariants {
+  have_only_waited, is_fair_change, has_left_its_cord, lost_divers_leave_their_cord,
+  only_divers_lay_cord, is_sound, is_sound_with,
+}
 import ./outcomes { Event, Refusal }
 import ./state { is_credited, is_surveyed_return, State }
 
@@ -24,7 +27,21 @@ pub fn play(edit state: State, name: Str, move: Move, is_lucky: Bool) -> List<Ev
   // A diver who returns adds their chambers, passages and lines, and nothing else.
   claim if move is :surface and succeeds { is_surveyed_return(old state, state, name) }
   claim if succeeds and is_sound(old state) { is_sound(state) }
-  claim if succeeds { learn_by_touch(old state, state) }
+  claim if succeeds and is_sound(old state) { is_fair_change(old state, state) }
+
+  // If the move ends the dive, the cave keeps what the reel gave up. It ends nobody else's.
+  claim if succeeds
+      and is_sound(old state)
+      and (old state.dives).row(name) is some(dive)
+      and state.dives.row(name) is none {
+    if move is :act(action) {
+      has_left_its_cord(dive.after(old state.world, action, is_lucky), state.world)
+    } else {
+      has_left_its_cord(dive, state.world)
+    }
+  }
+
+  claim state.dives.differs_only_at(old state.dives, name)
 
   match move {
     :dive(entrance) => begin_dive(edit state, name, entrance)
@@ -37,11 +54,17 @@ pub fn tick(edit state: State) {
   claim identical(state.survey, old state.survey)
   claim if is_sound(old state) { is_sound(state) }
   claim have_only_waited(old state, state)
+  claim if is_sound(old state) {
+    lost_divers_leave_their_cord(old state, state) and only_divers_lay_cord(old state, state)
+  }
 
   state.world.silt.drift()
   for name in state.dives.all().keys() {
     invariant if is_sound(old state) { is_sound(state) }
     invariant have_only_waited(old state, state)
+    invariant if is_sound(old state) {
+      lost_divers_leave_their_cord(old state, state) and only_divers_lay_cord(old state, state)
+    }
 
     var dive = state.dives.get(name) else panic("a diver's tick ends no other dive")
     dive.hover(state.world)
@@ -76,7 +99,14 @@ fn begin_dive(edit state: State, name: Str, entrance: Chamber) -> List<Event> {
 }
 
 fn act(edit state: State, name: Str, action: Action, is_lucky: Bool) -> List<Event> {
-  claim if succeeds { learn_by_touch(old state, state) }
+  claim if succeeds
+      and is_sound(old state)
+      and (old state.dives).row(name) is some(dive)
+      and state.dives.row(name) is none {
+    has_left_its_cord(dive.after(old state.world, action, is_lucky), state.world)
+  }
+
+  claim if succeeds and is_sound(old state) { is_fair_change(old state, state) }
   claim if succeeds and is_sound(old state) { is_sound(state) }
 
   var dive = state.dives.get(name) else fail Refusal.not_diving

@@ -28,7 +28,9 @@ pub spec fn is_sound_with(state: State, name: Str, dive: Dive) -> Bool {
     }
 }
 
-pub spec fn is_fair_change(before: State, after: State) -> Bool { learn_by_touch(before, after) }
+pub spec fn is_fair_change(before: State, after: State) -> Bool {
+  learn_by_touch(before, after) and only_divers_lay_cord(before, after)
+}
 
 pub proof fn new_cave_is_sound() {
   claim is_sound(State {})
@@ -178,4 +180,26 @@ pub spec fn dives_start_afresh(state: State) -> Bool {
 
 pub spec fn has_begun(id: DiveId, state: State) -> Bool {
   state.divers.row(id.diver) is some(diver) and id.number <= diver.dives
+}
+
+// The dive has ended as `last`, and all the cord that isn't on its reel is tied in the cave.
+pub spec fn has_left_its_cord(last: Dive, world: World) -> Bool {
+  tied_on(last.id, world.lines) + last.reel.left == 120
+}
+
+pub spec fn lost_divers_leave_their_cord(before: State, after: State) -> Bool {
+  every name: Text {
+    if before.dives.row(name) is some(dive) and after.dives.row(name) is none {
+      has_left_its_cord(dive, after.world)
+    }
+  }
+}
+
+// Once a dive is over, its cord in the cave never changes.
+pub spec fn only_divers_lay_cord(before: State, after: State) -> Bool {
+  every id: DiveId {
+    if before.dives.row(id.diver)?.id != id {
+      tied_on(id, after.world.lines) == tied_on(id, before.world.lines)
+    }
+  }
 }
