@@ -3,7 +3,10 @@ import ./air { Pace }
 import ./cave { Chamber, Direction }
 import ./game { Move }
 
-pub type Command = play(Move) | look | map | help | quit
+pub type Command = play(Move) | ask(Question)
+
+// These change nothing in the cave.
+pub type Question = look | map | help | quit
 
 pub const help = """
   dive          go in at the Basin, or name another exit that's on the survey
@@ -25,10 +28,10 @@ pub const help = """
 pub fn parse(line: [u8]) -> Command? {
   text = (try line.utf8()).lower_ascii()
   match text.words().list() {
-    [] | ["look" | "l" | "feel"] => :look
-    ["help" | "?"] => :help
-    ["quit"] => :quit
-    ["map" | "survey"] => :map
+    [] | ["look" | "l" | "feel"] => :ask(:look)
+    ["help" | "?"] => :ask(:help)
+    ["quit"] => :ask(:quit)
+    ["map" | "survey"] => :ask(:map)
     ["dive"] => :play(:dive(:basin))
     ["dive", word] => :play(:dive(try Chamber.from_name(word)))
     ["surface" | "up"] => :play(:surface)

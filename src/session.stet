@@ -1,0 +1,86 @@
+// All that a signed-in player is told about the cave. Nothing here waits or reads a port.
+import unicode/wrapping
+import ./commands { Question }
+import ./describe
+import ./drawing
+import ./game { Move }
+import ./outcomes { Event, Refusal }
+import ./prose
+import ./senses { View }
+import ./state { State }
+
+const page_width = 78.0
+
+// `told` is the view that the player last heard about.
+pub type Session { pub readonly name: Text, told: View }
+
+pub fn Session.new(state: State, name: Str) -> Session {
+  Session { name, told: senses.perceive(state, name) }
+}
+
+pub fn Session.is_behind(self, state: State) -> Bool { senses.perceive(state, @name) != @told }
+
+// What has changed around the player since they last heard. It's empty if none of that is worth
+// telling.
+pub fn Session.news(edit self, state: State) -> Text {
+  page(@catch_up(senses.perceive(state, @name)))
+}
+
+pub fn Session.answer(edit self, state: State, question: Question) -> Text {
+  match question {
+    :look => @look(state)
+    :map => @map(state)
+    :help => "{commands.help}\n"
+    :quit if @told is :under(_, _) =>
+      "Goodbye. You are still under water, and still using air. Come back soon.\n"
+    :quit => "Goodbye.\n"
+  }
+}
+
+fn Session.look(edit self, state: State) -> Text {
+  @told = senses.perceive(state, @name)
+  page(describe.in_full(@told))
+}
+
+fn Session.map(self, state: State) -> Text {
+  match senses.perceive(state, @name) {
+    :ashore(_) => drawing.draw(state.survey.chart, none)
+      + "\n"
+      + page(describe.credits(state.survey, state.diver(@name)))
+    :under(touch, some(sight)) => drawing.draw(sight.slate, touch.rock)
+    :under(_, none) => "You press the slate to your mask, and still can't see it.\n"
+  }
+}
+
+// The reply to a move is written from this alone.
+pub type Outcome = played(List<Event>, View) | refused(Refusal)
+
+// Fails with a Refusal, so that the store discards the change.
+pub fn play(edit state: State, name: Str, move: Move, is_lucky: Bool) -> Outcome {
+  events = game.play(edit state, name, move, is_lucky)
+  :played(events, senses.perceive(state, name))
+}
+
+pub fn Session.report(edit self, take outcome: Outcome) -> Text {
+  match take outcome {
+    :played(events, view) => page(events.map(prose.of_event) + @catch_up(view))
+    :refused(refusal) => page([prose.of_refusal(refusal)])
+  }
+}
+
+fn Session.catch_up(edit self, take view: View) -> List<Text> {
+  news = describe.changes(@told, view)
+  @told = view
+  news
+}
+
+fn page(paragraphs: [Text]) -> Text {
+  var text = ""
+  for paragraph in paragraphs {
+    for row in wrapping.at_spaces(paragraph, page_width, word => F64(word.size)) {
+      text.add("{row}\n")
+    }
+  }
+
+  text
+}
