@@ -91,19 +91,58 @@ fn under_water(world: World, dive: Dive, companions: Size) -> View {
   :under(feel(world, dive, companions), see(world, dive))
 }
 
-// A diver in thick silt can't tell apart two caves that feel the same at their rock, however the
-// lines, markers, bottles and silt differ elsewhere.
-pub proof fn thick_silt_hides_the_rest(a: World, b: World, dive: Dive, companions: Size) {
-  require a.silt.visibility(dive.at) is :thick, b.silt.visibility(dive.at) is :thick
-  require every passage: Passage {
-    if passage.touches(dive.at) { a.has_line_in(passage) == b.has_line_in(passage) }
+// Two caves have the same things within reach of one rock. That leaves out who laid a line, where
+// it goes next, and whose lamp it is.
+pub spec fn have_same_things(a: World, b: World, rock: Chamber) -> Bool {
+  (every passage: Passage {
+    if passage.touches(rock) { a.has_line_in(passage) == b.has_line_in(passage) }
+  })
+    and a.arrows.get(rock) == b.arrows.get(rock)
+    and (a.bottles.get(rock) else 0) == (b.bottles.get(rock) else 0)
+    and a.lamps.has(rock) == b.lamps.has(rock)
+}
+
+pub spec fn have_same_divers(a: State, b: State, rock: Chamber) -> Bool {
+  every name: Text {
+    (a.dives.row(name)?.at == rock) == (b.dives.row(name)?.at == rock)
+  }
+}
+
+pub spec fn are_thick(a: World, b: World, rock: Chamber) -> Bool {
+  a.silt.level(rock) >= 300 and b.silt.level(rock) >= 300
+}
+
+// This diver is in thick silt in both caves, and has the same things and divers within reach.
+// Anything else may differ: the rest of the cave, the survey, and all about the other divers.
+pub spec fn feel_alike(a: State, b: State, name: Str) -> Bool {
+  dive = a.dives.row(name) else return false
+  identical(b.dives.row(name), some(dive))
+    and are_thick(a.world, b.world, dive.at)
+    and have_same_things(a.world, b.world, dive.at)
+    and have_same_divers(a, b, dive.at)
+}
+
+pub proof fn thick_silt_hides_the_rest(a: State, b: State, name: Str) {
+  require feel_alike(a, b, name)
+
+  claim if perceive(a, name) returns in_a and perceive(b, name) returns in_b {
+    in_a is :under(_, none) and identical(in_a, in_b)
   }
 
-  require a.arrows.get(dive.at) == b.arrows.get(dive.at)
-  require a.bottles.get(dive.at) == b.bottles.get(dive.at)
-  require a.lamps.has(dive.at) == b.lamps.has(dive.at)
+  if a.dives.row(name) is some(dive) { counts_agree(a, b, dive.at) }
+}
 
-  claim under_water(a, dive, companions) == under_water(b, dive, companions)
+proof fn counts_agree(a: State, b: State, rock: Chamber) {
+  require have_same_divers(a, b, rock)
+  claim a.divers_at(rock) == b.divers_at(rock)
+
+  in_a = a.dives.rows_with(it => it.chamber, Int(rock))
+  in_b = b.dives.rows_with(it => it.chamber, Int(rock))
+  prove every chamber: Chamber { (Int(chamber) == Int(rock)) == (chamber == rock) }
+  prove every name: Text { in_a.has(name) == (a.dives.row(name)?.at == rock) }
+  prove every name: Text { in_b.has(name) == (b.dives.row(name)?.at == rock) }
+  pigeonhole(in_a.keys(), name => name, in_b.keys())
+  pigeonhole(in_b.keys(), name => name, in_a.keys())
 }
 
 fn feel(world: World, dive: Dive, companions: Size) -> Touch {

@@ -1,4 +1,6 @@
 // All that a signed-in player is told about the cave. Nothing here waits or reads a port.
+part blindness
+
 import unicode/wrapping
 import ./commands { Question }
 import ./describe
@@ -6,7 +8,7 @@ import ./drawing
 import ./game { Move }
 import ./outcomes { Event, Refusal }
 import ./prose
-import ./senses { View }
+import ./senses { feel_alike, View }
 import ./state { State }
 
 const page_width = 78.0

@@ -16,10 +16,10 @@ pub data Diver {
   came_back: Bool = true,  // from the latest dive
 }
 
-pub data DiveIndexes { chamber: store.Index<Text> }
+pub data DiveIndexes { chamber: store.Index<Int> }
 
 pub DiveIndexes is store.Indexes<Text, Dive> {
-  fn add_keys(edit self, _name: Text, dive: Dive) { @chamber.add(dive.at.name) }
+  fn add_keys(edit self, _name: Text, dive: Dive) { @chamber.add(Int(dive.at)) }
 }
 
 // Both tables go by the diver's name. A dive has a row only while the diver is in the water.
@@ -39,7 +39,7 @@ pub fn State.diver(self, name: Str) -> Diver {
 }
 
 pub fn State.divers_at(self, chamber: Chamber) -> Int {
-  @dives.count_by(it => it.chamber, chamber.name)
+  @dives.count_by(it => it.chamber, Int(chamber))
 }
 
 pub State is saved_state.Stored {
