@@ -17,7 +17,7 @@ pub table Pace | litres_per_metre: Size {
 // A spare bottle is always full. It's emptied into the tank all at once.
 pub data Air { tank: Litres = full_tank, spares: Spares = 1, spares_used: Size = 0 }
 
-spec fn Air.total(self) -> Int { @tank + @spares * spare_litres }
+pub spec fn Air.total(self) -> Int { @tank + @spares * spare_litres }
 
 // A diver whose tank runs dry opens a spare without being asked.
 pub fn Air.breathe(edit self, litres: Size) {

@@ -7,6 +7,7 @@ import ./invariants {
 }
 import ./outcomes { Event, Refusal }
 import ./routes { exact_length, leads_out, sets_off }
+import ./silt { Disturbance }
 import ./slate { Reading }
 import ./survey { Chart }
 import ./world { Arrow, World }
@@ -36,6 +37,22 @@ pub type Action =
 // `is_lucky` says whether a diver who gropes for an opening finds it. If this fails, discard what
 // it has edited.
 pub fn Dive.act(edit self, edit world: World, action: Action, is_lucky: Bool) -> List<Event> {
+  // A blind diver who misses an opening can't tell it from a wall.
+  claim if action is :swim(direction, _)
+      and (old world).silt.level(old @at) >= 300
+      and not ((old @at).passage(direction) is some(passage)
+        and (is_lucky or (old world).has_line_in(passage) or (old @reel.loose).last() == passage)) {
+    succeeds
+      and result == [:groped]
+      and @at == old @at
+      and @air.total() == max((old @air).total() - 40, 0)
+  }
+
+  // Nor can they find one by trying to bridge it.
+  claim if action is :bridge(_) and (old world).silt.level(old @at) >= 300 {
+    fails Refusal.too_murky
+  }
+
   // However thick the silt, a diver can always follow a tied line, or their own cord back.
   claim if action is :swim(direction, _)
       and (old @at).passage(direction) is some(passage)
@@ -77,15 +94,25 @@ pub fn Dive.act(edit self, edit world: World, action: Action, is_lucky: Bool) ->
   events + @sketch(world)
 }
 
-// Returns the dive as an action leaves it, which a claim can't otherwise name once the diver is
-// lost.
-pub fn Dive.after(take self, take world: World, action: Action, is_lucky: Bool) -> Dive {
-  _ = @act(edit world, action, is_lucky)
-  self
+// How an action turns out. It's for claims, which can't call a method that edits.
+pub data Trial { dive: Dive, world: World, events: List<Event>, refusal: Refusal? }
+
+pub fn Dive.try_out(take self, take world: World, action: Action, is_lucky: Bool) -> Trial {
+  events = @act(edit world, action, is_lucky) catch refusal {
+    return Trial { dive: self, world, events: [], refusal }
+  }
+
+  Trial { dive: self, world, events, refusal: none }
 }
 
 // One tick passes. A diver who can't see breathes faster.
 pub fn Dive.hover(edit self, world: World) {
+  // Waiting in thick silt adds nothing to the slate.
+  claim if world.silt.level(old @at) >= 300 {
+    identical(self, Dive { ..old self, air: @air })
+      and @air.total() == max((old @air).total() - 15, 0)
+  }
+
   is_blind = world.silt.visibility(@at) is :thick
   @air.breathe(if is_blind { litres_per_blind_tick } else { litres_per_calm_tick })
   _ = @sketch(world)
@@ -180,9 +207,9 @@ fn Dive.swim(edit self, edit world: World, direction: Direction, pace: Pace) -> 
   cord_events = @run_cord(edit world, passage)
   @air.breathe(passage.metres * pace.litres_per_metre)
   if pace is :fast or passage.is_tight {
-    for end in [passage.from, passage.to] {
-      world.silt.stir(end, if pace is :fast { :kick } else { :brush })
-    }
+    disturbance: Disturbance = if pace is :fast { :kick } else { :brush }
+    world.silt.stir(passage.from, disturbance)
+    world.silt.stir(passage.to, disturbance)
   }
 
   @at = passage.far_end(@at)
@@ -219,7 +246,11 @@ fn Dive.tie(edit self, edit world: World) -> List<Event> {
 // Ties any loose cord to the rock here, which makes it everyone's.
 pub fn Dive.tie_off(edit self, edit world: World) -> List<Event> {
   claim if arrows_lead_out(old world) { arrows_lead_out(world) }
-  claim has_kept_lines(old world, world)
+  claim every passage: Passage {
+    world.has_line_in(passage)
+      == ((old world).has_line_in(passage) or (old @reel.loose).has(passage))
+  }
+
   claim @id == old @id
     and has_gained(old world.lines, world.lines, @id, @reel.tied - old @reel.tied)
   claim if lies_in_passages(old world) and knows_real_lines(old self, old world) {

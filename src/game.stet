@@ -35,7 +35,7 @@ pub fn play(edit state: State, name: Str, move: Move, is_lucky: Bool) -> List<Ev
       and (old state.dives).row(name) is some(dive)
       and state.dives.row(name) is none {
     if move is :act(action) {
-      has_left_its_cord(dive.after(old state.world, action, is_lucky), state.world)
+      has_left_its_cord(dive.try_out(old state.world, action, is_lucky).dive, state.world)
     } else {
       has_left_its_cord(dive, state.world)
     }
@@ -103,7 +103,7 @@ fn act(edit state: State, name: Str, action: Action, is_lucky: Bool) -> List<Eve
       and is_sound(old state)
       and (old state.dives).row(name) is some(dive)
       and state.dives.row(name) is none {
-    has_left_its_cord(dive.after(old state.world, action, is_lucky), state.world)
+    has_left_its_cord(dive.try_out(old state.world, action, is_lucky).dive, state.world)
   }
 
   claim if succeeds and is_sound(old state) { is_fair_change(old state, state) }

@@ -4,12 +4,14 @@ part blindness
 import unicode/wrapping
 import ./commands { Question }
 import ./describe
+import ./dive { Action, Dive, Trial }
 import ./drawing
 import ./game { Move }
 import ./outcomes { Event, Refusal }
 import ./prose
-import ./senses { feel_alike, View }
+import ./senses { are_thick, feel_alike, have_same_things, View }
 import ./state { State }
+import ./world { World }
 
 const page_width = 78.0
 

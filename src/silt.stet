@@ -36,6 +36,8 @@ table raised(floor: Floor, disturbance: Disturbance) -> Level {
 }
 
 pub fn Silt.stir(edit self, chamber: Chamber, disturbance: Disturbance) {
+  claim every other: Chamber { @level(other) >= (old self).level(other) }
+
   @levels[chamber] = min(@level(chamber) + raised(chamber.floor, disturbance), saturated)
 }
 
