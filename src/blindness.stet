@@ -33,6 +33,113 @@ pub fn answers_tell_nothing(
 
 // ## Moves
 
+// A move has the same Outcome in both caves, and so the same reply, even if it's refused or takes
+// the diver's last breath. They then still feel alike, so the same goes for the next move.
+pub proof fn moves_tell_nothing(a: State, b: State, name: Str, move: Move, is_lucky: Bool) {
+  require feel_alike(a, b, name), identical(a.divers.row(name), b.divers.row(name))
+
+  claim if attempt(a, name, move, is_lucky) returns in_a
+      and attempt(b, name, move, is_lucky) returns in_b
+      and stays_blind(a, b, name, move, is_lucky, in_a, in_b) {
+    identical(in_a.outcome, in_b.outcome)
+      and (in_a.state.dives.row(name) is none or feel_alike(in_a.state, in_b.state, name))
+  }
+
+  if move is :act(action) { acts_tell_nothing(a, b, name, action, is_lucky) }
+}
+
+proof fn acts_tell_nothing(a: State, b: State, name: Str, action: Action, is_lucky: Bool) {
+  require feel_alike(a, b, name), identical(a.divers.row(name), b.divers.row(name))
+
+  claim if attempt(a, name, :act(action), is_lucky) returns in_a
+      and attempt(b, name, :act(action), is_lucky) returns in_b
+      and stays_blind(a, b, name, :act(action), is_lucky, in_a, in_b) {
+    identical(in_a.outcome, in_b.outcome)
+      and (in_a.state.dives.row(name) is none or feel_alike(in_a.state, in_b.state, name))
+  }
+
+  if a.dives.row(name) is some(dive)
+      and attempt(a, name, :act(action), is_lucky) returns in_a
+      and attempt(b, name, :act(action), is_lucky) returns in_b
+      and stays_blind(a, b, name, :act(action), is_lucky, in_a, in_b) {
+    actions_go_alike(dive, a.world, b.world, action, is_lucky)
+    attempt_follows_trial(a, name, dive, action, is_lucky)
+    attempt_follows_trial(b, name, dive, action, is_lucky)
+    if in_a.state.dives.row(name) is some(now) and in_a.outcome is :played(_, _) {
+      prove identical(in_b.state.dives.row(name), some(now))
+      prove have_same_divers(in_a.state, in_b.state, now.at)
+      prove feel_alike(in_a.state, in_b.state, name)
+      senses.thick_silt_hides_the_rest(in_a.state, in_b.state, name)
+    }
+  }
+}
+
+proof fn attempt_follows_trial(
+  state: State,
+  name: Str,
+  dive: Dive,
+  action: Action,
+  is_lucky: Bool,
+) {
+  require identical(state.dives.row(name), some(dive))
+
+  claim if attempt(state, name, :act(action), is_lucky) returns played {
+    dive.try_out(state.world, action, is_lucky) returns _
+      and follows(state, name, dive.try_out(state.world, action, is_lucky), played)
+  }
+}
+
+spec fn follows(state: State, name: Str, trial: Trial, played: Attempt) -> Bool {
+  after = played.state
+  match played.outcome {
+    :refused(refusal) => trial.refusal == refusal and identical(after, state)
+    :played(events, view) => trial.refusal is none
+      and identical(events, trial.events)
+      and identical(after.world.silt, trial.world.silt)
+      and after.dives.differs_only_at(state.dives, name)
+      and if trial.dive.air.is_gone() {
+        after.dives.row(name) is none
+          and view is :ashore(came_back)
+          and state.divers.row(name)?.came_back == came_back
+      } else {
+        identical(after.dives.row(name), some(trial.dive)) and identical(after.world, trial.world)
+      }
+  }
+}
+
+data Attempt { outcome: Outcome, state: State }
+
+// Plays a move as the store would, keeping nothing if it's refused.
+fn attempt(state: State, name: Str, move: Move, is_lucky: Bool) -> Attempt {
+  var draft = copy state
+  outcome = play(edit draft, name, move, is_lucky) catch refusal {
+    return Attempt { outcome: :refused(refusal), state: copy state }
+  }
+
+  Attempt { outcome, state: draft }
+}
+
+// A diver can only learn more by surfacing, or by getting to another rock where the water isn't
+// thick or there's something different to feel.
+spec fn stays_blind(
+  a: State,
+  b: State,
+  name: Str,
+  move: Move,
+  is_lucky: Bool,
+  in_a: Attempt,
+  in_b: Attempt,
+) -> Bool {
+  if in_a.outcome is :refused(_) { return true }
+  :act(action) = move else return move is not :surface
+  dive = a.dives.row(name) else return false
+  rock = dive.try_out(a.world, action, is_lucky).dive.at
+  rock == dive.at
+    or (are_thick(in_a.state.world, in_b.state.world, rock)
+      and have_same_things(a.world, b.world, rock)
+      and have_same_divers(a, b, rock))
+}
+
 spec fn went_alike(dive: Dive, a: World, b: World, in_a: Trial, in_b: Trial) -> Bool {
   rock = in_a.dive.at
   in_a.refusal == in_b.refusal
@@ -46,7 +153,7 @@ spec fn went_alike(dive: Dive, a: World, b: World, in_a: Trial, in_b: Trial) -> 
     }
 }
 
-pub proof fn actions_go_alike(dive: Dive, a: World, b: World, action: Action, is_lucky: Bool) {
+proof fn actions_go_alike(dive: Dive, a: World, b: World, action: Action, is_lucky: Bool) {
   require are_thick(a, b, dive.at), have_same_things(a, b, dive.at)
   claim if dive.try_out(a, action, is_lucky) returns in_a
       and dive.try_out(b, action, is_lucky) returns in_b {

@@ -9,7 +9,7 @@ import ./drawing
 import ./game { Move }
 import ./outcomes { Event, Refusal }
 import ./prose
-import ./senses { are_thick, feel_alike, have_same_things, View }
+import ./senses { are_thick, feel_alike, have_same_divers, have_same_things, View }
 import ./state { State }
 import ./world { World }
 
@@ -65,7 +65,7 @@ pub fn play(edit state: State, name: Str, move: Move, is_lucky: Bool) -> Outcome
   :played(events, senses.perceive(state, name))
 }
 
-pub fn Session.report(edit self, take outcome: Outcome) -> Text {
+pub fn Session.report(edit self, take outcome: Outcome) -> Text uses nothing {
   match take outcome {
     :played(events, view) => page(events.map(prose.of_event) + @catch_up(view))
     :refused(refusal) => page([prose.of_refusal(refusal)])
