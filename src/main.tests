@@ -114,6 +114,24 @@ test "one diver's haste blinds another, who is told when the silt rises and when
   })
 }
 
+test "a blind diver is sent nothing about what goes on out of reach" {
+  with_server(() => {
+    enter("bo", "dive, e, s")
+    enter("cy", "dive, e, s, w, e, n, w")
+    enter("ann", "dive, fast e, fast w, fast e")
+    probes = ["look", "map", "take", "arrow", "bridge s", "n", "surface", "dive", "cut", "refill"]
+    replies = probes.map(probe => send("ann", probe))
+    expect replies[0].starts_with("== Thick silt ==")
+
+    _ = send("bo", "arrow, leave, tie, w, cut")
+    expect send("cy", "surface").contains("You add to the survey")
+    enter("di", "dive, leave")
+
+    expect receive("ann") == ""
+    expect probes.map(probe => send("ann", probe)) == replies
+  })
+}
+
 test "a diver who lingers is warned, and hanging up doesn't save them" {
   with_server(() => {
     enter("ann", "dive, leave, e, s" + ", n, s".repeat(9))

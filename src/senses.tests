@@ -1,5 +1,6 @@
 import ./helpers { after, dive_of, look, run }
 import ./outcomes { Refusal }
+import ./scenery
 
 test "thick silt leaves only what a hand can feel" {
   expect look(after("dive, fast e")) == """
@@ -8,6 +9,23 @@ test "thick silt leaves only what a hand can feel" {
     - A line runs south.
     - A line runs west.
     An arrow on the line points west, notched for 15 m.
+    """
+}
+
+// The proofs compare caves that are cut from the same rock, so they'd miss this leak.
+test "in thick silt, nothing shows which ways lead out of a chamber" {
+  rock = each(Chamber.all.filter(chamber => not chamber.is_exit()))
+  var state = after("dive"), dive = dive_of(state)
+  dive.at = rock
+  state.dives.put("Ann", dive)
+  state.world = World { lines: [], arrows: Map(), lamps: Map() }
+  state.world.silt.levels[rock] = 300
+
+  expect look(state) == """
+    == Thick silt ==
+    Your lamp is a brown smear, and you can't read your gauge. Your hand finds {scenery.touch(rock)}.
+    You sweep your arm in a circle. There's no line.
+    Your slate ticks: NO LINE OUT that it knows of. It can't say when to turn.
     """
 }
 

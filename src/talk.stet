@@ -24,6 +24,8 @@ pub const options: listener.Options = listener.Options {
 
 const command_pace = rate.Rate { name: "commands", n: 4, per: 1s, burst: 20 }
 
+const unsaved = "The server had trouble saving that. Type `look` to see how things stand.\n"
+
 const banner = """
   FOLLOW THE GUIDELINE
   Under the hill lies Hollowmere, flooded to the roof. When the silt rises,
@@ -53,6 +55,11 @@ pub fn handle_connection(edit connection: listener.Connection) {
 // Waits for the player's next line, and meanwhile tells them what changes around them. One who
 // reads slowly skips ahead, so nothing queues up for them.
 fn read_line_with_news(edit connection: listener.Connection, edit player: Session) -> List<u8> {
+  // Nothing is sent unasked but the session's news.
+  claim before listener.Connection.send(_, sent) {
+    last Session.news returned news and sent == news.bytes + "\n".bytes
+  }
+
   loop {
     news = player.news(database.state())
     if not news.is_empty() { connection.send("{news}\n") }
@@ -76,6 +83,12 @@ fn wait_for_turn(edit connection: listener.Connection, name: Str) {
 }
 
 fn respond(edit player: Session, command: Command) -> Text {
+  // A reply is the session's, word for word, unless a move can't be saved.
+  claim if command is :ask(_) { last Session.answer returned text and result == text }
+  claim if command is :play(_) {
+    result == unsaved or (last Session.report returned text and result == text)
+  }
+
   match command {
     :play(move) => play(edit player, move)
     :ask(question) => player.answer(database.state(), question)
@@ -93,7 +106,7 @@ fn play(edit player: Session, move: Move) -> Text {
       Refusal(refusal) => Outcome.refused(refusal)
       error.Error(failure) => {
         Log.line("can't save a move: {failure}")
-        return "The server had trouble saving that. Type `look` to see how things stand.\n"
+        return unsaved
       }
     }
   }
