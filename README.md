@@ -34,8 +34,8 @@ The cave is saved in `data/`, or in the folder that `--data` names. Connect with
 - **The slate.** A diver knows the lines that were on the survey when the dive began, and learns of another only by swimming its passage. Each of them is really there. Along those lines and the diver's own loose cord, the slate measures the shortest connected way to an exit, shows the direction in which that way begins, and warns by its length and the air in the tank. A diver on a line who hasn't been warned has the air to swim one more passage, come back and get out, apart from what they spend waiting or groping. The wording is only tested.
 - **Arrows.** Every arrow points along tied line that reaches an exit without coming back past it, and its notch is the length of that way. A diver can follow a tied line however thick the silt. The next arrow may show another way, even back again, and then the lower notch is the one to trust.
 - **Cord.** After every move and tick, the cord that's tied in the cave from a dive, trailing loose and left on its reel adds up to the 120 m brought in. A running reel gives up the length of each bare passage, and takes it back if the diver turns round. When the diver surfaces or is lost, all that the reel gave up is tied in the cave, and that never changes again.
-- **The survey.** No move but surfacing changes it, and nor does time. A diver can surface exactly when they're at an exit, and that adds the chambers, passages and lines on their slate, and the cord that they tie off there. It adds nothing else, and removes nothing. They get the credit for just the chambers that are new.
-- **Spare air.** Leaving, taking or opening a bottle neither makes nor loses air. That it's the right rock's bottle, and that only one of several divers gets it, are only tested.
+- **The survey.** A slate begins as a copy of it, and a move adds just the passage that was swum and the chamber that can be seen. No move but surfacing changes the survey, and nor does time. A diver can surface exactly when they're at an exit, and that adds the chambers, passages and lines on their slate, and the cord that they tie off there. It adds nothing else, and removes nothing. They get the credit for just the chambers that are new.
+- **Spare air.** Leaving, taking or opening a bottle neither makes nor loses air, and touches only the bottles at the diver's own rock. No other action under water makes air or moves a bottle. That only one of several divers gets a bottle that they all reach for is only tested.
 - **Tied lines.** No change removes or alters one.
 
 The rules on the survey and on tied lines are also checked before each save.

@@ -1,4 +1,6 @@
 // One diver in the water, and what they can do there.
+part action_rules
+
 import ./air { Air, Pace }
 import ./cave { Chamber, Direction, Passage }
 import ./cord { DiveId, has_gained, Reel }
@@ -37,29 +39,7 @@ pub type Action =
 // `is_lucky` says whether a diver who gropes for an opening finds it. If this fails, discard what
 // it has edited.
 pub fn Dive.act(edit self, edit world: World, action: Action, is_lucky: Bool) -> List<Event> {
-  // A blind diver who misses an opening can't tell it from a wall.
-  claim if action is :swim(direction, _)
-      and (old world).silt.level(old @at) >= 300
-      and not ((old @at).passage(direction) is some(passage)
-        and (is_lucky or (old world).has_line_in(passage) or (old @reel.loose).last() == passage)) {
-    succeeds
-      and result == [:groped]
-      and @at == old @at
-      and @air.total() == max((old @air).total() - 40, 0)
-  }
-
-  // Nor can they find one by trying to bridge it.
-  claim if action is :bridge(_) and (old world).silt.level(old @at) >= 300 {
-    fails Refusal.too_murky
-  }
-
-  // However thick the silt, a diver can always follow a tied line, or their own cord back.
-  claim if action is :swim(direction, _)
-      and (old @at).passage(direction) is some(passage)
-      and ((old world).has_line_in(passage) or (old @reel.loose).last() == passage) {
-    succeeds and @at == passage.far_end(old @at)
-  }
-
+  // What `invariants` needs of one action. action_rules.stet has the rest.
   claim if succeeds { learns_by_touch(old self, self) }
   claim has_kept_lines(old world, world)
   claim @id == old @id

@@ -29,6 +29,11 @@ pub fn play(edit state: State, name: Str, move: Move, is_lucky: Bool) -> List<Ev
   claim if succeeds and is_sound(old state) { is_sound(state) }
   claim if succeeds and is_sound(old state) { is_fair_change(old state, state) }
 
+  // A dive begins from the survey, so nothing is left over from one that was lost.
+  claim if move is :dive(_) and succeeds {
+    state.dives.row(name) is some(dive) and identical(dive.slate, old state.survey.chart)
+  }
+
   // If the move ends the dive, the cave keeps what the reel gave up. It ends nobody else's.
   claim if succeeds
       and is_sound(old state)

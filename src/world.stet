@@ -46,6 +46,8 @@ pub fn World.has_line_at(self, chamber: Chamber) -> Bool {
   @lines.any(line => line.passage.touches(chamber))
 }
 
+pub spec fn World.bottles_at(self, chamber: Chamber) -> Int { @bottles.get(chamber) else 0 }
+
 // A gap is a bare passage with a line at each end.
 pub fn World.is_gap(self, passage: Passage) -> Bool {
   not @has_line_in(passage) and @has_line_at(passage.from) and @has_line_at(passage.to)

@@ -1,0 +1,84 @@
+// Rules that are proved of every action, for any diver in any cave.
+part of dive
+
+// However thick the silt, a diver can always follow a tied line, or their own cord back.
+pub proof fn a_line_can_be_followed(dive: Dive, world: World, action: Action, is_lucky: Bool) {
+  require action is :swim(direction, _) and has_guide(dive, world, direction)
+
+  claim if dive.try_out(world, action, is_lucky) returns trial and action is :swim(direction, _) {
+    trial.refusal is none
+      and dive.at.passage(direction) is some(passage)
+      and trial.dive.at == passage.far_end(dive.at)
+  }
+}
+
+spec fn has_guide(dive: Dive, world: World, direction: Direction) -> Bool {
+  dive.at.passage(direction) is some(passage)
+    and (world.has_line_in(passage) or dive.reel.loose.last() == passage)
+}
+
+// A blind diver who misses an opening can't tell it from a wall, nor find it by trying to bridge
+// it.
+pub proof fn a_miss_is_like_a_wall(dive: Dive, world: World, action: Action, is_lucky: Bool) {
+  require world.silt.level(dive.at) >= 300
+
+  claim if dive.try_out(world, action, is_lucky) returns trial
+      and action is :swim(direction, _)
+      and (dive.at.passage(direction) is none
+        or not (is_lucky or has_guide(dive, world, direction))) {
+    trial.refusal is none
+      and trial.events == [:groped]
+      and trial.dive.at == dive.at
+      and trial.dive.air.total() == max(dive.air.total() - 40, 0)
+  }
+
+  claim if dive.try_out(world, action, is_lucky) returns trial and action is :bridge(_) {
+    trial.refusal == Refusal.too_murky
+  }
+}
+
+// Bottles come and go only at the diver's own rock. Handling them makes and loses no air, and no
+// other action makes any or moves a bottle.
+pub proof fn air_is_conserved(dive: Dive, world: World, action: Action, is_lucky: Bool) {
+  claim if dive.try_out(world, action, is_lucky) returns trial {
+    every rock: Chamber {
+      if rock != dive.at or action is not :leave_spare | :take_spare {
+        trial.world.bottles_at(rock) == world.bottles_at(rock)
+      }
+    }
+  }
+
+  claim if dive.try_out(world, action, is_lucky) returns trial {
+    if action is :leave_spare | :take_spare | :refill {
+      air_in_reach(trial.dive, trial.world) == air_in_reach(dive, world)
+    } else {
+      trial.dive.air.total() <= dive.air.total()
+    }
+  }
+}
+
+spec fn air_in_reach(dive: Dive, world: World) -> Int {
+  dive.air.total() + 800 * world.bottles_at(dive.at)
+}
+
+// The slate gains the chamber if it can be seen, the passage if one was swum, and no others.
+pub proof fn discoveries_are_first_hand(dive: Dive, world: World, action: Action, is_lucky: Bool) {
+  claim if dive.try_out(world, action, is_lucky) returns trial and trial.refusal is none {
+    every chamber: Chamber {
+      trial.dive.slate.chambers.has(chamber)
+        == (dive.slate.chambers.has(chamber)
+          or (chamber == trial.dive.at and trial.world.silt.level(chamber) < 300))
+    }
+  }
+
+  claim if dive.try_out(world, action, is_lucky) returns trial and trial.refusal is none {
+    (trial.dive.at == dive.at and identical(trial.dive.slate.passages, dive.slate.passages))
+      or (action is :swim(direction, _) | :bridge(direction)
+        and dive.at.passage(direction) is some(swum)
+        and trial.dive.at == swum.far_end(dive.at)
+        and every passage: Passage {
+          trial.dive.slate.passages.has(passage)
+            == (dive.slate.passages.has(passage) or passage == swum)
+        })
+  }
+}
