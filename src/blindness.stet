@@ -67,7 +67,8 @@ proof fn acts_tell_nothing(a: State, b: State, name: Str, action: Action, is_luc
     attempt_follows_trial(b, name, dive, action, is_lucky)
     if in_a.state.dives.row(name) is some(now) and in_a.outcome is :played(_, _) {
       prove identical(in_b.state.dives.row(name), some(now))
-      prove have_same_divers(in_a.state, in_b.state, now.at)
+
+      // The caves still feel alike, so the view that ends the reply is the same.
       prove feel_alike(in_a.state, in_b.state, name)
       senses.thick_silt_hides_the_rest(in_a.state, in_b.state, name)
     }

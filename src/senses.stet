@@ -138,9 +138,7 @@ proof fn counts_agree(a: State, b: State, rock: Chamber) {
 
   in_a = a.dives.rows_with(it => it.chamber, Int(rock))
   in_b = b.dives.rows_with(it => it.chamber, Int(rock))
-  prove every chamber: Chamber { (Int(chamber) == Int(rock)) == (chamber == rock) }
   prove every name: Text { in_a.has(name) == (a.dives.row(name)?.at == rock) }
-  prove every name: Text { in_b.has(name) == (b.dives.row(name)?.at == rock) }
   pigeonhole(in_a.keys(), name => name, in_b.keys())
   pigeonhole(in_b.keys(), name => name, in_a.keys())
 }

@@ -90,6 +90,7 @@ fn sign_up(edit connection: listener.Connection, name: Str) {
 fn register(name: Str, password: Str) {
   password_hash = account.check_and_hash(password, account.PasswordRules {})
   database.change(rules.no_caller(), (state, _) => {
+    // Cord is marked with its diver's name, so the first explorer's is taken too.
     if state.divers.has(name) or world.is_first_explorer(name) {
       fail TurnedAway { message: "Someone has just taken that name." }
     }
