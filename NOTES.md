@@ -1,6 +1,7 @@
 # Notes
 
 ## Open questions
+- **Should arrows, followed one after another, have to lead out?** Today each is true by itself, but two divers who know different ways can leave arrows that face each other, and a blind diver who ignores the notches would swim back and forth. Ruling that out means refusing a true arrow, or replacing one that's out of reach, so it's left as it is.
 - **What is an "unknown shortcut"?** Taken strictly: a passage with no line, and also a line that this diver doesn't know of. A diver knows the lines that were on the survey when the dive began, and those they have followed or laid since.
 - **Does the turnaround warning work in thick silt?** Yes, as a buzz with no figures. It comes from what the diver already knew, so it tells them nothing new about the cave.
 - **What becomes of a diver who doesn't return?** They lose that dive's discoveries, and may dive again under the same name.
@@ -10,9 +11,9 @@
 1. In thick silt, I learn only what is within reach.
 2. My turnaround warning goes by the length of connected line back to an exit, and never counts on a shortcut that I don't know.
 3. The cord I've laid plus the cord left on my reel is the cord I brought in.
-4. My discoveries reach the shared survey if I return, and only then.
+4. My discoveries reach the shared survey if I return, and only then. The survey gains nothing else, and loses nothing.
 5. A line that I've tied is there for everyone who comes later.
-6. An arrow points along line that reaches an exit.
+6. An arrow points along line that reaches an exit without coming back past it.
 7. A bottle of spare air goes to one diver only, and handling it makes no air.
 
 ## Other rules

@@ -1,14 +1,18 @@
 // Rules that are proved of every action, for any diver in any cave.
 part of dive
 
-// However thick the silt, a diver can always follow a tied line, or their own cord back.
+// However thick the silt, a diver can always follow a tied line, or their own cord back. It
+// takes no more air than the slate allows for.
 pub proof fn a_line_can_be_followed(dive: Dive, world: World, action: Action, is_lucky: Bool) {
   require action is :swim(direction, _) and has_guide(dive, world, direction)
 
-  claim if dive.try_out(world, action, is_lucky) returns trial and action is :swim(direction, _) {
+  claim if dive.try_out(world, action, is_lucky) returns trial
+      and action is :swim(direction, pace) {
     trial.refusal is none
       and dive.at.passage(direction) is some(passage)
       and trial.dive.at == passage.far_end(dive.at)
+      and trial.dive.air.total()
+        == max(dive.air.total() - passage.metres * (if pace is :fast { 3 } else { 4 }), 0)
   }
 }
 

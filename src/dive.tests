@@ -65,6 +65,14 @@ test "an arrow is replaced only by one for a shorter way" {
   expect state.world.arrows.get(:cloister) == Arrow { direction: :west, metres: 75 }
 }
 
+// NOTES.md has a question about this.
+test "two true arrows can face each other, and then the lower notch shows the shorter way" {
+  var state = after("dive, e, s, bridge e, e, s, arrow")
+  _ = run(edit state, "Bo", "dive, e, s, tie, s, e, e, cut, n, arrow", is_lucky: true)
+  expect state.world.arrows.get(:cloister) == Arrow { direction: :north, metres: 115 }
+  expect state.world.arrows.get(:nave) == Arrow { direction: :south, metres: 100 }
+}
+
 test "air that one diver leaves, a later one can breathe" {
   var state = after("dive, e, leave, w, surface")
   _ = run(edit state, "Bo", "dive, e, take" + ", s, n".repeat(5) + ", refill")
