@@ -55,3 +55,12 @@ test "bridging can't be used to probe for passages or lines in silt" {
   expect after("dive, e, fast s, bridge {each("n", "e", "s", "w")}") fails Refusal.too_murky
   expect after("dive, fast e, bridge n") fails Refusal.too_murky
 }
+
+test "an arrow can't be used to read the slate in thick silt" {
+  var state = after("dive, e, s, bridge e, e, w, w, n, w, surface")
+
+  // Bo comes to the Nave the back way, so only his slate knows where its west line goes.
+  _ = run(edit state, "Bo", "dive, e, s, s, e, e, fast n", is_lucky: true)
+  expect look(state, "Bo").starts_with("== Thick silt ==")
+  expect run(edit state, "Bo", "arrow") fails Refusal(_)
+}
