@@ -41,8 +41,7 @@ pub proof fn moves_tell_nothing(a: State, b: State, name: Str, move: Move, is_lu
   claim if attempt(a, name, move, is_lucky) returns in_a
       and attempt(b, name, move, is_lucky) returns in_b
       and stays_blind(a, b, name, move, is_lucky, in_a, in_b) {
-    identical(in_a.outcome, in_b.outcome)
-      and (in_a.state.dives.row(name) is none or feel_alike(in_a.state, in_b.state, name))
+    identical(in_a.outcome, in_b.outcome) and stay_alike(a, b, name, in_a.state, in_b.state)
   }
 
   if move is :act(action) { acts_tell_nothing(a, b, name, action, is_lucky) }
@@ -54,25 +53,34 @@ proof fn acts_tell_nothing(a: State, b: State, name: Str, action: Action, is_luc
   claim if attempt(a, name, :act(action), is_lucky) returns in_a
       and attempt(b, name, :act(action), is_lucky) returns in_b
       and stays_blind(a, b, name, :act(action), is_lucky, in_a, in_b) {
-    identical(in_a.outcome, in_b.outcome)
-      and (in_a.state.dives.row(name) is none or feel_alike(in_a.state, in_b.state, name))
+    identical(in_a.outcome, in_b.outcome) and stay_alike(a, b, name, in_a.state, in_b.state)
   }
 
   if a.dives.row(name) is some(dive)
+      and b.dives.row(name) is some(twin)
       and attempt(a, name, :act(action), is_lucky) returns in_a
       and attempt(b, name, :act(action), is_lucky) returns in_b
       and stays_blind(a, b, name, :act(action), is_lucky, in_a, in_b) {
-    actions_go_alike(dive, a.world, b.world, action, is_lucky)
+    actions_go_alike(dive, twin, a.world, b.world, action, is_lucky)
     attempt_follows_trial(a, name, dive, action, is_lucky)
-    attempt_follows_trial(b, name, dive, action, is_lucky)
+    attempt_follows_trial(b, name, twin, action, is_lucky)
     if in_a.state.dives.row(name) is some(now) and in_a.outcome is :played(_, _) {
-      prove identical(in_b.state.dives.row(name), some(now))
+      prove in_b.state.dives.row(name) is some(twin_now) and differ_only_in_slate(now, twin_now)
 
       // The caves still feel alike, so the view that ends the reply is the same.
       prove feel_alike(in_a.state, in_b.state, name)
       senses.thick_silt_hides_the_rest(in_a.state, in_b.state, name)
     }
   }
+}
+
+// Unless the dive is over, the caves still feel alike, and slates that were the same still are.
+spec fn stay_alike(a: State, b: State, name: Str, next_a: State, next_b: State) -> Bool {
+  if next_a.dives.row(name) is none { return true }
+  feel_alike(next_a, next_b, name)
+    and if identical(a.dives.row(name), b.dives.row(name)) {
+      identical(next_a.dives.row(name), next_b.dives.row(name))
+    }
 }
 
 proof fn attempt_follows_trial(
@@ -120,8 +128,8 @@ fn attempt(state: State, name: Str, move: Move, is_lucky: Bool) -> Attempt {
   Attempt { outcome, state: draft }
 }
 
-// A diver can only learn more by surfacing, or by getting to another rock where the water isn't
-// thick or there's something different to feel.
+// A diver can only learn more by surfacing, by getting to another rock where the water isn't thick
+// or there's something different to feel, or from the buzz of slates that differed to begin with.
 spec fn stays_blind(
   a: State,
   b: State,
@@ -134,14 +142,23 @@ spec fn stays_blind(
   if in_a.outcome is :refused(_) { return true }
   :act(action) = move else return move is not :surface
   dive = a.dives.row(name) else return false
-  rock = dive.try_out(a.world, action, is_lucky).dive.at
+  twin = b.dives.row(name) else return false
+  moved = dive.try_out(a.world, action, is_lucky).dive
+  twin_moved = twin.try_out(b.world, action, is_lucky).dive
+  if not (identical(dive, twin) or buzz_alike(moved, twin_moved)) { return false }
+
+  rock = moved.at
   rock == dive.at
     or (are_thick(in_a.state.world, in_b.state.world, rock)
       and have_same_things(a.world, b.world, rock)
       and have_same_divers(a, b, rock))
 }
 
-spec fn went_alike(dive: Dive, a: World, b: World, in_a: Trial, in_b: Trial) -> Bool {
+spec fn start_alike(dive: Dive, twin: Dive, a: World, b: World) -> Bool {
+  differ_only_in_slate(dive, twin) and are_thick(a, b, dive.at) and have_same_things(a, b, dive.at)
+}
+
+spec fn went_alike(dive: Dive, twin: Dive, a: World, b: World, in_a: Trial, in_b: Trial) -> Bool {
   rock = in_a.dive.at
   in_a.refusal == in_b.refusal
     and if in_a.refusal is none {
@@ -149,54 +166,81 @@ spec fn went_alike(dive: Dive, a: World, b: World, in_a: Trial, in_b: Trial) -> 
         and are_thick(in_a.world, in_b.world, dive.at)
         and (if have_same_things(a, b, rock) { have_same_things(in_a.world, in_b.world, rock) })
         and if are_thick(in_a.world, in_b.world, rock) {
-          identical(in_a.events, in_b.events) and identical(in_a.dive, in_b.dive)
+          identical(in_a.events, in_b.events)
+            and differ_only_in_slate(in_a.dive, in_b.dive)
+            and (if identical(dive, twin) { identical(in_a.dive, in_b.dive) })
         }
     }
 }
 
-proof fn actions_go_alike(dive: Dive, a: World, b: World, action: Action, is_lucky: Bool) {
-  require are_thick(a, b, dive.at), have_same_things(a, b, dive.at)
+proof fn actions_go_alike(
+  dive: Dive,
+  twin: Dive,
+  a: World,
+  b: World,
+  action: Action,
+  is_lucky: Bool,
+) {
+  require start_alike(dive, twin, a, b)
   claim if dive.try_out(a, action, is_lucky) returns in_a
-      and dive.try_out(b, action, is_lucky) returns in_b {
-    went_alike(dive, a, b, in_a, in_b)
+      and twin.try_out(b, action, is_lucky) returns in_b {
+    went_alike(dive, twin, a, b, in_a, in_b)
   }
 
   match action {
-    :swim(_, _) => swims_go_alike(dive, a, b, action, is_lucky)
-    :tie | :cut | :bridge(_) => knots_go_alike(dive, a, b, action, is_lucky)
+    :swim(_, _) => swims_go_alike(dive, twin, a, b, action, is_lucky)
+    :tie | :cut | :bridge(_) => knots_go_alike(dive, twin, a, b, action, is_lucky)
     :attach_arrow | :leave_spare | :take_spare | :refill =>
-      the_rest_go_alike(dive, a, b, action, is_lucky)
+      the_rest_go_alike(dive, twin, a, b, action, is_lucky)
   }
 }
 
-proof fn swims_go_alike(dive: Dive, a: World, b: World, action: Action, is_lucky: Bool) {
-  require are_thick(a, b, dive.at), have_same_things(a, b, dive.at), action is :swim(_, _)
+proof fn swims_go_alike(
+  dive: Dive,
+  twin: Dive,
+  a: World,
+  b: World,
+  action: Action,
+  is_lucky: Bool,
+) {
+  require start_alike(dive, twin, a, b), action is :swim(_, _)
   claim if dive.try_out(a, action, is_lucky) returns in_a
-      and dive.try_out(b, action, is_lucky) returns in_b {
-    went_alike(dive, a, b, in_a, in_b)
+      and twin.try_out(b, action, is_lucky) returns in_b {
+    went_alike(dive, twin, a, b, in_a, in_b)
   }
 
   prove a.has_line_at(dive.at) == b.has_line_at(dive.at)
 }
 
-proof fn knots_go_alike(dive: Dive, a: World, b: World, action: Action, is_lucky: Bool) {
-  require are_thick(a, b, dive.at),
-    have_same_things(a, b, dive.at),
-    action is :tie | :cut | :bridge(_)
+proof fn knots_go_alike(
+  dive: Dive,
+  twin: Dive,
+  a: World,
+  b: World,
+  action: Action,
+  is_lucky: Bool,
+) {
+  require start_alike(dive, twin, a, b), action is :tie | :cut | :bridge(_)
   claim if dive.try_out(a, action, is_lucky) returns in_a
-      and dive.try_out(b, action, is_lucky) returns in_b {
-    went_alike(dive, a, b, in_a, in_b)
+      and twin.try_out(b, action, is_lucky) returns in_b {
+    went_alike(dive, twin, a, b, in_a, in_b)
   }
 
   prove a.has_line_at(dive.at) == b.has_line_at(dive.at)
 }
 
-proof fn the_rest_go_alike(dive: Dive, a: World, b: World, action: Action, is_lucky: Bool) {
-  require are_thick(a, b, dive.at),
-    have_same_things(a, b, dive.at),
+proof fn the_rest_go_alike(
+  dive: Dive,
+  twin: Dive,
+  a: World,
+  b: World,
+  action: Action,
+  is_lucky: Bool,
+) {
+  require start_alike(dive, twin, a, b),
     action is :attach_arrow | :leave_spare | :take_spare | :refill
   claim if dive.try_out(a, action, is_lucky) returns in_a
-      and dive.try_out(b, action, is_lucky) returns in_b {
-    went_alike(dive, a, b, in_a, in_b)
+      and twin.try_out(b, action, is_lucky) returns in_b {
+    went_alike(dive, twin, a, b, in_a, in_b)
   }
 }

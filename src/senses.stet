@@ -112,11 +112,22 @@ pub spec fn are_thick(a: World, b: World, rock: Chamber) -> Bool {
   a.silt.level(rock) >= 300 and b.silt.level(rock) >= 300
 }
 
-// This diver is in thick silt in both caves, and has the same things and divers within reach.
-// Anything else may differ: the rest of the cave, the survey, and all about the other divers.
+pub spec fn differ_only_in_slate(dive: Dive, twin: Dive) -> Bool {
+  identical(twin, Dive { ..dive, slate: twin.slate })
+}
+
+pub spec fn buzz_alike(dive: Dive, twin: Dive) -> Bool {
+  identical(dive, twin) or dive.reading().advice == twin.reading().advice
+}
+
+// This diver is in thick silt in both caves, has the same things and divers within reach, and feels
+// the same buzz. Anything else may differ: the rest of the cave, the survey, what's written on the
+// diver's own slate, and all about the other divers.
 pub spec fn feel_alike(a: State, b: State, name: Str) -> Bool {
   dive = a.dives.row(name) else return false
-  identical(b.dives.row(name), some(dive))
+  twin = b.dives.row(name) else return false
+  differ_only_in_slate(dive, twin)
+    and buzz_alike(dive, twin)
     and are_thick(a.world, b.world, dive.at)
     and have_same_things(a.world, b.world, dive.at)
     and have_same_divers(a, b, dive.at)

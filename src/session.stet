@@ -9,7 +9,9 @@ import ./drawing
 import ./game { Move }
 import ./outcomes { Event, Refusal }
 import ./prose
-import ./senses { are_thick, feel_alike, have_same_divers, have_same_things, View }
+import ./senses {
+  are_thick, buzz_alike, differ_only_in_slate, feel_alike, have_same_divers, have_same_things, View,
+}
 import ./state { State }
 import ./world { World }
 
