@@ -3,7 +3,7 @@
 ## Open questions
 - **Should arrows, followed one after another, have to lead out?** Today each is true by itself, but two divers who know different ways can leave arrows that face each other, and a blind diver who ignores the notches would swim back and forth. Ruling that out means refusing a true arrow, or replacing one that's out of reach, so it's left as it is.
 - **What is an "unknown shortcut"?** Taken strictly: a passage with no line, and also a line that this diver doesn't know of. A diver knows the lines that were on the survey when the dive began, and those they have followed or laid since.
-- **Does the turnaround warning work in thick silt?** Yes, as a buzz with no figures. It comes from what the diver already knew, so it tells them nothing new about the cave.
+- **Does the turnaround warning work in thick silt?** Yes, as a buzz with no figures. It's all that they get from a slate that they can't read, so they can't notch an arrow until the silt thins.
 - **What becomes of a diver who doesn't return?** They lose that dive's discoveries, and may dive again under the same name.
 - **May an arrow lie, or a line be removed?** No, since one player could then drown the rest.
 

@@ -276,6 +276,9 @@ fn Dive.attach_arrow(self, edit world: World) -> List<Event> {
     arrows_lead_out(world)
   }
 
+  // The notch and the direction are read off the slate.
+  if world.silt.visibility(@at) is :thick { fail Refusal.slate_is_hidden }
+
   // Loose cord doesn't count here, since nobody else could follow it.
   route = routes.way_out(@slate.lines.keys(), @at) else fail Refusal.no_line_out
   first_step = route.last() else fail Refusal.already_at_exit

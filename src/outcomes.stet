@@ -32,6 +32,7 @@ pub type Refusal =
   | reel_is_stowed
   | no_gap
   | too_murky
+  | slate_is_hidden
   | no_line_out
   | already_at_exit
   | already_marked

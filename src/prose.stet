@@ -38,6 +38,7 @@ pub table of_refusal(refusal: Refusal) -> Str {
   :cave_is_full     => "The cave is full of divers. Wait for one to come out."
   :unknown_entrance => "The survey shows no such way in."
   :no_passage       => "There's only rock that way."
+  :slate_is_hidden  => "An arrow has to be true, and you can't read your slate in this silt."
   :no_line_out      => "An arrow has to be true, and you know of no tied line from here to an exit."
   :already_at_exit  => "Nobody needs an arrow here. The way out is straight up."
   :already_marked   => "The arrow that's here shows as short a way out as you know."

@@ -62,5 +62,11 @@ test "an arrow can't be used to read the slate in thick silt" {
   // Bo comes to the Nave the back way, so only his slate knows where its west line goes.
   _ = run(edit state, "Bo", "dive, e, s, s, e, e, fast n", is_lucky: true)
   expect look(state, "Bo").starts_with("== Thick silt ==")
-  expect run(edit state, "Bo", "arrow") fails Refusal(_)
+  expect run(edit state, "Bo", "arrow") fails Refusal.slate_is_hidden
+}
+
+test "in a haze, the slate can still be read for an arrow" {
+  seen = look(after("dive, e, s, bridge e, fast n, s, arrow"))
+  expect seen.starts_with("== The Organ, through a haze ==")
+  expect seen.contains("An arrow on the line points west, notched for 60 m.")
 }
