@@ -207,3 +207,15 @@ test "a player may be silent for longer than a stranger" {
     expect send("ann", "look").starts_with("You're on the bank")
   })
 }
+
+test "a player who keeps connecting gets the dive back, and doesn't keep every connection" {
+  with_server(() => {
+    enter("ann", "dive, e")
+    for i in 0..20 {
+      expect sign_in_on("ann-{i}", "ann").contains("== The Porch ==")
+    }
+
+    expect write_bytes("ann", "", 1s).is_closed()
+    expect send("ann-19", "w, surface").starts_with("You break the surface.")
+  })
+}
