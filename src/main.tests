@@ -1,4 +1,5 @@
 // These tests run the real main on a simulated network, disk and clock.
+import random
 import tasks
 import server/scenarios {
   checkpoint, close, power_loss, send_sigterm, set_disk_fault, start, wait, write_bytes,
@@ -217,5 +218,46 @@ test "a player who keeps connecting gets the dive back, and doesn't keep every c
 
     expect write_bytes("ann", "", 1s).is_closed()
     expect send("ann-19", "w, surface").starts_with("You break the surface.")
+  })
+}
+
+test "however players come and go, just the newest four connections of each name stay open" (
+  seed: u32,
+) {
+  set_time_limit(120s)
+  with_server(() => {
+    var rng = random.new(seed), open = Map<Text, List<Text>>()
+    for step in 0..30 {
+      name = if rng.chance(0.7) { "ann" } else { "bo" }
+      edit theirs = open.get_or_insert(name, [])
+      if not theirs.is_empty() and rng.chance(0.25) {
+        close(theirs.remove(rng.below(theirs.size)))
+        wait(1s)
+        continue
+      }
+
+      expect sign_in_on("{step}", name).contains("Welcome")
+      theirs.push("{step}")
+      if theirs.size > 4 {
+        goodbye = write_bytes(theirs.remove(0), "", 1s)
+        expect goodbye.is_closed() and goodbye.bytes().contains("You've signed in somewhere else")
+      }
+    }
+
+    for connection in open.values().join([]) {
+      expect send(connection, "look").starts_with("You're on the bank")
+    }
+  })
+}
+
+test "when ten connections sign in under one name at once, four stay open" {
+  with_server(() => {
+    enter("ann", "dive")
+    close("ann")
+    simulate(only: [], () => _ = tasks.map_index(10, i => sign_in_on("ann-{i}", "ann")))
+
+    wait(1s)
+    replies = List.filled_by(10, i => send("ann-{i}", "look"))
+    expect replies.count(reply => reply.starts_with("== The Basin ==")) == 4
   })
 }
