@@ -28,7 +28,7 @@
 - A chamber that was only passed through in thick silt isn't discovered. Its passages are.
 - Every 5 seconds the silt drifts, and each diver breathes 3 L, or 15 L in thick silt. That goes on if they hang up, but not while the server is down or can't save.
 - The server holds 100,000 names and 500 dives at once. An address gets 200 sign-ups a day. A name gets 4 commands a second after a burst of 20, and more than that wait their turn. A connection is closed after 30 silent minutes (2 before sign-in), or a line of over 256 bytes.
-- Two connections under one name steer the same diver.
+- Up to four connections under one name steer the same diver. A fifth closes the oldest.
 - An arrow shows the shortest tied line out that its diver knew, so two divers' arrows may disagree, and their notches say which way is shorter. A chamber has one arrow, which only a shorter way replaces.
 - A chamber keeps the lamp of the last diver who was lost there.
 - A diver brings one spare bottle and can carry two. One opens by itself when the tank runs dry.

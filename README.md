@@ -44,4 +44,4 @@ The rest is only tested, including how silt drifts, signing in, and that a confi
 
 ## Where things are
 
-In `src/`, `cave` and `scenery` are the rock, and `world` is what divers have left in it. `dive` and `game` have the moves, which are built on `air`, `cord`, `silt`, `routes`, `slate` and `survey`. `senses` decides what a diver can tell, and `describe`, `prose` and `drawing` put it into words. `session` has all that a player is told. `talk`, `sign_in` and `ticker` are the parts that wait, and `state` is what's saved. `invariants` has what every change is proved to keep true, `action_rules` what every action does, and `blindness` the proof about silt. NOTES.md has the rules in detail.
+In `src/`, `cave` and `scenery` are the rock, and `world` is what divers have left in it. `dive` and `game` have the moves, which are built on `air`, `cord`, `silt`, `routes`, `slate` and `survey`. `senses` decides what a diver can tell, and `describe`, `prose` and `drawing` put it into words. `session` has all that a player is told. `talk`, `sign_in` and `ticker` are the parts that wait, `seats` limits each name's connections, and `state` is what's saved. `invariants` has what every change is proved to keep true, `action_rules` what every action does, and `blindness` the proof about silt. NOTES.md has the rules in detail.

@@ -75,6 +75,7 @@ test "a shutdown doesn't wait for an idle player" {
     send_sigterm()
     expect since.exit_codes() == [0]
     expect checkpoint().at - since.at < 1000
+    expect receive("ann").starts_with("The server is stopping.")
   })
 }
 
@@ -205,7 +206,10 @@ test "a player may be silent for longer than a stranger" {
     _ = sign_in_on("ann", "ann")
     wait(3m)
     expect receive("stranger").starts_with("You've been silent too long.")
-    expect send("ann", "look").starts_with("You're on the bank")
+    expect send("ann", "dive").starts_with("You copy the survey")
+
+    wait(31m)
+    expect receive("ann").starts_with("You've been silent too long.")
   })
 }
 

@@ -9,6 +9,7 @@ import server/rules
 import ./commands { Command }
 import ./game { Move }
 import ./outcomes { Refusal }
+import ./seats { Seat }
 import ./session { Outcome, Session }
 import ./sign_in
 import ./state { database }
@@ -37,6 +38,14 @@ pub fn handle_connection(edit connection: listener.Connection) {
   name = sign_in.identify(edit connection) else return
   connection.idle_timeout = 30m
 
+  seat = Seat(name)
+  tasks.cancel_when(() => converse(edit connection, name), () => seat.wait_until_lost()) catch e {
+    if not seat.is_lost() { fail e }
+    connection.send("You've signed in somewhere else, so this connection is closing.\n")
+  }
+}
+
+fn converse(edit connection: listener.Connection, name: Str) {
   var player = Session(database.state(), name)
   connection.send("Welcome, {name}.\n{player.answer(database.state(), :look)}\n")
   loop {
