@@ -1,4 +1,5 @@
 import ./helpers { after, dive_of, look, run }
+import ./prose
 
 // Returns Ann's cord that's tied, loose and left.
 fn cord_after(script: Str) -> (Int, Int, Int) {
@@ -38,6 +39,15 @@ test "only a gap between two lines can be bridged" {
   expect cord_after("dive, e, s, bridge e") == (25, 0, 95)
   expect cord_after("dive, e, s, tie, e, bridge w") == (25, 0, 95)
   expect after("dive, e, s, bridge {each("w", "n")}") fails Refusal.no_gap
+}
+
+test "a diver with too little cord for a gap isn't told to cut a cord that's stowed" {
+  var state = after("dive, e, s, e, e, s, tie, s, e, n, e, cut, w, s, w, n, n, w")
+  expect dive_of(state).reel.left == 10
+
+  var words = ""
+  _ = run(edit state, "Ann", "bridge w") catch refusal { words = prose.of_refusal(refusal) }
+  expect words.contains("cord") and not words.contains("`cut`")
 }
 
 test "a knot needs cord to tie" {
