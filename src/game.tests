@@ -1,4 +1,5 @@
 import ./helpers { after, dive_of, look, new_state, run }
+import ./prose
 
 test "a swim costs air by the metre, and less if it's fast" {
   expect dive_of(after("dive, e, s")).air.tank == 2400 - 35 * 4
@@ -57,4 +58,32 @@ test "the cave has room for 500 divers" {
   }
 
   expect run(edit state, "Ann", "dive") fails Refusal.cave_is_full
+}
+
+// These end on the bank, and by the gap at the Organ with a full reel and with 10 m on it.
+const places: List<Text> = [
+  "dive, surface",
+  "dive, e, s, e",
+  "dive, e, s, e, e, s, tie, s, e, n, e, cut, w, s, w, n, n, w",
+]
+
+const every_move: List<Text> = ["dive", "surface", "tie", "cut", "arrow", "leave", "take", "refill"]
+  + ["n", "e", "s", "w"].flat_map(way => [way, "bridge {way}"])
+
+test "whatever a refusal tells a diver to type is accepted, unless it's done already" {
+  var state = after(each(places))
+  if state.dives.has("Ann") {
+    _ = run(edit state, "Ann", each("leave", "tie", "fast e, fast w", "fast e, fast w, tie"))
+  }
+
+  refusal = refusal_of(state, each(every_move)) else return
+  for at, part in prose.of_refusal(refusal).split('`').list() {
+    if at % 2 == 1 { expect refusal_of(state, part) is none | some(:already_tied) }
+  }
+}
+
+fn refusal_of(state: State, move: Str) -> Refusal? {
+  var draft = copy state
+  _ = run(edit draft, "Ann", move, is_lucky: true) catch refusal { return refusal }
+  none
 }
