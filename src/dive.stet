@@ -262,6 +262,7 @@ fn Dive.bridge(edit self, edit world: World, direction: Direction) -> List<Event
 
   // If the diver's own cord has just come through the gap, it only needs a knot.
   if @reel.loose.last() == passage { return @cut(edit world) }
+  if passage.metres > @reel.left { fail Refusal.gap_too_wide }
   @reel.tie_on()
   crossing = @swim(edit world, direction, :gentle)
   crossing + @cut(edit world)

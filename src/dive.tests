@@ -50,6 +50,11 @@ test "a diver with too little cord for a gap isn't told to cut a cord that's sto
   expect words.contains("cord") and not words.contains("`cut`")
 }
 
+test "a gap can be bridged with the very last of the cord" {
+  with_25_m_left = "dive, e, s, e, e, tie, e, e, cut, w, w, w, tie, n, cut, s"
+  expect cord_after("{with_25_m_left}, bridge w") == (120, 0, 0)
+}
+
 test "a knot needs cord to tie" {
   expect after("dive, tie, tie") fails Refusal.already_tied
   expect after("dive, cut") fails Refusal.reel_is_stowed

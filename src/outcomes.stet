@@ -31,6 +31,7 @@ pub type Refusal =
   | already_tied
   | reel_is_stowed
   | no_gap
+  | gap_too_wide
   | too_murky
   | slate_is_hidden
   | no_line_out

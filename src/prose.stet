@@ -51,5 +51,6 @@ pub table of_refusal(refusal: Refusal) -> Str {
   :too_little_cord  => "Your cord comes taut short of the next rock, and you pull yourself back. To go on without a line, `cut` it."
   :already_tied     => "Your cord is already tied to this rock."
   :reel_is_stowed   => "Your reel is stowed. Use `tie` to start a line."
+  :gap_too_wide     => "There isn't enough cord on your reel to cross that gap."
   :no_gap           => "A bridge needs a line at each end and none between. Use `tie` to start a new line."
 }
