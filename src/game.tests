@@ -50,6 +50,22 @@ test "a diver who waits out the silt breathes faster meanwhile, and then sees th
   expect dive_of(state).slate.chambers.has(:porch)
 }
 
+test "a crowd that ties cord in one passage adds one line to what every change has to save" {
+  var state = new_state()
+  names = List.filled_by(50, i => "Diver{i}")
+  for name in names {
+    state.divers.insert(name, state.diver("Ann"))
+    _ = run(edit state, name, "dive, e, s, tie, w")
+  }
+
+  for name in names { _ = run(edit state, name, "cut") }
+
+  expect state.world.lines.size == new_state().world.lines.size + 1
+  for name in names {
+    expect look(state, name).contains("cord 95 m left, 25 tied]")
+  }
+}
+
 test "the cave has room for 500 divers" {
   var state = new_state()
   for i in 0..500 {
