@@ -33,7 +33,7 @@ pub spec fn is_fair_change(before: State, after: State) -> Bool {
 }
 
 pub proof fn new_cave_is_sound() {
-  claim is_sound(State {})
+  claim is_sound(State {}) and has_single_lines(World {})
 
   first_line = Passage { from: :basin, to: :porch, metres: 15 }
   prove is_shown_by([first_line], :porch, Arrow { direction: :west, metres: 15 }, World {})
@@ -76,6 +76,11 @@ pub spec fn has_kept_lines(was: World, now: World) -> Bool {
   every passage: Passage {
     if was.has_line_in(passage) { now.has_line_in(passage) }
   }
+}
+
+// Every change copies and saves the whole World, so it has to stay small however many play.
+pub spec fn has_single_lines(world: World) -> Bool {
+  every passage: Passage { world.lines.count(line => line.passage == passage) <= 1 }
 }
 
 // ## Known lines

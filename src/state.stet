@@ -61,6 +61,9 @@ pub State is saved_state.Stored {
 
     proved require if invariants.is_sound(before) { invariants.is_sound(after) }
     proved require if invariants.is_sound(before) { invariants.is_fair_change(before, after) }
+    proved require if invariants.has_single_lines(before.world) {
+      invariants.has_single_lines(after.world)
+    }
   }
 }
 
