@@ -36,7 +36,7 @@ The cave is saved in `data/`, or in the folder that `--data` names. Connect with
 - **Cord.** After every move and tick, the cord that's tied in the cave from a dive, trailing loose and left on its reel adds up to the 120 m brought in. A running reel gives up the length of each bare passage, and takes it back if the diver turns round. When the diver surfaces or is lost, all that the reel gave up is tied in the cave, and that never changes again.
 - **The survey.** A slate begins as a copy of it, and a move adds just the passage that was swum and the chamber that can be seen. No move but surfacing changes the survey, and nor does time. A diver can surface exactly when they're at an exit, and that adds the chambers, passages and lines on their slate, and the cord that they tie off there. It adds nothing else, and removes nothing. They get the credit for just the chambers that are new.
 - **Spare air.** Leaving, taking or opening a bottle neither makes nor loses air, and touches only the bottles at the diver's own rock. No other action under water makes air or moves a bottle. That only one of several divers gets a bottle that they all reach for is only tested.
-- **Tied lines.** No change removes or alters one.
+- **Tied lines.** No change removes or alters one, or adds a second to a passage. Cord that's tied beside a line still counts as laid.
 
 What a return adds to the survey, that nothing else changes it, and that tied lines stay are also checked before each save. That slates show real lines, arrows are true and cord adds up is proved of a new cave, and of every change to one, but nothing checks a data folder that was altered some other way. The proofs take the store's own code on trust, and don't rule out a panic.
 

@@ -111,7 +111,8 @@ spec fn follows(state: State, name: Str, trial: Trial, played: Attempt) -> Bool 
           and view is :ashore(came_back)
           and state.divers.row(name)?.came_back == came_back
       } else {
-        identical(after.dives.row(name), some(trial.dive)) and identical(after.world, trial.world)
+        identical(after.dives.row(name), some(trial.dive))
+          and every rock: Chamber { have_same_things(after.world, trial.world, rock) }
       }
   }
 }

@@ -9,6 +9,8 @@ pub type Metres = Int where 0 <= it <= full_reel
 // A diver's first dive is number 1.
 pub data DiveId { diver: Text, number: Size }
 
+pub DiveId is Ordered
+
 // Cord that runs the length of one passage, and is tied to the rock at both ends.
 pub data Line { passage: Passage, laid_on: DiveId }
 

@@ -36,23 +36,32 @@ pub fn play(edit state: State, name: Str, move: Move, is_lucky: Bool) -> List<Ev
 
   // If the move ends the dive, the cave keeps what the reel gave up. It ends nobody else's.
   claim if succeeds
+      and move is :act(action)
       and is_sound(old state)
       and (old state.dives).row(name) is some(dive)
       and state.dives.row(name) is none {
-    if move is :act(action) {
-      has_left_its_cord(dive.try_out(old state.world, action, is_lucky).dive, state.world)
-    } else {
-      has_left_its_cord(dive, state.world)
-    }
+    has_left_its_cord(dive.try_out(old state.world, action, is_lucky).dive, state)
+  }
+
+  claim if succeeds
+      and move is not :act(_)
+      and is_sound(old state)
+      and (old state.dives).row(name) is some(dive)
+      and state.dives.row(name) is none {
+    has_left_its_cord(dive, state)
   }
 
   claim state.dives.differs_only_at(old state.dives, name)
 
-  match move {
+  line_count = state.world.lines.size
+  events = match move {
     :dive(entrance) => begin_dive(edit state, name, entrance)
     :act(action) => act(edit state, name, action, is_lucky)
     :surface => surface(edit state, name)
   }
+
+  state.set_aside_doubles(line_count)
+  events
 }
 
 pub fn tick(edit state: State) {
@@ -63,6 +72,7 @@ pub fn tick(edit state: State) {
     lost_divers_leave_their_cord(old state, state) and only_divers_lay_cord(old state, state)
   }
 
+  line_count = state.world.lines.size
   state.world.silt.drift()
   for name in state.dives.all().keys() {
     invariant if is_sound(old state) { is_sound(state) }
@@ -75,6 +85,8 @@ pub fn tick(edit state: State) {
     dive.hover(state.world)
     carry_on_or_lose(edit state, name, dive)
   }
+
+  state.set_aside_doubles(line_count)
 }
 
 // A tick would change nothing.
@@ -108,7 +120,7 @@ fn act(edit state: State, name: Str, action: Action, is_lucky: Bool) -> List<Eve
       and is_sound(old state)
       and (old state.dives).row(name) is some(dive)
       and state.dives.row(name) is none {
-    has_left_its_cord(dive.try_out(old state.world, action, is_lucky).dive, state.world)
+    has_left_its_cord(dive.try_out(old state.world, action, is_lucky).dive, state)
   }
 
   claim if succeeds and is_sound(old state) { is_fair_change(old state, state) }
@@ -116,12 +128,16 @@ fn act(edit state: State, name: Str, action: Action, is_lucky: Bool) -> List<Eve
 
   var dive = state.dives.get(name) else fail Refusal.not_diving
   events = dive.act(edit state.world, action, is_lucky)
+  prove if is_sound(old state) { is_sound_with(state, name, dive) }
   carry_on_or_lose(edit state, name, dive)
   events
 }
 
 fn carry_on_or_lose(edit state: State, name: Str, take dive: Dive) {
   claim if is_sound_with(old state, name, old dive) { is_sound(state) }
+  claim if is_sound_with(old state, name, old dive) and state.dives.row(name) is none {
+    has_left_its_cord(old dive, state)
+  }
 
   if not dive.air.is_gone() { return state.dives.put(name, dive) }
   _ = dive.tie_off(edit state.world)  // The dropped reel snags on the rock.

@@ -61,6 +61,7 @@ test "a crowd that ties cord in one passage adds one line to what every change h
   for name in names { _ = run(edit state, name, "cut") }
 
   expect state.world.lines.size == new_state().world.lines.size + 1
+  expect state.doubled_cord.all().values() == List.filled(49, Size(25))
   for name in names {
     expect look(state, name).contains("cord 95 m left, 25 tied]")
   }

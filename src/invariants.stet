@@ -2,7 +2,7 @@
 //
 // None of this runs. `State.rules` has every change prove it.
 import ./cave { Chamber, Passage }
-import ./cord { DiveId, tied_on }
+import ./cord { DiveId, Line, tied_on }
 import ./dive { Dive }
 import ./routes { exact_length, leads_out, never_returns, sets_off }
 import ./state { State }
@@ -20,10 +20,10 @@ pub spec fn is_sound_with(state: State, name: Str, dive: Dive) -> Bool {
     and arrows_lead_out(state.world)
     and dives_start_afresh(state)
     and is_latest(dive.id, name, state)
-    and has_all_its_cord(dive, state.world)
+    and has_all_its_cord(dive, state)
     and every other: Text {
       if other != name and state.dives.row(other) is some(theirs) {
-        is_latest(theirs.id, other, state) and has_all_its_cord(theirs, state.world)
+        is_latest(theirs.id, other, state) and has_all_its_cord(theirs, state)
       }
     }
 }
@@ -33,7 +33,7 @@ pub spec fn is_fair_change(before: State, after: State) -> Bool {
 }
 
 pub proof fn new_cave_is_sound() {
-  claim is_sound(State {}) and has_single_lines(World {})
+  claim is_sound(State {}) and has_single_lines(World {}.lines)
 
   first_line = Passage { from: :basin, to: :porch, metres: 15 }
   prove is_shown_by([first_line], :porch, Arrow { direction: :west, metres: 15 }, World {})
@@ -79,8 +79,8 @@ pub spec fn has_kept_lines(was: World, now: World) -> Bool {
 }
 
 // Every change copies and saves the whole World, so it has to stay small however many play.
-pub spec fn has_single_lines(world: World) -> Bool {
-  every passage: Passage { world.lines.count(line => line.passage == passage) <= 1 }
+pub spec fn has_single_lines(lines: [Line]) -> Bool {
+  every passage: Passage { lines.count(line => line.passage == passage) <= 1 }
 }
 
 // ## Known lines
@@ -151,18 +151,30 @@ pub spec fn is_shown_by(route: [Passage], at: Chamber, arrow: Arrow, world: Worl
 
 // ## Cord
 
+// All that one dive has tied, whether as lines of its own or beside earlier ones.
+pub spec fn cord_in_cave(id: DiveId, state: State) -> Int {
+  tied_on(id, state.world.lines) + (state.doubled_cord.row(id) else 0)
+}
+
+// The same passages have lines, and each dive has tied as much.
+pub spec fn has_same_cord(was: State, now: State) -> Bool {
+  (every passage: Passage {
+    now.world.has_line_in(passage) == was.world.has_line_in(passage)
+  }) and every id: DiveId { cord_in_cave(id, now) == cord_in_cave(id, was) }
+}
+
 // For each dive, the cord that's tied in the cave, trailing loose and left on the reel comes to the
 // 120 m brought in.
 pub spec fn cord_adds_up(state: State) -> Bool {
   dives_start_afresh(state) and every name: Text {
     if state.dives.row(name) is some(dive) {
-      is_latest(dive.id, name, state) and has_all_its_cord(dive, state.world)
+      is_latest(dive.id, name, state) and has_all_its_cord(dive, state)
     }
   }
 }
 
-pub spec fn has_all_its_cord(dive: Dive, world: World) -> Bool {
-  tied_on(dive.id, world.lines) + dive.reel.loose.sum(passage => passage.metres) + dive.reel.left
+pub spec fn has_all_its_cord(dive: Dive, state: State) -> Bool {
+  cord_in_cave(dive.id, state) + dive.reel.loose.sum(passage => passage.metres) + dive.reel.left
     == 120
 }
 
@@ -177,9 +189,7 @@ pub spec fn dives_start_afresh(state: State) -> Bool {
     if is_first_explorer(name) { state.divers.row(name) is none }
   })
     and every id: DiveId {
-      if not (is_first_explorer(id.diver) or has_begun(id, state)) {
-        tied_on(id, state.world.lines) == 0
-      }
+      if not (is_first_explorer(id.diver) or has_begun(id, state)) { cord_in_cave(id, state) == 0 }
     }
 }
 
@@ -188,14 +198,14 @@ pub spec fn has_begun(id: DiveId, state: State) -> Bool {
 }
 
 // The dive has ended as `last`, and all the cord that isn't on its reel is tied in the cave.
-pub spec fn has_left_its_cord(last: Dive, world: World) -> Bool {
-  tied_on(last.id, world.lines) + last.reel.left == 120
+pub spec fn has_left_its_cord(last: Dive, state: State) -> Bool {
+  cord_in_cave(last.id, state) + last.reel.left == 120
 }
 
 pub spec fn lost_divers_leave_their_cord(before: State, after: State) -> Bool {
   every name: Text {
     if before.dives.row(name) is some(dive) and after.dives.row(name) is none {
-      has_left_its_cord(dive, after.world)
+      has_left_its_cord(dive, after)
     }
   }
 }
@@ -203,8 +213,6 @@ pub spec fn lost_divers_leave_their_cord(before: State, after: State) -> Bool {
 // Once a dive is over, its cord in the cave never changes.
 pub spec fn only_divers_lay_cord(before: State, after: State) -> Bool {
   every id: DiveId {
-    if before.dives.row(id.diver)?.id != id {
-      tied_on(id, after.world.lines) == tied_on(id, before.world.lines)
-    }
+    if before.dives.row(id.diver)?.id != id { cord_in_cave(id, after) == cord_in_cave(id, before) }
   }
 }

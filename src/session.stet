@@ -2,6 +2,7 @@
 part blindness
 
 import unicode/wrapping
+import ./cave { Chamber }
 import ./commands { Question }
 import ./describe
 import ./dive { Action, Dive, Trial }

@@ -2,6 +2,7 @@
 import server/saved_state
 import server/store
 import ./cave { Chamber }
+import ./cord { DiveId }
 import ./dive { Dive }
 import ./invariants
 import ./survey { Chart, Survey }
@@ -22,12 +23,13 @@ pub DiveIndexes is store.Indexes<Text, Dive> {
   fn add_keys(edit self, _name: Text, dive: Dive) { @chamber.add(Int(dive.at)) }
 }
 
-// Both tables go by the diver's name. A dive has a row only while the diver is in the water.
+// Divers and dives go by the diver's name. A dive has a row only while the diver is in the water.
 pub data State {
   world: World = World {},
   survey: Survey = Survey(),
   divers: store.Table<Text, Diver> = store.Table(max_rows: max_divers),
   dives: store.Table<Text, Dive, store.InMemory, DiveIndexes> = store.Table(),
+  doubled_cord: store.Table<DiveId, Size> = store.Table(),  // metres tied beside an earlier line
 }
 
 pub State is store.Tables
@@ -40,6 +42,35 @@ pub fn State.diver(self, name: Str) -> Diver {
 
 pub fn State.divers_at(self, chamber: Chamber) -> Int {
   @dives.count_by(it => it.chamber, Int(chamber))
+}
+
+// Divers who trail cord through a passage at the same time may all tie it. Only the first line
+// matters to anyone, so the others are counted apart from the World, which every change saves
+// whole. The first `old_count` lines have been through this already.
+pub fn State.set_aside_doubles(edit self, old_count: Size) {
+  require old_count <= @world.lines.size
+
+  claim invariants.has_same_cord(old self, self)
+  claim if invariants.is_sound(old self) { invariants.is_sound(self) }
+  claim @world.lines[..old_count] == (old @world.lines)[..old_count]
+  claim if invariants.has_single_lines((old @world.lines)[..old_count]) {
+    invariants.has_single_lines(@world.lines)
+  }
+
+  new_lines = @world.lines.split_off(old_count)
+  for at, line in new_lines {
+    invariant every id: DiveId {
+      invariants.cord_in_cave(id, self) + cord.tied_on(id, new_lines[at..])
+        == invariants.cord_in_cave(id, old self)
+    }
+
+    if @world.has_line_in(line.passage) {
+      metres = @doubled_cord.get(line.laid_on) else 0
+      @doubled_cord.put(line.laid_on, metres + line.passage.metres)
+    } else {
+      @world.lines.push(line)
+    }
+  }
 }
 
 pub State is saved_state.Stored {
@@ -61,8 +92,8 @@ pub State is saved_state.Stored {
 
     proved require if invariants.is_sound(before) { invariants.is_sound(after) }
     proved require if invariants.is_sound(before) { invariants.is_fair_change(before, after) }
-    proved require if invariants.has_single_lines(before.world) {
-      invariants.has_single_lines(after.world)
+    proved require if invariants.has_single_lines(before.world.lines) {
+      invariants.has_single_lines(after.world.lines)
     }
   }
 }

@@ -53,10 +53,12 @@ fn check_first_step(take dive: Dive, take world: World) {
 
 fn check_cord_slates_and_arrows(state: State) {
   real_lines = Set.of(state.world.lines.map(line => line.passage))
+  expect real_lines.size == state.world.lines.size
   for dive in state.dives.all().values() {
     in_cave = state.world.lines.filter(line => line.laid_on == dive.id).map(line => line.passage)
       + dive.reel.loose
-    expect in_cave.sum(passage => passage.metres) + dive.reel.left == 120
+    doubled = state.doubled_cord.get(dive.id) else 0
+    expect in_cave.sum(passage => passage.metres) + doubled + dive.reel.left == 120
 
     expect real_lines.has_all(dive.slate.lines)
     expect dive.reading().way_out?.metres
