@@ -80,11 +80,18 @@ test "an arrow is replaced only by one for a shorter way" {
   expect state.world.arrows.get(:cloister) == Arrow { direction: :west, metres: 75 }
 }
 
-// NOTES.md has a question about this.
-test "two true arrows can face each other, and then the lower notch shows the shorter way" {
+test "two divers who know different ways out can't leave arrows that face each other" {
   var state = after("dive, e, s, bridge e, e, s, arrow")
-  _ = run(edit state, "Bo", "dive, e, s, tie, s, e, e, cut, n, arrow", is_lucky: true)
+  _ = run(edit state, "Bo", "dive, e, s, tie, s, e, e, cut, n", is_lucky: true)
   expect state.world.arrows.get(:cloister) == Arrow { direction: :north, metres: 115 }
+
+  // Bo's way out of the Nave is south, by the Cloister.
+  var draft = copy state
+  expect run(edit draft, "Bo", "arrow") fails Refusal(_)
+
+  // He can mark it once he has turned Ann's arrow to his shorter way.
+  _ = run(edit state, "Bo", "s, arrow, n, arrow")
+  expect state.world.arrows.get(:cloister) == Arrow { direction: :west, metres: 75 }
   expect state.world.arrows.get(:nave) == Arrow { direction: :south, metres: 100 }
 }
 
