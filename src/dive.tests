@@ -1,3 +1,4 @@
+import random
 import ./helpers { after, dive_of, look, run }
 import ./prose
 
@@ -93,6 +94,46 @@ test "two divers who know different ways out can't leave arrows that face each o
   _ = run(edit state, "Bo", "s, arrow, n, arrow")
   expect state.world.arrows.get(:cloister) == Arrow { direction: :west, metres: 75 }
   expect state.world.arrows.get(:nave) == Arrow { direction: :south, metres: 100 }
+}
+
+// Where a diver stops who goes wherever the arrows point, or none if they come round again.
+fn end_of_arrows(world: World, at: Chamber, visited: List<Chamber> = []) -> Chamber? {
+  arrow = world.arrows.get(at) else return at
+  if visited.has(at) { return none }
+  passage = at.passage(arrow.direction) else panic("an arrow points at rock")
+  end_of_arrows(world, passage.far_end(at), visited + [at])
+}
+
+fn try_arrow(edit world: World, at: Chamber, known: [Passage]) {
+  var dive = Dive {
+    id: DiveId { diver: "Ann", number: 1 },
+    at,
+    slate: Chart { lines: Set.of(known) },
+  }
+
+  _ = dive.act(edit world, :attach_arrow, is_lucky: false) catch _ { return }
+}
+
+test "whatever lines divers know, arrows never lead in a circle, and all can still be put right" (
+  seed: u32,
+) {
+  laid_on = DiveId { diver: "Bo", number: 1 }
+  var world = World { lines: cave.passages.map(passage => cord.Line { passage, laid_on }) }
+  var rng = random.new(seed)
+  for _ in 0..60 {
+    at = Chamber.all[rng.below(Chamber.all.size)]
+    try_arrow(edit world, at, cave.passages.filter(_ => rng.chance(0.85)))
+    expect Chamber.all.all(start => end_of_arrows(world, start) is not none)
+  }
+
+  // A diver who knows every line marks the whole cave, from the exits inward.
+  distances =
+    Map.of(Chamber.all, at => (at, routes.length(routes.way_out(cave.passages, at) else [])))
+  for at in Chamber.all.sorted_by(at => distances[at]) {
+    try_arrow(edit world, at, cave.passages)
+    expect at.is_exit() or world.arrows[at].metres == distances[at]
+    expect end_of_arrows(world, at)?.is_exit() == true
+  }
 }
 
 test "air that one diver leaves, a later one can breathe" {
