@@ -1,7 +1,7 @@
 # Notes
 
 ## Open questions
-- **Should arrows, followed one after another, have to lead out?** Today each is true by itself, but two divers who know different ways can leave arrows that face each other, and a blind diver who ignores the notches would swim back and forth. Ruling that out means refusing a true arrow, or replacing one that's out of reach, so it's left as it is.
+- **May a true arrow be refused?** Yes, if the arrows beyond it would lead back to it, since a blind diver who followed them would swim in a circle until they drowned. Its diver has to put those right first, from the exit inward, which takes knowing a shorter way from there. The alternatives are to allow the circle, or to change arrows that are out of reach.
 - **What is an "unknown shortcut"?** Taken strictly: a passage with no line, and also a line that this diver doesn't know of. A diver knows the lines that were on the survey when the dive began, and those they have followed or laid since.
 - **Does the turnaround warning work in thick silt?** Yes, as a buzz with no figures. It's all that they get from a slate that they can't read, so they can't notch an arrow until the silt thins.
 - **What becomes of a diver who doesn't return?** They lose that dive's discoveries, and may dive again under the same name.
@@ -13,7 +13,7 @@
 3. The cord I've laid plus the cord left on my reel is the cord I brought in.
 4. My discoveries reach the shared survey if I return, and only then. The survey gains nothing else, and loses nothing.
 5. A line that I've tied is there for everyone who comes later.
-6. An arrow points along line that reaches an exit without coming back past it.
+6. An arrow points along line that reaches an exit without coming back past it, and arrows never lead in a circle.
 7. A bottle of spare air goes to one diver only, and handling it makes no air.
 
 ## Other rules
@@ -30,7 +30,7 @@
 - Every 5 seconds the silt drifts, and each diver breathes 3 L, or 15 L in thick silt. That goes on if they hang up, but not while the server is down or can't save.
 - The server holds 100,000 names and 500 dives at once. An address gets 200 sign-ups a day. A name gets 4 commands a second after a burst of 20, and more than that wait their turn. A connection is closed after 30 silent minutes (2 before sign-in), or a line of over 256 bytes.
 - Up to four connections under one name steer the same diver. A fifth closes the oldest.
-- An arrow shows the shortest tied line out that its diver knew, so two divers' arrows may disagree, and their notches say which way is shorter. A chamber has one arrow, which only a shorter way replaces.
+- An arrow shows the shortest tied line out that its diver knew, so two divers' arrows may show different ways. A chamber has one arrow, which only a shorter way replaces.
 - A chamber keeps the lamp of the last diver who was lost there.
 - A diver brings one spare bottle and can carry two. One opens by itself when the tank runs dry.
 - The slate says to turn when the tank is down to 6 L for each metre of line out, plus 500 L. Spares don't count. With no known line out, it says so and gives no estimate.

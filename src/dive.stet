@@ -288,6 +288,7 @@ fn Dive.attach_arrow(self, edit world: World) -> List<Event> {
     fail Refusal.already_marked
   }
 
+  if world.arrows_lead(first_step.far_end(@at), @at) { fail Refusal.arrows_would_circle }
   world.arrows[@at] = arrow
   prove if lies_in_passages(old world) and knows_real_lines(self, old world) {
     is_shown_by(route, @at, arrow, world)

@@ -88,7 +88,7 @@ test "two divers who know different ways out can't leave arrows that face each o
 
   // Bo's way out of the Nave is south, by the Cloister.
   var draft = copy state
-  expect run(edit draft, "Bo", "arrow") fails Refusal(_)
+  expect run(edit draft, "Bo", "arrow") fails Refusal.arrows_would_circle
 
   // He can mark it once he has turned Ann's arrow to his shorter way.
   _ = run(edit state, "Bo", "s, arrow, n, arrow")

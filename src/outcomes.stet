@@ -37,6 +37,7 @@ pub type Refusal =
   | no_line_out
   | already_at_exit
   | already_marked
+  | arrows_would_circle
   | no_spare
   | tank_too_full
   | no_bottle_here

@@ -33,24 +33,25 @@ fn of_discoveries(found: Discoveries) -> Text {
 }
 
 pub table of_refusal(refusal: Refusal) -> Str {
-  :not_diving       => "You're on dry land. Type `dive` to go in."
-  :already_diving   => "You're already under water."
-  :cave_is_full     => "The cave is full of divers. Wait for one to come out."
-  :unknown_entrance => "The survey shows no such way in."
-  :no_passage       => "There's only rock that way."
-  :slate_is_hidden  => "An arrow has to be true, and you can't read your slate in this silt."
-  :no_line_out      => "An arrow has to be true, and you know of no tied line from here to an exit."
-  :already_at_exit  => "Nobody needs an arrow here. The way out is straight up."
-  :already_marked   => "The arrow that's here shows as short a way out as you know."
-  :no_spare         => "You have no spare bottle."
-  :tank_too_full    => "Your tank hasn't room for a whole bottle yet."
-  :no_bottle_here   => "You feel all round the rock. There's no bottle."
-  :harness_is_full  => "You already have a bottle under each arm."
-  :too_murky        => "You need clear water to see across a gap. You can still `tie` on and swim."
-  :no_sky           => "There's rock overhead. You can only surface at an exit."
-  :too_little_cord  => "Your cord comes taut short of the next rock, and you pull yourself back. To go on without a line, `cut` it."
-  :already_tied     => "Your cord is already tied to this rock."
-  :reel_is_stowed   => "Your reel is stowed. Use `tie` to start a line."
-  :gap_too_wide     => "There isn't enough cord on your reel to cross that gap."
-  :no_gap           => "A bridge needs a line at each end and none between. Use `tie` to start a new line."
+  :not_diving          => "You're on dry land. Type `dive` to go in."
+  :already_diving      => "You're already under water."
+  :cave_is_full        => "The cave is full of divers. Wait for one to come out."
+  :unknown_entrance    => "The survey shows no such way in."
+  :no_passage          => "There's only rock that way."
+  :slate_is_hidden     => "An arrow has to be true, and you can't read your slate in this silt."
+  :no_line_out         => "An arrow has to be true, and you know of no tied line from here to an exit."
+  :already_at_exit     => "Nobody needs an arrow here. The way out is straight up."
+  :already_marked      => "The arrow that's here shows as short a way out as you know."
+  :arrows_would_circle => "The arrows further along your way out would send a diver back here. Put those right first."
+  :no_spare            => "You have no spare bottle."
+  :tank_too_full       => "Your tank hasn't room for a whole bottle yet."
+  :no_bottle_here      => "You feel all round the rock. There's no bottle."
+  :harness_is_full     => "You already have a bottle under each arm."
+  :too_murky           => "You need clear water to see across a gap. You can still `tie` on and swim."
+  :no_sky              => "There's rock overhead. You can only surface at an exit."
+  :too_little_cord     => "Your cord comes taut short of the next rock, and you pull yourself back. To go on without a line, `cut` it."
+  :already_tied        => "Your cord is already tied to this rock."
+  :reel_is_stowed      => "Your reel is stowed. Use `tie` to start a line."
+  :gap_too_wide        => "There isn't enough cord on your reel to cross that gap."
+  :no_gap              => "A bridge needs a line at each end and none between. Use `tie` to start a new line."
 }

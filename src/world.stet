@@ -52,3 +52,16 @@ pub spec fn World.bottles_at(self, chamber: Chamber) -> Int { @bottles.get(chamb
 pub fn World.is_gap(self, passage: Passage) -> Bool {
   not @has_line_in(passage) and @has_line_at(passage.from) and @has_line_at(passage.to)
 }
+
+// A diver who sets off from `start`, and goes wherever the arrows point, comes to `goal`.
+pub fn World.arrows_lead(self, start: Chamber, goal: Chamber) -> Bool {
+  var at = start
+  for _ in Chamber.all {  // Any longer, and they'd be going round again.
+    if at == goal { return true }
+    arrow = @arrows.get(at) else return false
+    passage = at.passage(arrow.direction) else panic("an arrow points along a passage")
+    at = passage.far_end(at)
+  }
+
+  false
+}
