@@ -2,6 +2,8 @@
 
 ## Open questions
 - **May a true arrow be refused?** Yes, if the arrows beyond it would lead back to it, since a blind diver who followed them would swim in a circle until they drowned. Its diver has to put those right first, from the exit inward, which takes knowing a shorter way from there. The alternatives are to allow the circle, or to change arrows that are out of reach.
+- **May one address fill the cave?** Today it can. Three days of its sign-ups are enough for all 500 dives, and an idle dive lasts about 90 minutes. A limit on dives for each address would stop that, but would also hold back a club that shares one.
+- **Is an exit discovered by climbing out of it in thick silt?** No, since it wasn't seen, so nobody can begin a dive there yet. The alternative is to add it to the slate as its diver surfaces.
 - **What is an "unknown shortcut"?** Taken strictly: a passage with no line, and also a line that this diver doesn't know of. A diver knows the lines that were on the survey when the dive began, and those they have followed or laid since.
 - **Does the turnaround warning work in thick silt?** Yes, as a buzz with no figures. It's all that they get from a slate that they can't read, so they can't notch an arrow until the silt thins.
 - **What becomes of a diver who doesn't return?** They lose that dive's discoveries, and may dive again under the same name.
@@ -28,7 +30,7 @@
 - In thick silt, a diver with no line that way finds an opening one time in three. A miss costs 40 L, and reads the same as a wall.
 - A chamber that was only passed through in thick silt isn't discovered. Its passages are.
 - Every 5 seconds the silt drifts, and each diver breathes 3 L, or 15 L in thick silt. That goes on if they hang up, but not while the server is down or can't save.
-- The server holds 100,000 names and 500 dives at once. An address gets 200 sign-ups a day. A name gets 4 commands a second after a burst of 20, and more than that wait their turn. A connection is closed after 30 silent minutes (2 before sign-in), or a line of over 256 bytes.
+- The server holds 100,000 names and 500 dives at once. An address gets 200 tries at signing up a day, counting those with a weak password. A name gets 4 commands a second after a burst of 20, and more than that wait their turn. A connection is closed after 30 silent minutes (2 before sign-in), or a line of over 256 bytes.
 - Up to four connections under one name steer the same diver. A fifth closes the oldest.
 - An arrow shows the shortest tied line out that its diver knew, so two divers' arrows may show different ways. A chamber has one arrow, which only a shorter way replaces.
 - A chamber keeps the lamp of the last diver who was lost there.

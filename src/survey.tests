@@ -33,3 +33,11 @@ test "a dive can start at any exit that's on the survey" {
   expect after("dive, e, w, surface, dive porch") fails Refusal.unknown_entrance
   expect dive_of(after("dive, e, s, e, e, e, e, n, e, surface, dive well")).at == :well
 }
+
+// NOTES.md has a question about this.
+test "an exit that's only felt isn't discovered, even by a diver who climbs out of it" {
+  var state = after("dive, e, s, e, e, e, e, n")
+  state.world.silt.levels[:well] = 300
+  _ = run(edit state, "Ann", "e, surface")
+  expect run(edit state, "Ann", "dive well") fails Refusal.unknown_entrance
+}
