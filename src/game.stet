@@ -24,7 +24,20 @@ pub fn play(edit state: State, name: Str, move: Move, is_lucky: Bool) -> List<Ev
     succeeds == ((old state.dives).row(name) is some(dive) and dive.at.is_exit())
   }
 
-  // A diver who returns adds their chambers, passages and lines, and nothing else.
+  // Wherever a diver has climbed out is on the survey, and a dive can begin at any exit that is.
+  claim if move is :surface and succeeds and (old state.dives).row(name) is some(dive) {
+    state.survey.chart.chambers.has(dive.at)
+  }
+
+  claim if move is :dive(entrance) {
+    succeeds
+      == ((old state.dives).row(name) is none
+        and (old state.dives).size() < 500
+        and entrance.is_exit()
+        and (old state.survey.chart.chambers).has(entrance))
+  }
+
+  // A diver who returns adds their chambers, passages and lines, their exit, and nothing else.
   claim if move is :surface and succeeds { is_surveyed_return(old state, state, name) }
   claim if succeeds and is_sound(old state) { is_sound(state) }
   claim if succeeds and is_sound(old state) { is_fair_change(old state, state) }
@@ -155,7 +168,7 @@ fn surface(edit state: State, name: Str) -> List<Event> {
   discoveries = state.survey.lacks(dive.slate)
   state.survey.add(dive.slate, name)
   prove every chamber: Chamber {
-    is_credited(old state.survey, state.survey, name, dive.slate, chamber)
+    is_credited(old state.survey, state.survey, name, dive, chamber)
   }
 
   var diver = state.diver(name)

@@ -5,7 +5,7 @@ import ./cave { Chamber }
 import ./cord { DiveId }
 import ./dive { Dive }
 import ./invariants
-import ./survey { Chart, Survey }
+import ./survey { Survey }
 import ./world { World }
 
 pub const max_divers = 100_000
@@ -122,16 +122,18 @@ pub fn is_surveyed_return(before: State, after: State, name: Str) -> Bool {
     and gains_just(before.survey, after.survey, name, dive)
 }
 
-// The loose cord counts, since it's tied off as its diver surfaces.
+// They bring their slate, the exit that they climb out of, and the loose cord that they tie off
+// there.
 fn gains_just(was: Survey, now: Survey, name: Str, dive: Dive) -> Bool {
-  has_just(now.chart.chambers, was.chart.chambers, dive.slate.chambers, [])
+  has_just(now.chart.chambers, was.chart.chambers, dive.slate.chambers, [dive.at])
     and has_just(now.chart.passages, was.chart.passages, dive.slate.passages, [])
     and has_just(now.chart.lines, was.chart.lines, dive.slate.lines, dive.reel.loose)
-    and Chamber.all.all(chamber => is_credited(was, now, name, dive.slate, chamber))
+    and Chamber.all.all(chamber => is_credited(was, now, name, dive, chamber))
 }
 
-pub fn is_credited(was: Survey, now: Survey, name: Str, slate: Chart, chamber: Chamber) -> Bool {
-  is_new = slate.chambers.has(chamber) and not was.chart.chambers.has(chamber)
+pub fn is_credited(was: Survey, now: Survey, name: Str, dive: Dive, chamber: Chamber) -> Bool {
+  is_brought = dive.slate.chambers.has(chamber) or chamber == dive.at
+  is_new = is_brought and not was.chart.chambers.has(chamber)
   if is_new { return now.finders.get(chamber) == name }
   now.finders.get(chamber) == was.finders.get(chamber)
 }
