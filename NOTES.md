@@ -3,17 +3,16 @@
 ## Open questions
 - **May a true arrow be refused?** Yes, if the arrows beyond it would lead back to it, since a blind diver who followed them would swim in a circle until they drowned. Its diver has to put those right first, from the exit inward, which takes knowing a shorter way from there. The alternatives are to allow the circle, or to change arrows that are out of reach.
 - **May one address fill the cave?** Today it can. Three days of its sign-ups are enough for all 500 dives, and an idle dive lasts about 90 minutes. A limit on dives for each address would stop that, but would also hold back a club that shares one.
-- **Is an exit discovered by climbing out of it in thick silt?** No, since it wasn't seen, so nobody can begin a dive there yet. The alternative is to add it to the slate as its diver surfaces.
 - **What is an "unknown shortcut"?** Taken strictly: a passage with no line, and also a line that this diver doesn't know of. A diver knows the lines that were on the survey when the dive began, and those they have followed or laid since.
 - **Does the turnaround warning work in thick silt?** Yes, as a buzz with no figures. It's all that they get from a slate that they can't read, so they can't notch an arrow until the silt thins.
 - **What becomes of a diver who doesn't return?** They lose that dive's discoveries, and may dive again under the same name.
 - **May an arrow lie, or a line be removed?** No, since one player could then drown the rest.
 
 ## Rules that must always hold
-1. In thick silt, I learn only what is within reach.
+1. Until I surface, in thick silt I learn only what is within reach.
 2. My turnaround warning goes by the length of connected line back to an exit, and never counts on a shortcut that I don't know.
 3. The cord I've laid plus the cord left on my reel is the cord I brought in.
-4. My discoveries reach the shared survey if I return, and only then. The survey gains nothing else, and loses nothing.
+4. When I return, and only then, the survey gains what's on my slate and the exit that I climbed out of. It gains nothing else, and loses nothing.
 5. A line that I've tied is there for everyone who comes later.
 6. An arrow points along line that reaches an exit without coming back past it, and arrows never lead in a circle.
 7. A bottle of spare air goes to one diver only, and handling it makes no air.
@@ -28,7 +27,7 @@
 - A fast swim raises silt at both ends of its passage, and so does a squeeze at any pace, though less. Mud gives the most, then sand, then rock.
 - In a haze, a diver sees the chamber but not along its passages, and can't `bridge`.
 - In thick silt, a diver with no line that way finds an opening one time in three. A miss costs 40 L, and reads the same as a wall.
-- A chamber that was only passed through in thick silt isn't discovered. Its passages are.
+- A chamber that was only felt in thick silt isn't discovered, unless it's the exit where the diver surfaces. The passages that they swam are.
 - Every 5 seconds the silt drifts, and each diver breathes 3 L, or 15 L in thick silt. That goes on if they hang up, but not while the server is down or can't save.
 - The server holds 100,000 names and 500 dives at once. An address gets 200 tries at signing up a day, counting those with a weak password. A name gets 4 commands a second after a burst of 20, and more than that wait their turn. A connection is closed after 30 silent minutes (2 before sign-in), or a line of over 256 bytes.
 - Up to four connections under one name steer the same diver. A fifth closes the oldest.

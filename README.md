@@ -34,7 +34,7 @@ The cave is saved in `data/`, or in the folder that `--data` names. Connect with
 - **The slate.** A diver knows the lines that were on the survey when the dive began, and learns of another only by swimming its passage. Each of them is really there. Along those lines and the diver's own loose cord, the slate measures the shortest connected way to an exit, shows the direction in which that way begins, and warns by its length and the air in the tank. A diver on a line who hasn't been warned has the air to swim one more passage, come back and get out, apart from what they spend waiting or groping. That the warning then reaches the player, and its wording, are only tested.
 - **Arrows.** Every arrow points along tied line that reaches an exit without coming back past it, and its notch is the length of that way. A diver can follow a tied line however thick the silt. That's about one arrow. The next may show another way, and it's only tested that they never lead in a circle.
 - **Cord.** After every move and tick, the cord that's tied in the cave from a dive, trailing loose and left on its reel adds up to the 120 m brought in. A running reel gives up the length of each bare passage, and takes it back if the diver turns round. When the diver surfaces or is lost, all that the reel gave up is tied in the cave, and that never changes again. The figures that a player is shown are only tested.
-- **The survey.** A slate begins as a copy of it, and a move adds just the passage that was swum and the chamber that can be seen. No move but surfacing changes the survey, and nor does time. A diver can surface exactly when they're at an exit, and that adds the chambers, passages and lines on their slate, and the cord that they tie off there. It adds nothing else, and removes nothing. They get the credit for just the chambers that are new.
+- **The survey.** A slate begins as a copy of it, and a move adds just the passage that was swum and the chamber that can be seen. No move but surfacing changes the survey, and nor does time. A diver can surface exactly when they're at an exit, and that adds the chambers, passages and lines on their slate, that exit however thick the silt, and the cord that they tie off there. It adds nothing else, and removes nothing. They get the credit for just the chambers that are new. A dive can begin at any exit that's on the survey, and nowhere else.
 - **Spare air.** Leaving, taking or opening a bottle neither makes nor loses air, and touches only the bottles at the diver's own rock. No other action under water makes air or moves a bottle. That only one of several divers gets a bottle that they all reach for is only tested.
 - **Tied lines.** No change removes or alters one, or adds a second to a passage. Cord that's tied beside a line still counts as laid.
 

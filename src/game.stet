@@ -7,7 +7,7 @@ import ./invariants {
   only_divers_lay_cord, is_sound, is_sound_with,
 }
 import ./outcomes { Event, Refusal }
-import ./state { is_credited, is_surveyed_return, State }
+import ./state { gains_just, is_credited, is_surveyed_return, State }
 
 pub const tick_length = 5s
 
@@ -164,12 +164,16 @@ fn surface(edit state: State, name: Str) -> List<Event> {
 
   var dive = state.dives.get(name) else fail Refusal.not_diving
   if not dive.at.is_exit() { fail Refusal.no_sky }
+  spec under_water = dive
   last_knot = dive.tie_off(edit state.world)
+  dive.slate.chambers.add(dive.at)  // No silt hides an exit from above.
   discoveries = state.survey.lacks(dive.slate)
   state.survey.add(dive.slate, name)
   prove every chamber: Chamber {
-    is_credited(old state.survey, state.survey, name, dive, chamber)
+    is_credited(old state.survey, state.survey, name, under_water, chamber)
   }
+
+  prove gains_just(old state.survey, state.survey, name, under_water)
 
   var diver = state.diver(name)
   diver.returns += 1

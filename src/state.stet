@@ -124,7 +124,7 @@ pub fn is_surveyed_return(before: State, after: State, name: Str) -> Bool {
 
 // They bring their slate, the exit that they climb out of, and the loose cord that they tie off
 // there.
-fn gains_just(was: Survey, now: Survey, name: Str, dive: Dive) -> Bool {
+pub fn gains_just(was: Survey, now: Survey, name: Str, dive: Dive) -> Bool {
   has_just(now.chart.chambers, was.chart.chambers, dive.slate.chambers, [dive.at])
     and has_just(now.chart.passages, was.chart.passages, dive.slate.passages, [])
     and has_just(now.chart.lines, was.chart.lines, dive.slate.lines, dive.reel.loose)
