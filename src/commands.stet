@@ -1,4 +1,5 @@
 // Reads what a player types.
+import ./addresses { Address }
 import ./air { Pace }
 import ./cave { Chamber, Direction }
 import ./game { Move }
@@ -25,15 +26,15 @@ pub const help = """
   look, help, quit
   """
 
-pub fn parse(line: [u8]) -> Command? {
+pub fn parse(line: [u8], sender: Address) -> Command? {
   text = (try line.utf8()).lower_ascii()
   match text.words().list() {
     [] | ["look" | "l" | "feel"] => :ask(:look)
     ["help" | "?"] => :ask(:help)
     ["quit"] => :ask(:quit)
     ["map" | "survey"] => :ask(:map)
-    ["dive"] => :play(:dive(:basin))
-    ["dive", word] => :play(:dive(try Chamber.from_name(word)))
+    ["dive"] => :play(:dive(:basin, sender))
+    ["dive", word] => :play(:dive(try Chamber.from_name(word), sender))
     ["surface" | "up"] => :play(:surface)
     ["tie"] => :play(:act(:tie))
     ["cut"] => :play(:act(:cut))
@@ -56,6 +57,10 @@ fn parse_direction(word: Str) -> Direction? {
   Direction.all.first_where(direction => word == direction.name or word == direction.name[..1])
 }
 
-expect parse(each("n", " North ", "swim n", "follow north")) == :play(:act(:swim(:north, :gentle)))
-expect parse(each("fast w", "west fast", "SWIM W FAST")) == :play(:act(:swim(:west, :fast)))
-expect parse(each("fast", "swim", "swim sideways", "n n")) is none
+expect parse(each("n", " North ", "swim n", "follow north"), Address(none))
+  == :play(:act(:swim(:north, :gentle)))
+
+expect parse(each("fast w", "west fast", "SWIM W FAST"), Address(none))
+  == :play(:act(:swim(:west, :fast)))
+
+expect parse(each("fast", "swim", "swim sideways", "n n"), Address(none)) is none

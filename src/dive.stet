@@ -1,6 +1,7 @@
 // One diver in the water, and what they can do there.
 part action_rules
 
+import ./addresses { Address }
 import ./air { Air, Pace }
 import ./cave { Chamber, Direction, Passage }
 import ./cord { DiveId, has_gained, Reel }
@@ -24,6 +25,7 @@ pub data Dive {
   slate: Chart,  // the survey as it was when the dive began, and all that the diver has found since
   air: Air = Air {},
   reel: Reel = Reel(),
+  address: Address? = none,  // where its `dive` came from, unless an older build began it
 }
 
 pub type Action =

@@ -1,4 +1,5 @@
 // How dives begin, go on and end. Nothing here waits or reads a port.
+import ./addresses { Address }
 import ./cave { Chamber }
 import ./cord { DiveId }
 import ./dive { Action, Dive }
@@ -14,7 +15,7 @@ pub const tick_length = 5s
 // Every tick saves every dive, so there has to be a limit.
 const max_dives = 500
 
-pub type Move = dive(Chamber) | act(Action) | surface
+pub type Move = dive(entrance: Chamber, sender: Address) | act(Action) | surface
 
 // If this fails, discard the state, as a change to the store does.
 pub fn play(edit state: State, name: Str, move: Move, is_lucky: Bool) -> List<Event> {
@@ -29,7 +30,7 @@ pub fn play(edit state: State, name: Str, move: Move, is_lucky: Bool) -> List<Ev
     state.survey.chart.chambers.has(dive.at)
   }
 
-  claim if move is :dive(entrance) {
+  claim if move is :dive(entrance, _) {
     succeeds
       == ((old state.dives).row(name) is none
         and (old state.dives).size() < 500
@@ -43,7 +44,7 @@ pub fn play(edit state: State, name: Str, move: Move, is_lucky: Bool) -> List<Ev
   claim if succeeds and is_sound(old state) { is_fair_change(old state, state) }
 
   // A dive begins from the survey, so nothing is left over from one that was lost.
-  claim if move is :dive(_) and succeeds {
+  claim if move is :dive(_, _) and succeeds {
     state.dives.row(name) is some(dive) and identical(dive.slate, old state.survey.chart)
   }
 
@@ -68,7 +69,7 @@ pub fn play(edit state: State, name: Str, move: Move, is_lucky: Bool) -> List<Ev
 
   line_count = state.world.lines.size
   events = match move {
-    :dive(entrance) => begin_dive(edit state, name, entrance)
+    :dive(entrance, sender) => begin_dive(edit state, name, entrance, sender)
     :act(action) => act(edit state, name, action, is_lucky)
     :surface => surface(edit state, name)
   }
@@ -107,7 +108,7 @@ pub fn is_at_rest(state: State) -> Bool {
   state.dives.size() == 0 and state.world.silt.has_settled()
 }
 
-fn begin_dive(edit state: State, name: Str, entrance: Chamber) -> List<Event> {
+fn begin_dive(edit state: State, name: Str, entrance: Chamber, sender: Address) -> List<Event> {
   claim if succeeds and is_sound(old state) { is_sound(state) }
 
   if state.dives.has(name) { fail Refusal.already_diving }
@@ -122,6 +123,7 @@ fn begin_dive(edit state: State, name: Str, entrance: Chamber) -> List<Event> {
     id: DiveId { diver: name, number: diver.dives },
     at: entrance,
     slate,
+    address: sender,
   })
 
   state.divers.put(name, diver)

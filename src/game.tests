@@ -1,4 +1,4 @@
-import ./helpers { after, dive_of, look, new_state, run }
+import ./helpers { address, after, dive_of, look, new_state, run }
 import ./prose
 
 test "a swim costs air by the metre, and less if it's fast" {
@@ -75,6 +75,16 @@ test "the cave has room for 500 divers" {
   }
 
   expect run(edit state, "Ann", "dive") fails Refusal.cave_is_full
+}
+
+test "a dive counts against the address that began it, wherever it's steered from" {
+  var state = new_state()
+  _ = run(edit state, "Ann", "dive", from: 1)
+  _ = run(edit state, "Ann", "leave, e, w", from: 2)
+  expect state.dives_from(address(1)) == 1 and state.dives_from(address(2)) == 0
+
+  _ = run(edit state, "Ann", each("surface", "e, w" + ", e, w".repeat(18)) + ", dive", from: 2)
+  expect state.dives_from(address(1)) == 0 and state.dives_from(address(2)) == 1
 }
 
 // These end on the bank, and by the gap at the Organ with a full reel and with 10 m on it.

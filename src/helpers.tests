@@ -1,4 +1,5 @@
 // Plays the game on a plain State, with no server.
+import ./addresses { Address }
 import ./commands
 import ./describe
 import ./dive { Dive }
@@ -13,11 +14,19 @@ pub fn new_state() -> State {
   state
 }
 
+pub fn address(number: u32) -> Address { Address(:v4(number)) }
+
 // Plays moves that are separated by commas, and returns the events of the last.
-pub fn run(edit state: State, name: Str, script: Str, is_lucky: Bool = false) -> List<Event> {
+pub fn run(
+  edit state: State,
+  name: Str,
+  script: Str,
+  is_lucky: Bool = false,
+  from: u32 = 0,
+) -> List<Event> {
   var events = List<Event>()
   for line in script.split(',') {
-    some(:play(move)) = commands.parse(line) else panic("a script has only moves")
+    some(:play(move)) = commands.parse(line, address(from)) else panic("a script has only moves")
     events = game.play(edit state, name, move, is_lucky)
   }
 

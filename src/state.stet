@@ -1,6 +1,7 @@
 // The saved data, and the rules that every change to it has to follow.
 import server/saved_state
 import server/store
+import ./addresses { Address }
 import ./cave { Chamber }
 import ./cord { DiveId }
 import ./dive { Dive }
@@ -17,10 +18,13 @@ pub data Diver {
   came_back: Bool = true,  // from the latest dive
 }
 
-pub data DiveIndexes { chamber: store.Index<Int> }
+pub data DiveIndexes { chamber: store.Index<Int>, address: store.Index<(u8, u64)> }
 
 pub DiveIndexes is store.Indexes<Text, Dive> {
-  fn add_keys(edit self, _name: Text, dive: Dive) { @chamber.add(Int(dive.at)) }
+  fn add_keys(edit self, _name: Text, dive: Dive) {
+    @chamber.add(Int(dive.at))
+    if dive.address is some(address) { @address.add(address.key()) }
+  }
 }
 
 // Divers and dives go by the diver's name. A dive has a row only while the diver is in the water.
@@ -42,6 +46,10 @@ pub fn State.diver(self, name: Str) -> Diver {
 
 pub fn State.divers_at(self, chamber: Chamber) -> Int {
   @dives.count_by(it => it.chamber, Int(chamber))
+}
+
+pub fn State.dives_from(self, address: Address) -> Int {
+  @dives.count_by(it => it.address, address.key())
 }
 
 // Divers who trail cord through a passage at the same time may all tie it. Only the first line

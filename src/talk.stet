@@ -6,6 +6,7 @@ import server/account
 import server/listener
 import server/rate
 import server/rules
+import ./addresses { Address }
 import ./commands { Command }
 import ./game { Move }
 import ./outcomes { Refusal }
@@ -34,24 +35,28 @@ const banner = """
   """
 
 pub fn handle_connection(edit connection: listener.Connection) {
+  address = Address(connection.address())
   connection.send("{banner}\n\n")
   name = sign_in.identify(edit connection) else return
   connection.idle_timeout = 30m
 
   seat = Seat(name)
-  tasks.cancel_when(() => converse(edit connection, name), () => seat.wait_until_lost()) catch e {
+  tasks.cancel_when(
+    () => converse(edit connection, name, address),
+    () => seat.wait_until_lost(),
+  ) catch e {
     if not seat.is_lost() { fail e }
     connection.send("You've signed in somewhere else, so this connection is closing.\n")
   }
 }
 
-fn converse(edit connection: listener.Connection, name: Str) {
+fn converse(edit connection: listener.Connection, name: Str, address: Address) {
   var player = Session(database.state(), name)
   connection.send("Welcome, {name}.\n{player.answer(database.state(), :look)}\n")
   loop {
     line = read_line_with_news(edit connection, edit player)
     wait_for_turn(edit connection, name)
-    command = commands.parse(line) else {
+    command = commands.parse(line, address) else {
       connection.send("That isn't a command. Type `help` for the list.\n\n")
       continue
     }
