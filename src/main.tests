@@ -2,14 +2,14 @@
 import random
 import tasks
 import server/scenarios {
-  checkpoint, close, power_loss, send_sigterm, set_disk_fault, start, wait, write_bytes,
-  write_bytes_until,
+  checkpoint, close, host, kill, main_host, power_loss, send_sigterm, set_disk_fault, start, wait,
+  write_bytes, write_bytes_until,
 }
 
 with scenarios
 
 fn with_server(scenario: fn()) {
-  scenarios.run(main, settings: ["--listen", "127.0.0.1:8090"], scenario)
+  scenarios.run(main, settings: ["--listen", "0.0.0.0:8090"], scenario)
 }
 
 // Signs in on the named connection, which stays open, and returns all that the server said.
@@ -263,5 +263,78 @@ test "when ten connections sign in under one name at once, four stay open" {
     wait(1s)
     replies = List.filled_by(10, i => send("ann-{i}", "look"))
     expect replies.count(reply => reply.starts_with("== The Basin ==")) == 4
+  })
+}
+
+const too_many = "Too many divers from your address are in the cave. Wait for one to come out."
+
+// Named connections all come from one address. This player signs in from another, sends commands
+// and quits. Returns all that the server said.
+fn visit_from_elsewhere(name: Str, script: Str) -> Text {
+  server = net.Host.read(main_host().address()) else panic("a machine's address is a host")
+  host("elsewhere").run_function(() => {
+    client = net.connect(server, 8090)
+    client.add("{name}\nlimestone-9\n{script.replace(",", "\n")}\nquit\n")
+    var said = ""
+    while client.next() is some(bytes) { said.add(bytes.utf8_lossy()) }
+    said
+  })
+}
+
+fn abandon_dives(count: Int) {
+  for i in 0..count {
+    _ = sign_in_on("crowd", "diver{i}")
+    expect send("crowd", "dive").starts_with("You copy the survey")
+    close("crowd")
+  }
+}
+
+test "an address with 50 dives under way can't begin another, and shuts nobody else out" {
+  with_server(() => {
+    abandon_dives(50)
+    expect sign_in_on("ann", "ann").contains("Welcome, Ann.")
+    expect send("ann", "dive") == too_many
+    expect send("ann", "look").starts_with("You're on the bank")
+    expect send("ann", "map").ends_with("You've come back from 0 of 0 dives.")
+
+    expect visit_from_elsewhere("bo", "dive").contains("You copy the survey")
+    _ = sign_in_on("bo", "bo")
+    expect send("bo", "e").starts_with("You glide 15 m east.")
+
+    _ = sign_in_on("again", "diver0")
+    expect send("again", "dive") == "You're already under water."
+  })
+}
+
+test "a dive holds its address's place through a crash, until its diver surfaces or is lost" {
+  with_server(() => {
+    abandon_dives(50)
+    _ = visit_from_elsewhere("bo", "dive")
+    enter("bo", "e")
+    kill()
+    start([])
+    for name in ["ann", "cy"] { _ = sign_in_on(name, name) }
+    expect send("ann", "dive") == too_many
+
+    expect visit_from_elsewhere("diver0", "surface").contains("You break the surface.")
+    expect send("ann", "dive").starts_with("You copy the survey")
+    expect send("cy", "dive") == too_many
+
+    expect visit_from_elsewhere("diver1", "leave" + ", e, w".repeat(20))
+      .contains("Your air ran out")
+    expect send("cy", "dive").starts_with("You copy the survey")
+  })
+}
+
+test "when ten players dive at once for their address's last place, only one goes in" {
+  set_time_limit(120s)
+  with_server(() => {
+    abandon_dives(49)
+    names = List.filled_by(10, i => "late{i}")
+    for name in names { _ = sign_in_on(name, name) }
+
+    replies = simulate(only: [], () => tasks.map(names, name => send(name, "dive")))
+    expect replies.count(reply => reply.starts_with("You copy the survey")) == 1
+    expect replies.count(reply => reply == too_many) == 9
   })
 }
