@@ -5,7 +5,7 @@ import ./cord { DiveId }
 import ./dive { Action, Dive }
 import ./invariants {
   have_only_waited, is_fair_change, has_left_its_cord, lost_divers_leave_their_cord,
-  only_divers_lay_cord, is_sound, is_sound_with,
+  only_divers_lay_cord, is_shared, is_sound, is_sound_with,
 }
 import ./outcomes { Event, Refusal }
 import ./state { gains_just, is_credited, is_surveyed_return, State }
@@ -25,18 +25,26 @@ pub fn play(edit state: State, name: Str, move: Move, is_lucky: Bool) -> List<Ev
     succeeds == ((old state.dives).row(name) is some(dive) and dive.at.is_exit())
   }
 
-  // Wherever a diver has climbed out is on the survey, and a dive can begin at any exit that is.
+  // Wherever a diver has climbed out is on the survey.
   claim if move is :surface and succeeds and (old state.dives).row(name) is some(dive) {
     state.survey.chart.chambers.has(dive.at)
   }
 
-  claim if move is :dive(entrance, _) {
+  // A dive can begin at any exit on the survey, if both the cave and its address have room.
+  claim if move is :dive(entrance, sender) {
     succeeds
       == ((old state.dives).row(name) is none
         and (old state.dives).size() < 500
+        and (old state).places_held_by(sender).size() < 50
         and entrance.is_exit()
         and (old state.survey.chart.chambers).has(entrance))
   }
+
+  claim if move is :dive(_, sender) {
+    if succeeds { state.dives.row(name)?.address == sender } else { identical(state, old state) }
+  }
+
+  claim if succeeds and is_shared(old state) { is_shared(state) }
 
   // A diver who returns adds their chambers, passages and lines, their exit, and nothing else.
   claim if move is :surface and succeeds { is_surveyed_return(old state, state, name) }
@@ -81,6 +89,7 @@ pub fn play(edit state: State, name: Str, move: Move, is_lucky: Bool) -> List<Ev
 pub fn tick(edit state: State) {
   claim identical(state.survey, old state.survey)
   claim if is_sound(old state) { is_sound(state) }
+  claim if is_shared(old state) { is_shared(state) }
   claim have_only_waited(old state, state)
   claim if is_sound(old state) {
     lost_divers_leave_their_cord(old state, state) and only_divers_lay_cord(old state, state)
@@ -109,6 +118,7 @@ pub fn is_at_rest(state: State) -> Bool {
 }
 
 fn begin_dive(edit state: State, name: Str, entrance: Chamber, sender: Address) -> List<Event> {
+  claim if succeeds and is_shared(old state) { is_shared(state) }
   claim if succeeds and is_sound(old state) { is_sound(state) }
 
   if state.dives.has(name) { fail Refusal.already_diving }
@@ -127,6 +137,12 @@ fn begin_dive(edit state: State, name: Str, entrance: Chamber, sender: Address) 
   })
 
   state.divers.put(name, diver)
+  prove every names: [Text] {
+    if invariants.are_diving_from(sender, names, state) { names.size <= 50 }
+  } by {
+    pigeonhole(names, each_name => each_name, state.places_held_by(sender).keys())
+  }
+
   [:submerged]
 }
 

@@ -1,6 +1,7 @@
 // What's true of the cave between any two changes, and what one change may do to a dive.
 //
 // None of this runs. `State.rules` has every change prove it.
+import ./addresses { Address }
 import ./cave { Chamber, Passage }
 import ./cord { DiveId, Line, tied_on }
 import ./dive { Dive }
@@ -29,11 +30,13 @@ pub spec fn is_sound_with(state: State, name: Str, dive: Dive) -> Bool {
 }
 
 pub spec fn is_fair_change(before: State, after: State) -> Bool {
-  learn_by_touch(before, after) and only_divers_lay_cord(before, after)
+  learn_by_touch(before, after)
+    and only_divers_lay_cord(before, after)
+    and keep_their_addresses(before, after)
 }
 
 pub proof fn new_cave_is_sound() {
-  claim is_sound(State {}) and has_single_lines(World {}.lines)
+  claim is_sound(State {}) and has_single_lines(World {}.lines) and is_shared(State {})
 
   first_line = Passage { from: :basin, to: :porch, metres: 15 }
   prove is_shown_by([first_line], :porch, Arrow { direction: :west, metres: 15 }, World {})
@@ -214,5 +217,29 @@ pub spec fn lost_divers_leave_their_cord(before: State, after: State) -> Bool {
 pub spec fn only_divers_lay_cord(before: State, after: State) -> Bool {
   every id: DiveId {
     if before.dives.row(id.diver)?.id != id { cord_in_cave(id, after) == cord_in_cave(id, before) }
+  }
+}
+
+// ## Addresses
+
+// No address has more than 50 dives under way.
+pub spec fn is_shared(state: State) -> Bool {
+  every address: Address {
+    every names: [Text] {
+      if are_diving_from(address, names, state) { names.size <= 50 }
+    }
+  }
+}
+
+pub spec fn are_diving_from(address: Address, names: [Text], state: State) -> Bool {
+  names.all_distinct(name => name)
+    and every name in names { state.dives.row(name)?.address == address }
+}
+
+pub spec fn keep_their_addresses(before: State, after: State) -> Bool {
+  every name: Text {
+    if before.dives.row(name) is some(was) and after.dives.row(name) is some(now) {
+      now.address == was.address
+    }
   }
 }

@@ -52,6 +52,15 @@ pub fn State.dives_from(self, address: Address) -> Int {
   @dives.count_by(it => it.address, address.key())
 }
 
+pub spec fn State.places_held_by(self, address: Address) -> SpecMap<Text, Dive> {
+  @dives.rows_with(it => it.address, address.key())
+}
+
+// A place is held by each dive that's under way and was begun from the address, and by no other.
+pub proof fn places_are_dives_under_way(state: State, address: Address, name: Text) {
+  claim state.places_held_by(address).has(name) == (state.dives.row(name)?.address == address)
+}
+
 // Divers who trail cord through a passage at the same time may all tie it. Only the first line
 // matters to anyone, so the others are counted apart from the World, which every change saves
 // whole. The first `old_count` lines have been through this already.
@@ -103,6 +112,8 @@ pub State is saved_state.Stored {
     proved require if invariants.has_single_lines(before.world.lines) {
       invariants.has_single_lines(after.world.lines)
     }
+
+    proved require if invariants.is_shared(before) { invariants.is_shared(after) }
   }
 }
 
