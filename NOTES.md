@@ -2,7 +2,6 @@
 
 ## Open questions
 - **May a true arrow be refused?** Yes, if the arrows beyond it would lead back to it, since a blind diver who followed them would swim in a circle until they drowned. Its diver has to put those right first, from the exit inward, which takes knowing a shorter way from there. The alternatives are to allow the circle, or to change arrows that are out of reach.
-- **May one address fill the cave?** Today it can. Three days of its sign-ups are enough for all 500 dives, and an idle dive lasts about 90 minutes. A limit on dives for each address would stop that, but would also hold back a club that shares one.
 - **What is an "unknown shortcut"?** Taken strictly: a passage with no line, and also a line that this diver doesn't know of. A diver knows the lines that were on the survey when the dive began, and those they have followed or laid since.
 - **Does the turnaround warning work in thick silt?** Yes, as a buzz with no figures. It's all that they get from a slate that they can't read, so they can't notch an arrow until the silt thins.
 - **What becomes of a diver who doesn't return?** They lose that dive's discoveries, and may dive again under the same name.
@@ -16,6 +15,8 @@
 5. A line that I've tied is there for everyone who comes later.
 6. An arrow points along line that reaches an exit without coming back past it, and arrows never lead in a circle.
 7. A bottle of spare air goes to one diver only, and handling it makes no air.
+8. No address ever has more than 50 dives under way, and a dive that has ended holds no place.
+9. No player is ever shown an address.
 
 ## Other rules
 - Loose cord is its own diver's alone, and nobody else can see or follow it. It's tied off where the dive ends, even if the diver is lost.
@@ -30,6 +31,9 @@
 - A chamber that was only felt in thick silt isn't discovered, unless it's the exit where the diver surfaces. The passages that they swam are.
 - Every 5 seconds the silt drifts, and each diver breathes 3 L, or 15 L in thick silt. That goes on if they hang up, but not while the server is down or can't save.
 - The server holds 100,000 names and 500 dives at once. An address gets 200 tries at signing up a day, counting those with a weak password. A name gets 4 commands a second after a burst of 20, and more than that wait their turn. A connection is closed after 30 silent minutes (2 before sign-in), or a line of over 256 bytes.
+- An address is one IPv4 address or one IPv6 /48. Clients that have neither, as on a Unix socket, share one.
+- A dive counts against the address that sent its `dive` until its diver surfaces or is lost, even if they hang up, steer from elsewhere, or the server restarts. A dive that was saved with no address counts against none.
+- A 51st `dive` from an address is refused and changes nothing. Any other reason to refuse it is given first. That limit never stops anyone from signing in, or from steering a dive that has begun.
 - Up to four connections under one name steer the same diver. A fifth closes the oldest.
 - An arrow shows the shortest tied line out that its diver knew, so two divers' arrows may show different ways. A chamber has one arrow, which only a shorter way replaces.
 - A chamber keeps the lamp of the last diver who was lost there.

@@ -9,6 +9,8 @@ A shared cave dive, played a line at a time over TCP. Hollowmere has 36 flooded 
 
 The cave is saved in `data/`, or in the folder that `--data` names. Connect with any line-by-line client, such as `nc 127.0.0.1 4000`, and choose a name and a password. The connection isn't encrypted, so use that password nowhere else.
 
+An address may have 50 dives under way, so the address is saved with each dive. Behind a proxy, all players share the proxy's 50.
+
 ## A first dive
 
 | Type | To |
@@ -34,14 +36,15 @@ The cave is saved in `data/`, or in the folder that `--data` names. Connect with
 - **The slate.** A diver knows the lines that were on the survey when the dive began, and learns of another only by swimming its passage. Each of them is really there. Along those lines and the diver's own loose cord, the slate measures the shortest connected way to an exit, shows the direction in which that way begins, and warns by its length and the air in the tank. A diver on a line who hasn't been warned has the air to swim one more passage, come back and get out, apart from what they spend waiting or groping. That the warning then reaches the player, and its wording, are only tested.
 - **Arrows.** Every arrow points along tied line that reaches an exit without coming back past it, and its notch is the length of that way. A diver can follow a tied line however thick the silt. That's about one arrow. The next may show another way, and it's only tested that they never lead in a circle.
 - **Cord.** After every move and tick, the cord that's tied in the cave from a dive, trailing loose and left on its reel adds up to the 120 m brought in. A running reel gives up the length of each bare passage, and takes it back if the diver turns round. When the diver surfaces or is lost, all that the reel gave up is tied in the cave, and that never changes again. The figures that a player is shown are only tested.
-- **The survey.** A slate begins as a copy of it, and a move adds just the passage that was swum and the chamber that can be seen. No move but surfacing changes the survey, and nor does time. A diver can surface exactly when they're at an exit, and that adds the chambers, passages and lines on their slate, that exit however thick the silt, and the cord that they tie off there. It adds nothing else, and removes nothing. They get the credit for just the chambers that are new. A dive can begin at any exit that's on the survey, and nowhere else.
+- **The survey.** A slate begins as a copy of it, and a move adds just the passage that was swum and the chamber that can be seen. No move but surfacing changes the survey, and nor does time. A diver can surface exactly when they're at an exit, and that adds the chambers, passages and lines on their slate, that exit however thick the silt, and the cord that they tie off there. It adds nothing else, and removes nothing. They get the credit for just the chambers that are new. If there's room, a dive can begin at any exit that's on the survey, and nowhere else.
 - **Spare air.** Leaving, taking or opening a bottle neither makes nor loses air, and touches only the bottles at the diver's own rock. No other action under water makes air or moves a bottle. That only one of several divers gets a bottle that they all reach for is only tested.
 - **Tied lines.** No change removes or alters one, or adds a second to a passage. Cord that's tied beside a line still counts as laid.
+- **Room in the cave.** No address has more than 50 dives under way. A dive keeps the address that began it, and holds a place only until it ends. A player on the bank is refused a surveyed exit only if the cave has 500 dives or their address has 50, and that changes nothing. No other move gets the refusal for a full address. Which address a connection comes from, that it's the same after a restart, and which refusal comes first are only tested.
 
-What a return adds to the survey, that nothing else changes it, and that tied lines stay are also checked before each save. That slates show real lines, arrows are true, cord adds up and a passage has one line is proved of a new cave, and of every change to one, but nothing checks a data folder that was altered some other way. The proofs take the store's own code on trust, and don't rule out a panic.
+What a return adds to the survey, that nothing else changes it, and that tied lines stay are also checked before each save. That slates show real lines, arrows are true, cord adds up, a passage has one line and an address has at most 50 dives is proved of a new cave, and of every change to one, but nothing checks a data folder that was altered some other way. The proofs take the store's own code on trust, and don't rule out a panic.
 
 The rest is only tested, including how silt is raised and drifts, that waiting in clear water uses air, signing in, the limit on a name's connections, and that a confirmed move survives a crash.
 
 ## Where things are
 
-In `src/`, `cave` and `scenery` are the rock, and `world` is what divers have left in it. `dive` and `game` have the moves, which are built on `air`, `cord`, `silt`, `routes`, `slate` and `survey`. `senses` decides what a diver can tell, and `describe`, `prose` and `drawing` put it into words. `session` has all that a player is told. `talk`, `sign_in` and `ticker` are the parts that wait, `seats` limits each name's connections, and `state` is what's saved. `invariants` has what every change is proved to keep true, `action_rules` what every action does, and `blindness` the proof about silt. NOTES.md has the rules in detail.
+In `src/`, `cave` and `scenery` are the rock, and `world` is what divers have left in it. `dive` and `game` have the moves, which are built on `air`, `cord`, `silt`, `routes`, `slate` and `survey`. `senses` decides what a diver can tell, and `describe`, `prose` and `drawing` put it into words. `session` has all that a player is told. `talk`, `sign_in` and `ticker` are the parts that wait, `seats` limits each name's connections, `addresses` tells players' addresses apart and can't print one, and `state` is what's saved. `invariants` has what every change is proved to keep true, `action_rules` what every action does, and `blindness` the proof about silt. NOTES.md has the rules in detail.

@@ -15,6 +15,9 @@ pub const tick_length = 5s
 // Every tick saves every dive, so there has to be a limit.
 const max_dives = 500
 
+// This is plenty for a club, and leaves room for everyone else.
+const max_dives_per_address = 50
+
 pub type Move = dive(entrance: Chamber, sender: Address) | act(Action) | surface
 
 // If this fails, discard the state, as a change to the store does.
@@ -45,6 +48,7 @@ pub fn play(edit state: State, name: Str, move: Move, is_lucky: Bool) -> List<Ev
   }
 
   claim if succeeds and is_shared(old state) { is_shared(state) }
+  claim if fails Refusal.address_is_full { move is :dive(_, _) }
 
   // A diver who returns adds their chambers, passages and lines, their exit, and nothing else.
   claim if move is :surface and succeeds { is_surveyed_return(old state, state, name) }
@@ -125,6 +129,7 @@ fn begin_dive(edit state: State, name: Str, entrance: Chamber, sender: Address) 
   if state.dives.size() >= max_dives { fail Refusal.cave_is_full }
   slate = copy state.survey.chart
   if not (entrance.is_exit() and slate.chambers.has(entrance)) { fail Refusal.unknown_entrance }
+  if state.dives_from(sender) >= max_dives_per_address { fail Refusal.address_is_full }
 
   var diver = state.diver(name)
   diver.dives += 1

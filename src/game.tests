@@ -67,14 +67,37 @@ test "a crowd that ties cord in one passage adds one line to what every change h
   }
 }
 
-test "the cave has room for 500 divers" {
+// The first 50 dives are from address 0, the next 50 from address 1, and so on.
+fn with_dives(count: u32) -> State {
   var state = new_state()
-  for i in 0..500 {
+  for i in 0..count {
     state.divers.insert("Diver{i}", state.diver("Ann"))
-    _ = run(edit state, "Diver{i}", "dive")
+    _ = run(edit state, "Diver{i}", "dive", from: i / 50)
   }
 
-  expect run(edit state, "Ann", "dive") fails Refusal.cave_is_full
+  state
+}
+
+test "the cave has room for 500 divers" {
+  var state = with_dives(500)
+  expect run(edit state, "Ann", "dive", from: 10) fails Refusal.cave_is_full
+}
+
+test "every other refusal of a dive comes before that of a full address" {
+  var state = with_dives(50), full = with_dives(500)
+  expect run(edit state, "Ann", "dive") fails Refusal.address_is_full
+  expect run(edit state, "Ann", each("dive well", "dive porch")) fails Refusal.unknown_entrance
+  expect run(edit state, "Diver0", "dive") fails Refusal.already_diving
+  expect run(edit full, "Ann", "dive") fails Refusal.cave_is_full
+}
+
+test "a dive that was saved with no address counts against none" {
+  var state = after("dive")
+  saved = dive_of(state)
+  state.dives.put("Ann", Dive { id: saved.id, at: saved.at, slate: saved.slate })
+  _ = run(edit state, "Ann", "e")
+  tick(edit state)
+  expect state.dives_from(each(address(0), Address(none))) == 0
 }
 
 test "a dive counts against the address that began it, wherever it's steered from" {

@@ -25,6 +25,7 @@ pub type Refusal =
   | already_diving
   | cave_is_full
   | unknown_entrance
+  | address_is_full
   | no_passage
   | no_sky
   | too_little_cord

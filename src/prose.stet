@@ -37,6 +37,7 @@ pub table of_refusal(refusal: Refusal) -> Str {
   :already_diving      => "You're already under water."
   :cave_is_full        => "The cave is full of divers. Wait for one to come out."
   :unknown_entrance    => "The survey shows no such way in."
+  :address_is_full     => "Too many divers from your address are in the cave. Wait for one to come out."
   :no_passage          => "There's only rock that way."
   :slate_is_hidden     => "An arrow has to be true, and you can't read your slate in this silt."
   :no_line_out         => "An arrow has to be true, and you know of no tied line from here to an exit."

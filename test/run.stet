@@ -1,12 +1,17 @@
 // Runs the built server on real sockets: as many divers as one address may sign up all make the
-// same dive at once, and what they leave is still there after a restart.
+// same dive at once, from four addresses, and what they leave is still there after a restart. An
+// address's dives still count in a new process, which a simulated restart can't show.
 import exec
 import net
 import settings
+import sockets
+import tasks
+import unix
 
 const diver_count = 200
+const addresses: List<net.Host> = ["127.0.0.1", "127.0.0.2", "127.0.0.3", "127.0.0.4"]
 
-fn with_server<E>(port: net.Port, work: fn() fails E) {
+fn with_server<E>(port: net.Port, stop_by: unix.SignalKind, work: fn() fails E) {
   program = Env.get("PROGRAM") else panic("PROGRAM isn't set")
   command = exec.any_program(program, ["--listen", "127.0.0.1:{port}"])
   :started(server) = exec.start(command, exec.Start { output: :pipe, error: :inherit })
@@ -14,7 +19,9 @@ fn with_server<E>(port: net.Port, work: fn() fails E) {
   if Exec.stream(server, :output)?.next() is none { panic("the server didn't start") }
 
   work()
-  if exec.stop(server, :term, 10s) is not :exited(0) { panic("the server didn't stop cleanly") }
+  if (stop_by, exec.stop(server, stop_by, 10s)) is not (:term, :exited(0)) | (:kill, :killed(9)) {
+    panic("the server didn't stop as it was told to")
+  }
 }
 
 fn read_until(client: net.Conn, words: Str) -> Text {
@@ -26,18 +33,27 @@ fn read_until(client: net.Conn, words: Str) -> Text {
   text
 }
 
-fn sign_in(port: net.Port, number: Int) -> net.Conn {
-  client = net.connect("127.0.0.1", port)
+fn sign_in(port: net.Port, number: Int, from: Int = 0) -> net.Conn {
+  :ok(client) = Sockets.open(:ipv4) else panic("can't open a socket")
+  if Sockets.bind(client, addresses[from], 0) is not :done { panic("can't use a loopback address") }
+  if Sockets.connect(client, "127.0.0.1", port) is not :connected { panic("can't connect") }
   client.add("diver{number}\nlimestone-9\n".bytes)
   _ = read_until(client, "Welcome")
   client
 }
 
+fn reply_to_dive(port: net.Port, number: Int, from: Int) -> Text {
+  client = sign_in(port, number, from)
+  client.add("dive\nquit\n".bytes)
+  read_until(client, "Goodbye.")
+}
+
 fn main() {
   port = settings.port("PORT") else panic("PORT isn't set")
-  with_server(port, () => {
-    var clients = List<net.Conn>()
-    for number in 0..diver_count { clients.push(sign_in(port, number)) }
+  with_server(port, :term, () => {
+    _ = tasks.map_index(diver_count, max_tasks: 4, number => sign_in(port, number))
+    clients =
+      tasks.map_index(diver_count, max_tasks: 4, number => sign_in(port, number, from: number / 50))
 
     for client in clients {
       client.add("dive\ne\ns\ntie\nw\ncut\nleave\ne\nn\nw\nsurface\nquit\n".bytes)
@@ -53,11 +69,27 @@ fn main() {
     if finders != 1 { panic("only the first diver back has anything to add") }
   })
 
-  with_server(port, () => {
+  with_server(port, :kill, () => {
     client = sign_in(port, 0)
     client.add("map\ndive\ne\ns\nw\nquit\n".bytes)
     story = read_until(client, "Goodbye.")
     if not story.contains("Larder======Fork") { panic("the survey has lost a line") }
     if not story.contains("{diver_count} bottles") { panic("the cave has lost a bottle") }
+
+    for number in 1..50 {
+      if not reply_to_dive(port, number, from: 0).contains("You copy the survey") {
+        panic("a dive that has ended still holds a place")
+      }
+    }
+  })
+
+  with_server(port, :term, () => {
+    if not reply_to_dive(port, 50, from: 0).contains("Too many divers from your address") {
+      panic("a restart has freed an address's places")
+    }
+
+    if not reply_to_dive(port, 50, from: 1).contains("You copy the survey") {
+      panic("one address has shut another out")
+    }
   })
 }
