@@ -21,6 +21,13 @@ pub fn in_full(view: View) -> List<Text> {
 
 // What's worth telling a diver who was last told about `before`.
 pub fn changes(before: View, now: View) -> List<Text> {
+  // It ends with the slate's warning whenever that's new, whatever else has changed.
+  claim if now is :under(felt, _)
+      and not (before is :under(told, _) and told.advice == felt.advice)
+      and warning(felt.advice).last() is some(words) {
+    result.last() == words
+  }
+
   if before == now { return [] }
   :under(old_touch, old_sight) = before else return in_full(now)
   :under(touch, sight) = now else return in_full(now)
@@ -139,6 +146,8 @@ fn gauges(touch: Touch, sight: Sight) -> List<Text> {
 }
 
 fn warning(advice: Advice) -> List<Text> {
+  claim result.size == if advice is :go_on { 0 } else { 1 }
+
   match advice {
     :go_on => []
     :turn_back => ["Your slate buzzes against your wrist: TURN BACK."]

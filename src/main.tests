@@ -148,6 +148,17 @@ test "a diver who lingers is warned, and hanging up doesn't save them" {
   })
 }
 
+test "a diver who ignores the warning and keeps still is sent the next one" {
+  with_server(() => {
+    enter("ann", "dive, e, s, bridge e, e, s" + ", n, s".repeat(7))
+    wait(2m)
+    expect receive("ann") == ""
+    wait(1m)
+    expect receive("ann").trim()
+      == "Your slate buzzes on and on: TURN BACK. Your tank won't last a gentle swim out."
+  })
+}
+
 test "nobody uses air while the server is down or can't save" {
   with_server(() => {
     enter("ann", "dive, e")
