@@ -33,6 +33,7 @@ An address may have 50 dives under way, so the address is saved with each dive. 
 ## What's proved
 
 - **Silt.** In thick silt a diver sees nothing. Put that diver, with the same luck, in two caves that have the same things and companions at their rock, however they differ elsewhere. What's on the diver's own slate may differ too, as long as it buzzes the same. They get the same text in both: for `look` and `map`, as news that arrives unasked, and in the reply or refusal to any move. That lasts until the silt thins, or they surface, or they reach a rock where the water isn't thick or there's something different to feel, or the two slates buzz differently. A missed opening is the same as a wall. Both caves are cut from the same rock, and the diver has the same air in both, so it's only tested that the words don't give away a chamber's shape or the gauge. That the connection's main loop adds nothing to a reply is only tested too, and how long a reply takes isn't covered.
+- **Raising silt.** A fast swim raises silt at both ends of its passage, and so does a squeeze at any pace, with or without a line in it. How much goes by the floor and the pace alone, up to what a chamber holds. No other action under water changes the silt.
 - **The slate.** A diver knows the lines that were on the survey when the dive began, and learns of another only by swimming its passage. Each of them is really there. Along those lines and the diver's own loose cord, the slate measures the shortest connected way to an exit, shows the direction in which that way begins, and warns by its length and the air in the tank. A diver on a line who hasn't been warned has the air to swim one more passage, come back and get out, apart from what they spend waiting or groping. The words for what has changed around a diver end with any warning that's new, even if they kept still. That those words then reach the player, and the warning's wording, are only tested.
 - **Arrows.** Every arrow points along tied line that reaches an exit without coming back past it, and its notch is the length of that way. A diver can follow a tied line however thick the silt. That's about one arrow. The next may show another way, and it's only tested that they never lead in a circle.
 - **Cord.** After every move and tick, the cord that's tied in the cave from a dive, trailing loose and left on its reel adds up to the 120 m brought in. A running reel gives up the length of each bare passage, and takes it back if the diver turns round. When the diver surfaces or is lost, all that the reel gave up is tied in the cave, and that never changes again. The figures that a player is shown are only tested.
@@ -43,7 +44,7 @@ An address may have 50 dives under way, so the address is saved with each dive. 
 
 What a return adds to the survey, that nothing else changes it, and that tied lines stay are also checked before each save. That slates show real lines, arrows are true, cord adds up, a passage has one line and an address has at most 50 dives is proved of a new cave, and of every change to one, but nothing checks a data folder that was altered some other way. The proofs take the store's own code on trust, and don't rule out a panic.
 
-The rest is only tested, including how silt is raised and drifts, that waiting in clear water uses air, signing in, the limit on a name's connections, and that a confirmed move survives a crash.
+The rest is only tested, including how silt drifts, that waiting in clear water uses air, signing in, the limit on a name's connections, and that a confirmed move survives a crash.
 
 ## Where things are
 

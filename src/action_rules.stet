@@ -86,3 +86,41 @@ pub proof fn discoveries_are_first_hand(dive: Dive, world: World, action: Action
         })
   }
 }
+
+// A diver who goes through a squeeze, or through any passage fast, raises silt at both ends, with
+// or without a line in it. No other action changes the silt.
+pub proof fn only_haste_and_squeezes_raise_silt(
+  dive: Dive,
+  world: World,
+  action: Action,
+  is_lucky: Bool,
+) {
+  claim if dive.try_out(world, action, is_lucky) returns trial and trial.refusal is none {
+    every chamber: Chamber {
+      trial.world.silt.level(chamber) == min(
+        world.silt.level(chamber) + silt_raised(action, dive.at, trial.dive.at, chamber),
+        1000,
+      )
+    }
+  }
+
+  if action is :swim(way, _) | :bridge(way) and dive.at.passage(way) is some(passage) {
+    cave.has_two_ends(passage)
+  }
+}
+
+spec fn silt_raised(action: Action, start: Chamber, end: Chamber, chamber: Chamber) -> Int {
+  if start == end or (chamber != start and chamber != end) { return 0 }
+
+  (by_squeeze, by_haste) = match chamber.floor {
+    :rock => (50, 150)
+    :sand => (150, 450)
+    :mud => (450, 900)
+  }
+
+  match action {
+    :swim(_, :fast) => by_haste
+    :swim(way, _) | :bridge(way) if start.passage(way)?.is_tight == true => by_squeeze
+    else => 0
+  }
+}

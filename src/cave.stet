@@ -145,6 +145,11 @@ pub fn Chamber.passage(self, direction: Direction) -> Passage? {
   )
 }
 
+pub proof fn has_two_ends(passage: Passage) {
+  require passage.is_real()
+  claim passage.from != passage.to
+}
+
 const directions_are_distinct: Bool = passages.all(passage => is_found_by_direction(passage))
 
 fn is_found_by_direction(passage: Passage) -> Bool {
