@@ -179,3 +179,18 @@ test "the store's rules refuse a return that leaves the survey as it was" {
   returned.survey = before.survey
   expect not surveys_every_return(before, returned)
 }
+
+test "the store's rules refuse a return that leaves out its exit, or adds a chamber that was felt" {
+  var before = after("dive, e, s, e, e, e, e, fast n")
+  before.world.silt.levels[:well] = 300
+  _ = run(edit before, "Ann", "e", is_lucky: true)
+  var returned = copy before
+  _ = run(edit returned, "Ann", "surface")
+  expect surveys_only_on_return(before, returned) and surveys_every_return(before, returned)
+
+  var brought = dive_of(before).slate
+  if each(false, true) { brought.chambers.extend([:well, :roots]) }
+  returned.survey = Survey()
+  returned.survey.add(brought, "Ann")
+  expect not surveys_only_on_return(before, returned) and not surveys_every_return(before, returned)
+}
