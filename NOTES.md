@@ -4,7 +4,7 @@
 None.
 
 ## Rules that must always hold
-1. Until I surface, in thick silt I learn only what is within reach.
+1. Until I surface, in thick silt I learn only what is within reach. That includes the jerking of the lines at my rock, and the signals and tanks of the divers beside me.
 2. My turnaround warning goes by the length of connected line back to an exit, and never counts on a shortcut that I don't know.
 3. The cord I've laid plus the cord left on my reel is the cord I brought in.
 4. When I return, and only then, the survey gains what's on my slate and the exit that I climbed out of. It gains nothing else, and loses nothing.
@@ -13,6 +13,9 @@ None.
 7. A bottle of spare air goes to one diver only, and handling it makes no air.
 8. No address ever has more than 50 dives under way, and a dive that has ended holds no place.
 9. No player is ever shown an address.
+10. Sharing makes no air and loses none. It takes air only from the diver who typed `share`, and never leaves their tank emptier than the receiver's.
+11. A line that jerks begins a shortest way along tied line to a diver who is signalling now, within 150 m.
+12. A signal never gives a name, a distance or a number of signallers, and puts nothing on a slate or the survey.
 
 ## Other rules
 - Loose cord is its own diver's alone, and nobody else can see or follow it. It's tied off where the dive ends, even if the diver is lost.
@@ -39,3 +42,10 @@ None.
 - An unknown shortcut is a passage with no line, or a line that this diver doesn't know of. A diver knows the lines that were on the survey when the dive began, and those they have followed or laid since.
 - A player is told whenever their slate's warning changes, even while keeping still. A slate with nothing to warn of is silent.
 - In thick silt, the warning is a buzz with no figures. That's all that a diver gets from a slate that they can't read, so they can't attach an arrow until the silt thins.
+- A signal lasts until its diver reaches another rock, is given air, surfaces or is lost. A missed opening or a refused swim doesn't end it, and nor does giving air, hanging up or a restart.
+- Every tied line carries a signal, even one that the diver doesn't know, and loose cord carries none. Each signal jerks the first line of each of its shortest ways, even for a diver who is signalling too, or has a nearer signal. Lines are given once each: north, east, south, west.
+- Everyone ashore, even a diver who was lost, hears of a signal at or within 150 m of tied line of each surveyed exit, the Basin first.
+- A player is told once, unasked, of each sign of a signal as it becomes true. It's also in every whole description: `look`, an arrival, and losing or regaining sight. Only a line that goes still announces an end, and only to a diver who has stayed at its rock.
+- `share` picks the signaller at that rock with the emptiest tank, even one who has hung up, and of equals the name that sorts first. A gift under 1 L is refused. Spare bottles aren't counted, moved or opened.
+- A giver who can read their slate, as in a haze, keeps 4 L for each metre of the way out that it shows, plus 100 L, even at an exit. In thick silt, or with no known line out, nothing is held back.
+- A diver who is given air while hung up isn't told of it later.
