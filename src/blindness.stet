@@ -191,7 +191,7 @@ proof fn actions_go_alike(
   match action {
     :swim(_, _) => swims_go_alike(dive, twin, a, b, action, is_lucky)
     :tie | :cut | :bridge(_) => knots_go_alike(dive, twin, a, b, action, is_lucky)
-    :attach_arrow | :leave_spare | :take_spare | :refill =>
+    :attach_arrow | :leave_spare | :take_spare | :refill | :tug =>
       the_rest_go_alike(dive, twin, a, b, action, is_lucky)
   }
 }
@@ -239,7 +239,7 @@ proof fn the_rest_go_alike(
   is_lucky: Bool,
 ) {
   require start_alike(dive, twin, a, b),
-    action is :attach_arrow | :leave_spare | :take_spare | :refill
+    action is :attach_arrow | :leave_spare | :take_spare | :refill | :tug
   claim if dive.try_out(a, action, is_lucky) returns in_a
       and twin.try_out(b, action, is_lucky) returns in_b {
     went_alike(dive, twin, a, b, in_a, in_b)

@@ -21,6 +21,7 @@ pub const help = """
   leave, take   leave a spare bottle of air at the rock, or take one
   refill        empty a spare (800 L) into your tank. Your slate counts only
                 what's in the tank
+  tug           signal for help, until you reach another rock or are given air
   surface       climb out at an exit, and add your discoveries to the survey
   map           the shared survey, or under water, the copy on your slate
   look, help, quit
@@ -43,6 +44,7 @@ pub fn parse(line: [u8], sender: Address) -> Command? {
     ["leave"] | ["leave" | "drop", "air" | "bottle" | "spare"] => :play(:act(:leave_spare))
     ["take"] | ["take" | "get", "air" | "bottle" | "spare"] => :play(:act(:take_spare))
     ["refill"] => :play(:act(:refill))
+    ["tug"] => :play(:act(:tug))
     ["fast", word] | [word, "fast"] | ["swim", word, "fast"] => parse_swim(word, :fast)
     [word] | ["swim" | "go" | "follow", word] => parse_swim(word, :gentle)
     else => none

@@ -1,8 +1,10 @@
 // The words for a View, as paragraphs.
 import ./cave { Chamber }
 import ./cord { Reel }
+import ./prose
 import ./scenery
 import ./senses { Opening, Sight, Touch, View }
+import ./signals { Signals }
 import ./slate { Advice }
 import ./state { Diver }
 import ./survey { Survey }
@@ -43,6 +45,7 @@ pub fn changes(before: View, now: View) -> List<Text> {
 
   if touch.companions > old_touch.companions { lines.push("Another diver bumps in beside you.") }
   if touch.companions < old_touch.companions { lines.push("A diver who was beside you is gone.") }
+  lines += not_yet_told(calls_for_help(old_touch.signals), calls_for_help(touch.signals))
   if sight is some(seen) and (old_sight?.reel != seen.reel or old_touch.spares != touch.spares) {
     lines += gauges(touch, seen)
   }
@@ -109,7 +112,16 @@ fn at_hand(touch: Touch) -> List<Text> {
   }
 
   if touch.rock.is_exit() { lines.push("There's no roof here, so you can `surface`.") }
-  lines
+  if touch.signals.is_own { lines.push(prose.signalling) }
+  lines + calls_for_help(touch.signals)
+}
+
+fn calls_for_help(felt: Signals) -> List<Text> {
+  if felt.is_beside { ["A diver beside you is signalling for help."] } else { [] }
+}
+
+fn not_yet_told(told: [Text], now: [Text]) -> List<Text> {
+  now.filter(words => not told.has(words))
 }
 
 fn of_opening(opening: Opening) -> Text {

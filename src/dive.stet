@@ -26,6 +26,7 @@ pub data Dive {
   air: Air = Air {},
   reel: Reel = Reel(),
   address: Address? = none,  // where its `dive` came from, unless an older build began it
+  is_signalling: Bool = false,
 }
 
 pub type Action =
@@ -37,6 +38,7 @@ pub type Action =
   | leave_spare
   | take_spare
   | refill
+  | tug
 
 // `is_lucky` says whether a diver who gropes for an opening finds it. If this fails, discard what
 // it has edited.
@@ -71,6 +73,7 @@ pub fn Dive.act(edit self, edit world: World, action: Action, is_lucky: Bool) ->
       @air.refill()
       []  // The diver feels this, just as when a spare opens by itself.
     }
+    :tug => @tug()
   }
 
   events + @sketch(world)
@@ -195,6 +198,7 @@ fn Dive.swim(edit self, edit world: World, direction: Direction, pace: Pace) -> 
   }
 
   @at = passage.far_end(@at)
+  @is_signalling = false
   @slate.passages.add(passage)
   if world.has_line_in(passage) { @slate.lines.add(passage) }
   cord_events + [:swam(direction, passage.metres, pace)]
@@ -299,4 +303,12 @@ fn Dive.attach_arrow(self, edit world: World) -> List<Event> {
   }
 
   [:attached(arrow)]
+}
+
+// ## Rescue
+
+fn Dive.tug(edit self) -> List<Event> {
+  if @is_signalling { fail Refusal.already_signalling }
+  @is_signalling = true
+  [:tugged]
 }

@@ -117,8 +117,9 @@ const places: List<Text> = [
   "dive, e, s, e, e, s, tie, s, e, n, e, cut, w, s, w, n, n, w",
 ]
 
-const every_move: List<Text> = ["dive", "surface", "tie", "cut", "arrow", "leave", "take", "refill"]
-  + ["n", "e", "s", "w"].flat_map(way => [way, "bridge {way}"])
+const every_move: List<Text> = [
+  "dive", "surface", "tie", "cut", "arrow", "leave", "take", "refill", "tug",
+] + ["n", "e", "s", "w"].flat_map(way => [way, "bridge {way}"])
 
 test "whatever a refusal tells a diver to type is accepted, unless it's done already" {
   var state = after(each(places))

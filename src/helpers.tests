@@ -6,11 +6,15 @@ import ./dive { Dive }
 import ./game
 import ./outcomes { Event }
 import ./senses
+import ./session { Session }
 import ./state { Diver, State }
 
 pub fn new_state() -> State {
   var state = State {}
-  for name in ["Ann", "Bo"] { state.divers.insert(name, Diver { password_hash: "" }) }
+  for name in ["Ann", "Bo", "Cy", "Di", "Ed"] {
+    state.divers.insert(name, Diver { password_hash: "" })
+  }
+
   state
 }
 
@@ -46,4 +50,9 @@ pub fn dive_of(state: State, name: Str = "Ann") -> Dive {
 
 pub fn look(state: State, name: Str = "Ann") -> Text {
   describe.in_full(senses.perceive(state, name)).join("\n")
+}
+
+// What a player is sent unasked, on one line.
+pub fn heard(edit player: Session, state: State) -> Text {
+  player.news(state).replace("\n", " ").trim()
 }

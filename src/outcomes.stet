@@ -16,6 +16,7 @@ pub type Event =
   | attached(Arrow)
   | left_spare
   | took_spare
+  | tugged
   | sketched(Chamber)
   | surfaced(Discoveries)
 
@@ -43,3 +44,4 @@ pub type Refusal =
   | tank_too_full
   | no_bottle_here
   | harness_is_full
+  | already_signalling

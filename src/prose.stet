@@ -2,6 +2,8 @@
 import ./outcomes { Event, Refusal }
 import ./survey { Discoveries }
 
+pub const signalling = "You're signalling for help."
+
 pub fn of_event(event: Event) -> Text {
   match event {
     :submerged => "You copy the survey onto your slate, and the water closes over your head."
@@ -19,6 +21,7 @@ pub fn of_event(event: Event) -> Text {
     :attached(arrow) => "You notch an arrow for {arrow.metres} m, and clip it to the line, pointing {arrow.direction.name}."
     :left_spare => "You clip a spare bottle to the rock, for whoever needs it."
     :took_spare => "You unclip a bottle, and sling it under your arm."
+    :tugged => signalling
     :sketched(chamber) => "This place isn't on your slate. You sketch it in as the {chamber.title}."
     :surfaced(found) => "You break the surface. The air smells of grass. {of_discoveries(found)}"
   }
@@ -48,6 +51,7 @@ pub table of_refusal(refusal: Refusal) -> Str {
   :tank_too_full       => "Your tank hasn't room for a whole bottle yet."
   :no_bottle_here      => "You feel all round the rock. There's no bottle."
   :harness_is_full     => "You already have a bottle under each arm."
+  :already_signalling  => "You're already signalling."
   :too_murky           => "You need clear water to see across a gap. You can still `tie` on and swim."
   :no_sky              => "There's rock overhead. You can only surface at an exit."
   :too_little_cord     => "Your cord comes taut short of the next rock, and you pull yourself back. To go on without a line, `cut` it."

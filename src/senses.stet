@@ -4,6 +4,7 @@ import ./cord { Reel }
 import ./dive { Dive }
 import ./invariants
 import ./routes { exact_length, sets_off }
+import ./signals { Signals }
 import ./slate { Advice, WayOut }
 import ./state { State }
 import ./survey { Chart }
@@ -23,6 +24,7 @@ pub data Touch {
   spares: Size,
   spares_used: Size,
   companions: Size,
+  signals: Signals,
   advice: Advice,  // The slate buzzes, so this needs no eyes.
 }
 
@@ -57,7 +59,7 @@ pub fn perceive(state: State, name: Str) -> View {
   }
 
   dive = state.dives.get(name) else return :ashore(state.diver(name).came_back)
-  under_water(state.world, dive, state.divers_at(dive.at) - 1)
+  under_water(state.world, dive, state.divers_at(dive.at) - 1, signals.felt_by(state, dive))
 }
 
 // The way out that a diver is shown is one that they know, with cord really lying all along it,
@@ -85,10 +87,10 @@ pub proof fn slate_shows_a_real_way(state: State, name: Str) {
   }
 }
 
-fn under_water(world: World, dive: Dive, companions: Size) -> View {
+fn under_water(world: World, dive: Dive, companions: Size, felt: Signals) -> View {
   claim (result is :under(_, none)) == (world.silt.level(dive.at) >= 300)
 
-  :under(feel(world, dive, companions), see(world, dive))
+  :under(feel(world, dive, companions, felt), see(world, dive))
 }
 
 // Two caves have the same things within reach of one rock. That leaves out who laid a line, where
@@ -154,7 +156,7 @@ proof fn counts_agree(a: State, b: State, rock: Chamber) {
   pigeonhole(in_b.keys(), name => name, in_a.keys())
 }
 
-fn feel(world: World, dive: Dive, companions: Size) -> Touch {
+fn feel(world: World, dive: Dive, companions: Size, felt: Signals) -> Touch {
   Touch {
     rock: dive.at,
     lines: Direction.all.filter(
@@ -167,6 +169,7 @@ fn feel(world: World, dive: Dive, companions: Size) -> Touch {
     spares: dive.air.spares,
     spares_used: dive.air.spares_used,
     companions,
+    signals: felt,
     advice: dive.reading().advice,
   }
 }

@@ -1,10 +1,5 @@
-import ./helpers { after, dive_of, look }
+import ./helpers { after, dive_of, heard, look }
 import ./slate { Advice }
-
-// What Ann is sent unasked, on one line.
-fn heard(edit player: Session, state: State) -> Text {
-  player.news(state).replace("\n", " ").trim()
-}
 
 test "a diver who has been told to turn back, and keeps still, hears once that their tank won't last" {
   var state = after("dive, e, s, bridge e, e, s" + ", n, s".repeat(7))

@@ -18,12 +18,17 @@ pub data Diver {
   came_back: Bool = true,  // from the latest dive
 }
 
-pub data DiveIndexes { chamber: store.Index<Int>, address: store.Index<(u8, u64)> }
+pub data DiveIndexes {
+  chamber: store.Index<Int>,
+  address: store.Index<(u8, u64)>,
+  signal: store.Index<Int>,  // the chamber, if the diver is signalling
+}
 
 pub DiveIndexes is store.Indexes<Text, Dive> {
   fn add_keys(edit self, _name: Text, dive: Dive) {
     @chamber.add(Int(dive.at))
     if dive.address is some(address) { @address.add(address.key()) }
+    if dive.is_signalling { @signal.add(Int(dive.at)) }
   }
 }
 
@@ -46,6 +51,10 @@ pub fn State.diver(self, name: Str) -> Diver {
 
 pub fn State.divers_at(self, chamber: Chamber) -> Int {
   @dives.count_by(it => it.chamber, Int(chamber))
+}
+
+pub fn State.signals_at(self, chamber: Chamber) -> Int {
+  @dives.count_by(it => it.signal, Int(chamber))
 }
 
 pub fn State.dives_from(self, address: Address) -> Int {
