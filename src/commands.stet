@@ -21,7 +21,8 @@ pub const help = """
   leave, take   leave a spare bottle of air at the rock, or take one
   refill        empty a spare (800 L) into your tank. Your slate counts only
                 what's in the tank
-  tug           signal for help, until you reach another rock or are given air
+  tug           signal for help, up to 150 m along tied line. It lasts until
+                you reach another rock or are given air
   surface       climb out at an exit, and add your discoveries to the survey
   map           the shared survey, or under water, the copy on your slate
   look, help, quit

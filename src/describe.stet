@@ -34,7 +34,7 @@ pub fn changes(before: View, now: View) -> List<Text> {
   :under(old_touch, old_sight) = before else return in_full(now)
   :under(touch, sight) = now else return in_full(now)
 
-  var lines = List<Text>()
+  var lines = rescue_news(before, now)
   if touch.spares_used > old_touch.spares_used {
     lines.push("You crack a spare bottle, and it hisses into your tank.")
   }
@@ -52,6 +52,15 @@ pub fn changes(before: View, now: View) -> List<Text> {
 
   if touch.advice != old_touch.advice { lines += warning(touch.advice) }
   lines
+}
+
+// What has happened in a rescue that no description of `now` would show.
+pub fn rescue_news(before: View, now: View) -> List<Text> {
+  :under(old_touch, _) = before else return []
+  :under(touch, _) = now else return []
+  if touch.rock != old_touch.rock { return [] }
+  stilled = old_touch.signals.jerks.filter(way => not touch.signals.jerks.has(way))
+  stilled.map(way => "The line to the {way.name} goes still.")
 }
 
 // Each is none in thick silt.
@@ -117,7 +126,10 @@ fn at_hand(touch: Touch) -> List<Text> {
 }
 
 fn calls_for_help(felt: Signals) -> List<Text> {
-  if felt.is_beside { ["A diver beside you is signalling for help."] } else { [] }
+  var lines = List<Text>()
+  if felt.is_beside { lines.push("A diver beside you is signalling for help.") }
+  lines
+    + felt.jerks.map(way => "The line to the {way.name} jerks in your hand. Someone needs help.")
 }
 
 fn not_yet_told(told: [Text], now: [Text]) -> List<Text> {

@@ -1,5 +1,7 @@
 // Plays the game on a plain State, with no server.
 import ./addresses { Address }
+import ./air { Litres }
+import ./cave { Chamber }
 import ./commands
 import ./describe
 import ./dive { Dive }
@@ -42,6 +44,16 @@ pub fn after(script: Str) -> State {
   var state = new_state()
   _ = run(edit state, "Ann", script, is_lucky: true)
   state
+}
+
+// Begins a dive, and puts its diver straight at a rock that's on their slate.
+pub fn place(edit state: State, name: Str, rock: Chamber, tank: Litres = 2400) {
+  _ = run(edit state, name, "dive")
+  var dive = dive_of(state, name)
+  dive.at = rock
+  dive.slate.chambers.add(rock)
+  dive.air.tank = tank
+  state.dives.put(name, dive)
 }
 
 pub fn dive_of(state: State, name: Str = "Ann") -> Dive {

@@ -44,9 +44,10 @@ pub fn Session.answer(edit self, state: State, question: Question) -> Text {
   }
 }
 
+// The cave may have changed while this command waited its turn.
 fn Session.look(edit self, state: State) -> Text {
-  @told = senses.perceive(state, @name)
-  page(describe.in_full(@told))
+  before = replace(edit @told, senses.perceive(state, @name))
+  page(describe.rescue_news(before, @told) + describe.in_full(@told))
 }
 
 fn Session.map(self, state: State) -> Text {

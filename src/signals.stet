@@ -1,11 +1,62 @@
-// Who learns of a signal for help.
+// Who learns of a signal for help. It travels along every tied line, whoever knows of that line.
+import ./cave { Chamber, Direction, Passage }
 import ./dive { Dive }
 import ./state { State }
+import ./world { World }
+
+const range_metres = 150
 
 // What a diver feels of signals, whatever the silt. It has no name, distance or number in it.
-pub data Signals { is_own: Bool, is_beside: Bool }
+pub data Signals { is_own: Bool, is_beside: Bool, jerks: List<Direction> }
 
 pub fn felt_by(state: State, dive: Dive) -> Signals {
   own_count = if dive.is_signalling { 1 } else { 0 }
-  Signals { is_own: dive.is_signalling, is_beside: state.signals_at(dive.at) > own_count }
+  Signals {
+    is_own: dive.is_signalling,
+    is_beside: state.signals_at(dive.at) > own_count,
+    jerks: jerks_at(state, dive.at),
+  }
+}
+
+// The lines at this rock that begin a shortest tied way to a signal that's in range.
+pub fn jerks_at(state: State, rock: Chamber) -> List<Direction> {
+  sources = state.signal_chambers()
+  if sources.is_empty() { return [] }
+
+  shortest = distances_from(state.world, rock)
+  Direction.all.filter(direction => {
+    line = rock.passage(direction) else return false
+    if not state.world.has_line_in(line) { return false }
+    onward = distances_from(state.world, line.far_end(rock))
+    sources.any(source => line.metres + onward.to(source) <= min(shortest.to(source), range_metres))
+  })
+}
+
+// The length of the shortest tied way from one rock to each chamber. It's 151 for all that are
+// out of range, or that no line leads to.
+type Distances { metres: [Size; Chamber.all.size] = [range_metres + 1; Chamber.all.size] }
+
+fn Distances.to(self, chamber: Chamber) -> Size { @metres[Int(chamber)] }
+
+// This is the method of `routes`, but keeps no routes, since it runs several times for every
+// player after every change.
+fn distances_from(world: World, start: Chamber) -> Distances {
+  var best = Distances {}
+  best.metres[Int(start)] = 0
+  loop {
+    var has_improved = false
+    for line in world.lines {
+      if best.improve(line.passage, line.passage.from) { has_improved = true }
+      if best.improve(line.passage, line.passage.to) { has_improved = true }
+    }
+
+    if not has_improved { return best }
+  }
+}
+
+fn Distances.improve(edit self, line: Passage, end: Chamber) -> Bool {
+  by_line = @to(line.far_end(end)) + line.metres
+  if @to(end) <= by_line { return false }
+  @metres[Int(end)] = by_line
+  true
 }

@@ -57,6 +57,10 @@ pub fn State.signals_at(self, chamber: Chamber) -> Int {
   @dives.count_by(it => it.signal, Int(chamber))
 }
 
+pub fn State.signal_chambers(self) -> List<Chamber> {
+  Chamber.all.filter(chamber => @signals_at(chamber) > 0)
+}
+
 pub fn State.dives_from(self, address: Address) -> Int {
   @dives.count_by(it => it.address, address.key())
 }
