@@ -108,7 +108,7 @@ spec fn follows(state: State, name: Str, trial: Trial, played: Attempt) -> Bool 
       and after.dives.differs_only_at(state.dives, name)
       and if trial.dive.air.is_gone() {
         after.dives.row(name) is none
-          and view is :ashore(came_back)
+          and view is :ashore(came_back, _)
           and state.divers.row(name)?.came_back == came_back
       } else {
         identical(after.dives.row(name), some(trial.dive))

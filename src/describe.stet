@@ -9,12 +9,13 @@ import ./slate { Advice }
 import ./state { Diver }
 import ./survey { Survey }
 
+const on_the_bank = "You're on the bank, with a full tank beside you. Type `dive`, or `help`."
 const lost = "Your air ran out, and what was on your slate never reached the survey. The cave keeps what you tied in it. Type `dive` to begin again."
 
 pub fn in_full(view: View) -> List<Text> {
   match view {
-    :ashore(true) => ["You're on the bank, with a full tank beside you. Type `dive`, or `help`."]
-    :ashore(false) => [lost]
+    :ashore(true, exits) => [on_the_bank] + calls_from_below(exits)
+    :ashore(false, exits) => [lost] + calls_from_below(exits)
     :under(touch, none) => by_touch(touch) + warning(touch.advice)
     :under(touch, some(sight)) =>
       by_sight(touch, sight) + gauges(touch, sight) + warning(touch.advice)
@@ -31,6 +32,12 @@ pub fn changes(before: View, now: View) -> List<Text> {
   }
 
   if before == now { return [] }
+  if before is :ashore(had_come_back, old_exits)
+      and now is :ashore(came_back, exits)
+      and came_back == had_come_back {
+    return not_yet_told(calls_from_below(old_exits), calls_from_below(exits))
+  }
+
   :under(old_touch, old_sight) = before else return in_full(now)
   :under(touch, sight) = now else return in_full(now)
 
@@ -130,6 +137,10 @@ fn calls_for_help(felt: Signals) -> List<Text> {
   if felt.is_beside { lines.push("A diver beside you is signalling for help.") }
   lines
     + felt.jerks.map(way => "The line to the {way.name} jerks in your hand. Someone needs help.")
+}
+
+fn calls_from_below(exits: [Chamber]) -> List<Text> {
+  exits.map(exit => "Someone below the {exit.title} is signalling for help.")
 }
 
 fn not_yet_told(told: [Text], now: [Text]) -> List<Text> {

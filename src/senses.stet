@@ -11,7 +11,7 @@ import ./survey { Chart }
 import ./world { Arrow, World }
 
 // In thick silt there's no Sight.
-pub type View = ashore(came_back: Bool) | under(Touch, Sight?)
+pub type View = ashore(came_back: Bool, signals_below: List<Chamber>) | under(Touch, Sight?)
 
 // What's within reach of a diver who holds a chamber's tie-off rock.
 pub data Touch {
@@ -58,7 +58,8 @@ pub fn perceive(state: State, name: Str) -> View {
       and (if sight is some(seen) { seen.way_out == dive.reading().way_out })
   }
 
-  dive = state.dives.get(name) else return :ashore(state.diver(name).came_back)
+  dive = state.dives.get(name)
+    else return :ashore(state.diver(name).came_back, signals.heard_ashore(state))
   under_water(state.world, dive, state.divers_at(dive.at) - 1, signals.felt_by(state, dive))
 }
 

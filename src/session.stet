@@ -52,7 +52,7 @@ fn Session.look(edit self, state: State) -> Text {
 
 fn Session.map(self, state: State) -> Text {
   match senses.perceive(state, @name) {
-    :ashore(_) => drawing.draw(state.survey.chart, none)
+    :ashore(_, _) => drawing.draw(state.survey.chart, none)
       + "\n"
       + page(describe.credits(state.survey, state.diver(@name)))
     :under(touch, some(sight)) => drawing.draw(sight.slate, touch.rock)

@@ -32,6 +32,18 @@ pub fn jerks_at(state: State, rock: Chamber) -> List<Direction> {
   })
 }
 
+// The exits on the survey that have a signal in range, the Basin first.
+pub fn heard_ashore(state: State) -> List<Chamber> {
+  sources = state.signal_chambers()
+  if sources.is_empty() { return [] }
+
+  Chamber.all.filter(exit => {
+    if not (exit.is_exit() and state.survey.chart.chambers.has(exit)) { return false }
+    shortest = distances_from(state.world, exit)
+    sources.any(source => shortest.to(source) <= range_metres)
+  })
+}
+
 // The length of the shortest tied way from one rock to each chamber. It's 151 for all that are
 // out of range, or that no line leads to.
 type Distances { metres: [Size; Chamber.all.size] = [range_metres + 1; Chamber.all.size] }

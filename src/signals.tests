@@ -52,6 +52,8 @@ fn jerk(way: Str) -> Text {
   "The line to the {way} jerks in your hand. Someone needs help."
 }
 
+fn below(exit: Str) -> Text { "Someone below the {exit} is signalling for help." }
+
 // The sentences about signals in a player's `look`.
 fn signs(state: State, name: Str) -> List<Text> {
   look(state, name).lines().filter(line => line.ends_with(" help.")).map(line => "{line}")
@@ -85,15 +87,17 @@ test "cord carries a signal from the moment that it's tied, and goes still when 
 test "a signal carries 150 m and no further, and only a line that's newly jerking is announced" {
   var state = after("dive, e, s, bridge e, e, tie, e, e, cut, tug")
   _ = run(edit state, "Bo", "dive")
-  expect dive_of(state).at == :chimney and signs(state, "Bo").is_empty()
+  expect dive_of(state).at == :chimney
+  expect signs(state, "Bo").is_empty() and signs(state, "Cy").is_empty()
 
-  var bo = Session(state, "Bo")
+  var bo = Session(state, "Bo"), cy = Session(state, "Cy")
   _ = run(edit state, "Bo", "e")
   expect heard(edit bo, state).contains(jerk("south"))
 
   _ = run(edit state, "Di", "dive, tug")
   expect heard(edit bo, state) == jerk("west")
   expect signs(state, "Bo") == [jerk("south"), jerk("west")]
+  expect heard(edit cy, state) == below("Basin")
 }
 
 test "each of two equally short ways jerks, whatever the silt, though the slate knows neither" {
@@ -138,6 +142,38 @@ test "a line goes still for a diver who is blinded or looks just then, but not f
   expect not heard(edit leaves, state).contains("goes still")
 }
 
+test "the bank hears of a signal below the Well only once the Well is on the survey" {
+  var state = lined(cave.passages)
+  var cy = Session(state, "Cy")
+  place(edit state, "Ann", :ribs)
+  _ = run(edit state, "Ann", "tug")
+  expect heard(edit cy, state) == below("Basin")
+
+  place(edit state, "Bo", :well)
+  var bo = Session(state, "Bo")
+  expect heard(edit cy, state) == ""
+  _ = run(edit state, "Bo", "surface")
+  expect heard(edit bo, state).ends_with("{below("Basin")} {below("Well")}")
+  expect heard(edit cy, state) == below("Well")
+  expect signs(state, "Cy") == [below("Basin"), below("Well")]
+
+  _ = run(edit state, "Ann", "n")
+  expect heard(edit cy, state) == "" and signs(state, "Cy").is_empty()
+  _ = run(edit state, "Ann", "tug")
+  expect heard(edit cy, state) == below("Well")
+}
+
+test "a diver who has been lost hears of a signal at an exit, even with no line there" {
+  var state = lined([])
+  place(edit state, "Bo", :fork, tank: 3)
+  _ = run(edit state, "Bo", "leave")
+  var bo = Session(state, "Bo")
+  _ = run(edit state, "Ann", "dive, tug")
+  game.tick(edit state)
+  news = heard(edit bo, state)
+  expect news.starts_with("Your air ran out") and news.ends_with(below("Basin"))
+}
+
 // Tries every way along the lines that doesn't cross itself, and returns the length of each.
 fn plain_lengths(
   lines: [Passage],
@@ -179,4 +215,8 @@ test "in any cave, signals reach just those that a search of every way says they
   for rock in Chamber.all {
     expect jerks_at(state, rock) == plain_jerks(lines, rock, goals)
   }
+
+  is_near_basin =
+    goals.any(goal => plain_lengths(lines, :basin, goal, []).any(metres => metres <= 150))
+  expect signs(state, "Cy") == if is_near_basin { [below("Basin")] } else { [] }
 }
