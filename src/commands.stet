@@ -23,6 +23,8 @@ pub const help = """
                 what's in the tank
   tug           signal for help, up to 150 m along tied line. It lasts until
                 you reach another rock or are given air
+  share         even out your tank with a signalling diver's at your rock. You
+                keep enough to get out, if you can read the way on your slate
   surface       climb out at an exit, and add your discoveries to the survey
   map           the shared survey, or under water, the copy on your slate
   look, help, quit
@@ -46,6 +48,7 @@ pub fn parse(line: [u8], sender: Address) -> Command? {
     ["take"] | ["take" | "get", "air" | "bottle" | "spare"] => :play(:act(:take_spare))
     ["refill"] => :play(:act(:refill))
     ["tug"] => :play(:act(:tug))
+    ["share"] => :play(:share)
     ["fast", word] | [word, "fast"] | ["swim", word, "fast"] => parse_swim(word, :fast)
     [word] | ["swim" | "go" | "follow", word] => parse_swim(word, :gentle)
     else => none

@@ -23,7 +23,7 @@ pub fn in_full(view: View) -> List<Text> {
 }
 
 // What's worth telling a diver who was last told about `before`.
-pub fn changes(before: View, now: View) -> List<Text> {
+pub fn changes(before: View, now: View, has_given_air: Bool) -> List<Text> {
   // It ends with the slate's warning whenever that's new, whatever else has changed.
   claim if now is :under(felt, _)
       and not (before is :under(told, _) and told.advice == felt.advice)
@@ -53,7 +53,9 @@ pub fn changes(before: View, now: View) -> List<Text> {
   if touch.companions > old_touch.companions { lines.push("Another diver bumps in beside you.") }
   if touch.companions < old_touch.companions { lines.push("A diver who was beside you is gone.") }
   lines += not_yet_told(calls_for_help(old_touch.signals), calls_for_help(touch.signals))
-  if sight is some(seen) and (old_sight?.reel != seen.reel or old_touch.spares != touch.spares) {
+  has_shared = has_given_air or touch.gifts_received > old_touch.gifts_received
+  if sight is some(seen)
+      and (has_shared or old_sight?.reel != seen.reel or old_touch.spares != touch.spares) {
     lines += gauges(touch, seen)
   }
 
@@ -65,9 +67,15 @@ pub fn changes(before: View, now: View) -> List<Text> {
 pub fn rescue_news(before: View, now: View) -> List<Text> {
   :under(old_touch, _) = before else return []
   :under(touch, _) = now else return []
-  if touch.rock != old_touch.rock { return [] }
+
+  var lines = List<Text>()
+  if touch.gifts_received > old_touch.gifts_received {
+    lines.push("Another diver shares their air with you.")
+  }
+
+  if touch.rock != old_touch.rock { return lines }
   stilled = old_touch.signals.jerks.filter(way => not touch.signals.jerks.has(way))
-  stilled.map(way => "The line to the {way.name} goes still.")
+  lines + stilled.map(way => "The line to the {way.name} goes still.")
 }
 
 // Each is none in thick silt.

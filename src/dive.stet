@@ -27,6 +27,7 @@ pub data Dive {
   reel: Reel = Reel(),
   address: Address? = none,  // where its `dive` came from, unless an older build began it
   is_signalling: Bool = false,
+  gifts_received: Size = 0,  // A connection tells its player whenever this goes up.
 }
 
 pub type Action =

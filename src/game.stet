@@ -8,6 +8,7 @@ import ./invariants {
   only_divers_lay_cord, is_shared, is_sound, is_sound_with,
 }
 import ./outcomes { Event, Refusal }
+import ./sharing
 import ./state { gains_just, is_credited, is_surveyed_return, State }
 
 pub const tick_length = 5s
@@ -18,7 +19,7 @@ const max_dives = 500
 // This is plenty for a club, and leaves room for everyone else.
 const max_dives_per_address = 50
 
-pub type Move = dive(entrance: Chamber, sender: Address) | act(Action) | surface
+pub type Move = dive(entrance: Chamber, sender: Address) | act(Action) | share | surface
 
 // If this fails, discard the state, as a change to the store does.
 pub fn play(edit state: State, name: Str, move: Move, is_lucky: Bool) -> List<Event> {
@@ -77,12 +78,13 @@ pub fn play(edit state: State, name: Str, move: Move, is_lucky: Bool) -> List<Ev
     has_left_its_cord(dive, state)
   }
 
-  claim state.dives.differs_only_at(old state.dives, name)
+  claim if move is not :share { state.dives.differs_only_at(old state.dives, name) }
 
   line_count = state.world.lines.size
   events = match move {
     :dive(entrance, sender) => begin_dive(edit state, name, entrance, sender)
     :act(action) => act(edit state, name, action, is_lucky)
+    :share => sharing.share(edit state, name)
     :surface => surface(edit state, name)
   }
 

@@ -118,7 +118,7 @@ const places: List<Text> = [
 ]
 
 const every_move: List<Text> = [
-  "dive", "surface", "tie", "cut", "arrow", "leave", "take", "refill", "tug",
+  "dive", "surface", "tie", "cut", "arrow", "leave", "take", "refill", "tug", "share",
 ] + ["n", "e", "s", "w"].flat_map(way => [way, "bridge {way}"])
 
 test "whatever a refusal tells a diver to type is accepted, unless it's done already" {

@@ -17,6 +17,8 @@ pub type Event =
   | left_spare
   | took_spare
   | tugged
+  | shared(litres: Size)
+  | shared_by_touch
   | sketched(Chamber)
   | surfaced(Discoveries)
 
@@ -45,3 +47,5 @@ pub type Refusal =
   | no_bottle_here
   | harness_is_full
   | already_signalling
+  | nobody_signalling
+  | no_air_to_spare

@@ -22,6 +22,8 @@ pub fn of_event(event: Event) -> Text {
     :left_spare => "You clip a spare bottle to the rock, for whoever needs it."
     :took_spare => "You unclip a bottle, and sling it under your arm."
     :tugged => signalling
+    :shared(litres) => "You share {litres} L of your air."
+    :shared_by_touch => "You share your air by touch."
     :sketched(chamber) => "This place isn't on your slate. You sketch it in as the {chamber.title}."
     :surfaced(found) => "You break the surface. The air smells of grass. {of_discoveries(found)}"
   }
@@ -52,6 +54,8 @@ pub table of_refusal(refusal: Refusal) -> Str {
   :no_bottle_here      => "You feel all round the rock. There's no bottle."
   :harness_is_full     => "You already have a bottle under each arm."
   :already_signalling  => "You're already signalling."
+  :nobody_signalling   => "Nobody beside you is signalling for help."
+  :no_air_to_spare     => "You have no air to spare for them."
   :too_murky           => "You need clear water to see across a gap. You can still `tie` on and swim."
   :no_sky              => "There's rock overhead. You can only surface at an exit."
   :too_little_cord     => "Your cord comes taut short of the next rock, and you pull yourself back. To go on without a line, `cut` it."

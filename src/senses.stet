@@ -23,6 +23,7 @@ pub data Touch {
   bottles: Size,
   spares: Size,
   spares_used: Size,
+  gifts_received: Size,
   companions: Size,
   signals: Signals,
   advice: Advice,  // The slate buzzes, so this needs no eyes.
@@ -169,6 +170,7 @@ fn feel(world: World, dive: Dive, companions: Size, felt: Signals) -> Touch {
     bottles: world.bottles.get(dive.at) else 0,
     spares: dive.air.spares,
     spares_used: dive.air.spares_used,
+    gifts_received: dive.gifts_received,
     companions,
     signals: felt,
     advice: dive.reading().advice,

@@ -71,13 +71,16 @@ pub fn play(edit state: State, name: Str, move: Move, is_lucky: Bool) -> Outcome
 
 pub fn Session.report(edit self, take outcome: Outcome) -> Text uses nothing {
   match take outcome {
-    :played(events, view) => page(events.map(prose.of_event) + @catch_up(view))
+    :played(events, view) => {
+      has_given_air = events.any(event => event is :shared(_))
+      page(events.map(prose.of_event) + @catch_up(view, has_given_air))
+    }
     :refused(refusal) => page([prose.of_refusal(refusal)])
   }
 }
 
-fn Session.catch_up(edit self, take view: View) -> List<Text> {
-  news = describe.changes(@told, view)
+fn Session.catch_up(edit self, take view: View, has_given_air: Bool = false) -> List<Text> {
+  news = describe.changes(@told, view, has_given_air)
   @told = view
   news
 }
