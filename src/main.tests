@@ -349,3 +349,109 @@ test "when ten players dive at once for their address's last place, only one goe
     expect replies.count(reply => reply == too_many) == 9
   })
 }
+
+const to_the_cloister = "dive, e, s, bridge e, e, s"
+const east_jerks = "The line to the east jerks in your hand. Someone needs help."
+const nobody_signals = "Nobody beside you is signalling for help."
+
+// The tank in the last gauges that were shown.
+fn tank_in(reply: Str) -> Int {
+  gauges = reply.split_text("[air ").last() else panic("a split has a part")
+  gauges.cut(' ').0.to_int() else panic("there's no gauge in: {reply}")
+}
+
+// The ticket's figures assume that no time passes, so these players type all their commands at
+// once.
+fn rush(name: Str, script: Str) -> Text {
+  lines = "{script.replace(",", "\n")}\nxyzzy\n"
+  reply = write_bytes_until(name, lines, 10s, said => said.contains("That isn't a command."))
+  reply.bytes().utf8_lossy().cut_text("That isn't a command.").0.replace("\n", " ").trim()
+}
+
+test "a diver follows a jerking line to the signaller, and shares air with them" {
+  with_server(() => {
+    for name in ["ann", "bo", "cy"] { _ = sign_in_on(name, name) }
+    expect tank_in(rush("ann", to_the_cloister + ", n, s".repeat(7))) == 540
+    _ = rush("bo", "dive, e, s")
+    map = rush("bo", "map")
+
+    expect rush("ann", "tug") == "You're signalling for help."
+    expect receive("bo").trim() == east_jerks
+    expect receive("cy").trim() == "Someone below the Basin is signalling for help."
+    expect rush("bo", "map") == map
+
+    expect rush("bo", "e").contains(east_jerks)
+    expect rush("bo", "e").contains("The line to the south jerks")
+    arrival = rush("bo", "s")
+    expect arrival.contains("A diver beside you is signalling") and not arrival.contains("jerks")
+    expect receive("ann").trim() == "Another diver bumps in beside you."
+
+    expect rush("bo", "share").starts_with("You share 700 L of your air. [air 1240 L + 1 spare")
+    expect receive("ann")
+      .starts_with("Another diver shares their air with you. [air 1240 L + 1 spare")
+    for name in ["ann", "bo", "cy"] {
+      seen = rush(name, "look")
+      expect not seen.contains("signalling") and not seen.contains("Your slate")
+    }
+
+    expect rush("bo", "share") == nobody_signals
+  })
+}
+
+test "a signal outlasts a hang-up and a crash, and a giver keeps the air to get out" {
+  with_server(() => {
+    _ = sign_in_on("first", "ann")
+    expect tank_in(rush("first", to_the_cloister + ", n, s".repeat(8) + ", tug")) == 340
+    close("first")
+    kill()
+    start([])
+
+    _ = sign_in_on("bo", "bo")
+    expect tank_in(rush("bo", "dive, e, s, e, e, s" + ", n, s".repeat(6))) == 740
+    expect rush("bo", "share").starts_with("You share 180 L of your air. [air 560 L")
+
+    welcome = sign_in_on("ann", "ann")
+    expect tank_in(welcome) == 520 and not welcome.contains("shares their air")
+    expect rush("ann", "tug") == "You're signalling for help."
+    expect receive("bo").trim() == "A diver beside you is signalling for help."
+    expect rush("bo", "share") == "You have no air to spare for them."
+    expect rush("ann", "look").contains("You're signalling for help.")
+  })
+}
+
+// Ann signals at the Fork with 400 L, and Bo and Cy are beside her with 2000 L each.
+fn meet_at_the_fork() {
+  for name in ["ann", "bo", "cy"] { _ = sign_in_on(name, name) }
+  _ = rush("ann", "dive, e, s" + ", e, w".repeat(9) + ", tug")
+  for name in ["bo", "cy"] { _ = rush(name, "dive, e, s, e, w") }
+  while tank_of("ann") > 400 { wait(1s) }
+  expect ["ann", "bo", "cy"].map(tank_of) == [400, 2000, 2000]
+}
+
+fn tank_of(connection: Str) -> Int { tank_in(rush(connection, "look")) }
+
+test "when two divers share with one signaller at once, only one gives, and no air is lost" {
+  with_server(() => {
+    meet_at_the_fork()
+    replies = simulate(only: [], () => tasks.map(["bo", "cy"], name => rush(name, "share")))
+    expect replies.count(reply => reply.starts_with("You share 800 L of your air.")) == 1
+    expect replies.count(reply => reply == nobody_signals) == 1
+    expect ["ann", "bo", "cy"].map(tank_of).sorted() == [1200, 1200, 2000]
+  })
+}
+
+test "whatever fails, a gift is saved for both divers or for neither, and a confirmed one holds" {
+  set_time_limit(120s)
+  with_server(() => {
+    meet_at_the_fork()
+    reply = simulate(() => send("bo", "share"))
+
+    // All three have breathed alike since, so Cy's tank is what Bo's would have been.
+    for name in ["ann", "bo", "cy"] { _ = sign_in_on("{name}-again", name) }
+    given = tank_of("cy-again") - tank_of("bo-again")
+    received = tank_of("ann-again") - (tank_of("cy-again") - 1600)
+    is_signalling = rush("ann-again", "look").contains("You're signalling")
+    expect (given, received) == if is_signalling { (0, 0) } else { (800, 800) }
+    expect not (is_signalling and reply.contains("You share"))
+  })
+}

@@ -2,16 +2,18 @@
 import random
 import ./cave { Direction, Passage }
 import ./game
-import ./helpers { after, dive_of, look, new_state, run }
+import ./helpers { after, dive_of, look, new_state, place, run }
 import ./prose
+import ./signals
 
 const other_moves: List<Text> = [
   "dive", "dive well", "surface", "tie", "tie", "tie", "cut", "arrow", "leave", "take", "refill",
+  "tug", "tug", "share",
 ]
 
 fn random_move(edit rng: random.Rng) -> Text {
   direction = Direction.all[rng.below(4)].name
-  match rng.below(12) {
+  match rng.below(13) {
     0..=5 => direction
     6 => "fast {direction}"
     7 => "bridge {direction}"
@@ -90,6 +92,16 @@ fn emptied_except(state: State, rock: Chamber) -> State {
   emptied
 }
 
+// The lines at this rock jerk just as they do in `real`, but for signals one passage away.
+fn imitate_jerks(edit state: State, real: State, rock: Chamber) {
+  for direction in signals.jerks_at(real, rock) {
+    passage = rock.passage(direction) else panic("a line jerks in solid rock")
+    state.divers.insert(direction.name, Diver { password_hash: "" })
+    place(edit state, direction.name, passage.far_end(rock))
+    _ = run(edit state, direction.name, "tug")
+  }
+}
+
 // Plays a move as the store would, and returns all that the player can then read.
 fn attempt(edit state: State, name: Str, move: Str, is_lucky: Bool) -> Text {
   var draft = copy state
@@ -113,9 +125,11 @@ test "the rules hold through random play" (seed: u32) {
         and state.dives.get(name)?.at == rock
         and before.world.silt.visibility(rock) is :thick {
       var emptied = emptied_except(before, rock)
+      imitate_jerks(edit emptied, state, rock)
       expect attempt(edit emptied, name, move, is_lucky) == reply
     }
 
+    expect move is not "tug" | "share" or all_air(state) == all_air(before)
     if rng.chance(0.3) { game.tick(edit state) }
     check_cord_slates_and_arrows(state)
     expect keeps_lines(before, state)
