@@ -92,7 +92,8 @@ pub proof fn slate_shows_a_real_way(state: State, name: Str) {
 fn under_water(world: World, dive: Dive, companions: Size, felt: Signals) -> View {
   claim (result is :under(_, none)) == (world.silt.level(dive.at) >= 300)
 
-  :under(feel(world, dive, companions, felt), see(world, dive))
+  reading = dive.reading()
+  :under(feel(world, dive, companions, felt, reading.advice), see(world, dive, reading.way_out))
 }
 
 // Two caves have the same things within reach of one rock. That leaves out who laid a line, where
@@ -158,7 +159,7 @@ proof fn counts_agree(a: State, b: State, rock: Chamber) {
   pigeonhole(in_b.keys(), name => name, in_a.keys())
 }
 
-fn feel(world: World, dive: Dive, companions: Size, felt: Signals) -> Touch {
+fn feel(world: World, dive: Dive, companions: Size, felt: Signals, advice: Advice) -> Touch {
   Touch {
     rock: dive.at,
     lines: Direction.all.filter(
@@ -173,11 +174,11 @@ fn feel(world: World, dive: Dive, companions: Size, felt: Signals) -> Touch {
     gifts_received: dive.gifts_received,
     companions,
     signals: felt,
-    advice: dive.reading().advice,
+    advice,
   }
 }
 
-fn see(world: World, dive: Dive) -> Sight? {
+fn see(world: World, dive: Dive, way_out: WayOut?) -> Sight? {
   visibility = world.silt.visibility(dive.at)
   if visibility is :thick { return none }
 
@@ -202,7 +203,7 @@ fn see(world: World, dive: Dive) -> Sight? {
     tank: dive.air.tank,
     reel: dive.reel,
     slate: dive.slate,
-    way_out: dive.reading().way_out,
+    way_out,
   }
 }
 

@@ -20,27 +20,28 @@ pub fn felt_by(state: State, dive: Dive) -> Signals {
 
 // The lines at this rock that begin a shortest tied way to a signal that's in range.
 pub fn jerks_at(state: State, rock: Chamber) -> List<Direction> {
-  sources = state.signal_chambers()
-  if sources.is_empty() { return [] }
+  if not state.has_signals() { return [] }
 
   shortest = distances_from(state.world, rock)
   Direction.all.filter(direction => {
     line = rock.passage(direction) else return false
     if not state.world.has_line_in(line) { return false }
     onward = distances_from(state.world, line.far_end(rock))
-    sources.any(source => line.metres + onward.to(source) <= min(shortest.to(source), range_metres))
+    Chamber.all.any(source => {
+      line.metres + onward.to(source) <= min(shortest.to(source), range_metres)
+        and state.signals_at(source) > 0
+    })
   })
 }
 
 // The exits on the survey that have a signal in range, the Basin first.
 pub fn heard_ashore(state: State) -> List<Chamber> {
-  sources = state.signal_chambers()
-  if sources.is_empty() { return [] }
+  if not state.has_signals() { return [] }
 
   Chamber.all.filter(exit => {
     if not (exit.is_exit() and state.survey.chart.chambers.has(exit)) { return false }
     shortest = distances_from(state.world, exit)
-    sources.any(source => shortest.to(source) <= range_metres)
+    Chamber.all.any(source => shortest.to(source) <= range_metres and state.signals_at(source) > 0)
   })
 }
 

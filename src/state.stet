@@ -18,17 +18,22 @@ pub data Diver {
   came_back: Bool = true,  // from the latest dive
 }
 
+const anywhere = -1
+
 pub data DiveIndexes {
   chamber: store.Index<Int>,
   address: store.Index<(u8, u64)>,
-  signal: store.Index<Int>,  // the chamber, if the diver is signalling
+  signal: store.Index<Int>,  // for a signaller, both their chamber and `anywhere`
 }
 
 pub DiveIndexes is store.Indexes<Text, Dive> {
   fn add_keys(edit self, _name: Text, dive: Dive) {
     @chamber.add(Int(dive.at))
     if dive.address is some(address) { @address.add(address.key()) }
-    if dive.is_signalling { @signal.add(Int(dive.at)) }
+    if dive.is_signalling {
+      @signal.add(Int(dive.at))
+      @signal.add(anywhere)
+    }
   }
 }
 
@@ -57,9 +62,7 @@ pub fn State.signals_at(self, chamber: Chamber) -> Int {
   @dives.count_by(it => it.signal, Int(chamber))
 }
 
-pub fn State.signal_chambers(self) -> List<Chamber> {
-  Chamber.all.filter(chamber => @signals_at(chamber) > 0)
-}
+pub fn State.has_signals(self) -> Bool { @dives.count_by(it => it.signal, anywhere) > 0 }
 
 pub fn State.dives_from(self, address: Address) -> Int {
   @dives.count_by(it => it.address, address.key())
