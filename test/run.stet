@@ -1,6 +1,7 @@
 // Runs the built server on real sockets: as many divers as one address may sign up all make the
 // same dive at once, from four addresses, and what they leave is still there after a restart. An
-// address's dives still count in a new process, which a simulated restart can't show.
+// address's dives still count in a new process, which a simulated restart can't show. Last, the
+// cave is filled with divers who signal and share air.
 import exec
 import net
 import settings
@@ -9,7 +10,11 @@ import tasks
 import unix
 
 const diver_count = 200
-const addresses: List<net.Host> = ["127.0.0.1", "127.0.0.2", "127.0.0.3", "127.0.0.4"]
+
+const addresses: List<net.Host> = [
+  "127.0.0.1", "127.0.0.2", "127.0.0.3", "127.0.0.4", "127.0.0.5", "127.0.0.6", "127.0.0.7",
+  "127.0.0.8", "127.0.0.9", "127.0.0.10",
+]
 
 fn with_server<E>(port: net.Port, stop_by: unix.SignalKind, work: fn() fails E) {
   program = Env.get("PROGRAM") else panic("PROGRAM isn't set")
@@ -46,6 +51,31 @@ fn reply_to_dive(port: net.Port, number: Int, from: Int) -> Text {
   client = sign_in(port, number, from)
   client.add("dive\nquit\n".bytes)
   read_until(client, "Goodbye.")
+}
+
+// Sends each client its commands, all at once, and returns all that the server said meanwhile.
+fn play_together(clients: [net.Conn], commands: fn(Int) -> Text) -> Text {
+  for number, client in clients { client.add("{commands(number)}\nxyzzy\n".bytes) }
+
+  clients.map(client => read_until(client, "That isn't a command.")).join("")
+}
+
+fn rescue_in_a_full_cave(port: net.Port) {
+  clients = tasks.map_index(500, max_tasks: 4, number => sign_in(port, number, from: number / 50))
+  way_in = ["dive", "e", "s", "e", "e", "s", "s", "w", "s", "e"]
+  _ = play_together(clients, number => way_in[..1 + number % way_in.size].join("\n"))
+
+  // Those who can swim back north meet divers who have come less far, and so have more air.
+  signals = play_together(clients, _ => "n\ntug")
+  if signals.count("You're signalling for help.") != 500 { panic("a diver couldn't signal") }
+  if not play_together(clients, _ => "look").contains("jerks in your hand") {
+    panic("no line jerks")
+  }
+
+  story = play_together(clients, _ => "share") + play_together(clients, _ => "look")
+  gifts = story.count("L of your air.")
+  if gifts < 100 { panic("too few divers were helped") }
+  if story.count("shares their air with you.") != gifts { panic("a gift wasn't announced once") }
 }
 
 fn main() {
@@ -91,5 +121,7 @@ fn main() {
     if not reply_to_dive(port, 50, from: 1).contains("You copy the survey") {
       panic("one address has shut another out")
     }
+
+    rescue_in_a_full_cave(port)
   })
 }
