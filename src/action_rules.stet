@@ -124,3 +124,21 @@ spec fn silt_raised(action: Action, start: Chamber, end: Chamber, chamber: Chamb
     else => 0
   }
 }
+
+// Only `tug` starts a signal, and the only action that ends one is reaching another rock.
+pub proof fn a_signal_stays_at_its_rock(dive: Dive, world: World, action: Action, is_lucky: Bool) {
+  claim if dive.try_out(world, action, is_lucky) returns trial and trial.refusal is none {
+    trial.dive.is_signalling
+      == (action is :tug or (dive.is_signalling and trial.dive.at == dive.at))
+  }
+
+  claim if dive.try_out(world, action, is_lucky) returns trial and action is :tug {
+    (trial.refusal is none) != dive.is_signalling
+      and trial.dive.air == dive.air
+      and identical(trial.world, world)
+  }
+
+  if action is :swim(way, _) | :bridge(way) and dive.at.passage(way) is some(passage) {
+    cave.has_two_ends(passage)
+  }
+}

@@ -1,6 +1,9 @@
 // One diver gives air to another who is signalling beside them.
-import ./air { Litres }
+part sharing_rules
+
+import ./air { Air, Litres }
 import ./cave { Chamber }
+import ./dive { Dive }
 import ./outcomes { Event, Refusal }
 import ./slate { WayOut }
 import ./state { State }
@@ -9,6 +12,24 @@ import ./state { State }
 const margin_litres = 100
 
 pub fn share(edit state: State, name: Str) -> List<Event> {
+  claim if fails { identical(state, old state) }
+  claim identical(state, State { ..old state, dives: state.dives })
+  claim does_no_harm(old state, state, name)
+
+  claim (fails Refusal.not_diving) == ((old state.dives).row(name) is none)
+  claim if (old state.dives).row(name) is some(giver) {
+    (fails Refusal.nobody_signalling) == not (old state).has_signaller_beside(name, giver.at)
+  }
+
+  claim every other: Text {
+    if (old state.dives).row(name) is some(giver)
+        and (old state.dives).row(other) is some(receiver)
+        and is_neediest(old state, giver.at, name, other) {
+      succeeds == (litres_due(old state, giver, receiver) >= 1)
+        and (if succeeds { has_given(old state, state, name, other, result) })
+    }
+  }
+
   var giver = state.dives.get(name) else fail Refusal.not_diving
   other = neediest(state, giver.at, name) else fail Refusal.nobody_signalling
   var receiver = state.dives.get(other) else panic("a signaller is in the water")
@@ -29,11 +50,31 @@ pub fn share(edit state: State, name: Str) -> List<Event> {
 
 // Returns the name of the other signaller at this rock who has the emptiest tank.
 fn neediest(state: State, rock: Chamber, giver: Str) -> Text? {
+  claim (result is not none) == state.has_signaller_beside(giver, rock)
+  claim if result is some(name) { is_neediest(state, rock, giver, name) }
+
   signallers = state.dives.all_with_key(it => it.signal, Int(rock)).keys()
-  signallers.filter(name => name != giver).min_by(name => (tank_of(state, name), name[..]))
+  var best: Text? = none
+  for at, name in signallers {
+    invariant if best is some(found) { found != giver and signallers.has(found) }
+    invariant every other in signallers[..at] {
+      other == giver or (best is some(found) and comes_first(state, found, other))
+    }
+
+    if name == giver { continue }
+    if best is some(found) and (tank_of(state, found), found) < (tank_of(state, name), name) {
+      continue
+    }
+
+    best = name
+  }
+
+  best
 }
 
 fn tank_of(state: State, name: Str) -> Litres {
+  claim result == litres_in(state, name)
+
   state.dives.read(name, dive => dive.air.tank) else panic("a signaller is in the water")
 }
 

@@ -58,11 +58,29 @@ pub fn State.divers_at(self, chamber: Chamber) -> Int {
   @dives.count_by(it => it.chamber, Int(chamber))
 }
 
+pub spec fn State.is_signalling_at(self, name: Str, chamber: Chamber) -> Bool {
+  @dives.row(name) is some(dive) and dive.is_signalling and dive.at == chamber
+}
+
+pub spec fn State.has_signaller_at(self, chamber: Chamber) -> Bool {
+  any name: Text { @is_signalling_at(name, chamber) }
+}
+
+pub spec fn State.has_signaller_beside(self, name: Str, chamber: Chamber) -> Bool {
+  any other: Text { other != name and @is_signalling_at(other, chamber) }
+}
+
 pub fn State.signals_at(self, chamber: Chamber) -> Int {
+  claim (result > 0) == @has_signaller_at(chamber)
+
   @dives.count_by(it => it.signal, Int(chamber))
 }
 
-pub fn State.has_signals(self) -> Bool { @dives.count_by(it => it.signal, anywhere) > 0 }
+pub fn State.has_signals(self) -> Bool {
+  claim every chamber: Chamber { result or not @has_signaller_at(chamber) }
+
+  @dives.count_by(it => it.signal, anywhere) > 0
+}
 
 pub fn State.dives_from(self, address: Address) -> Int {
   @dives.count_by(it => it.address, address.key())

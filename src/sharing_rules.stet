@@ -1,0 +1,65 @@
+// What's claimed of `share`.
+part of sharing
+
+// No air is made or lost, only the giver's tank goes down, and it ends no emptier than one that
+// went up. No dive begins or ends, and no spare is touched.
+pub spec fn does_no_harm(before: State, after: State, giver: Str) -> Bool {
+  after.dives.sum_change(before.dives, dive => dive.air.tank) == 0 and every name: Text {
+    after.dives.row(name)?.air.spares == before.dives.row(name)?.air.spares
+      and (name == giver or litres_in(after, name) >= litres_in(before, name))
+      and (if litres_in(after, name) > litres_in(before, name) {
+        litres_in(after, name) <= litres_in(after, giver)
+      })
+  }
+}
+
+pub spec fn litres_in(state: State, name: Str) -> Int { state.dives.row(name)?.air.tank else 0 }
+
+pub spec fn is_neediest(state: State, rock: Chamber, giver: Str, name: Str) -> Bool {
+  name != giver and state.is_signalling_at(name, rock) and every other: Text {
+    if other != giver and state.is_signalling_at(other, rock) { comes_first(state, name, other) }
+  }
+}
+
+spec fn comes_first(state: State, name: Str, other: Str) -> Bool {
+  litres_in(state, name) < litres_in(state, other)
+    or (litres_in(state, name) == litres_in(state, other) and name <= other)
+}
+
+spec fn litres_due(state: State, giver: Dive, receiver: Dive) -> Int {
+  half = (giver.air.tank - receiver.air.tank).floor_div(2)
+  if state.world.silt.level(giver.at) < 300 and giver.reading().way_out is some(way) {
+    return min(half, giver.air.tank - (4 * way.metres + 100))
+  }
+
+  half
+}
+
+// What's due has gone from one tank to the other, and ended the receiver's signal. No other dive
+// has changed. The giver learns the amount unless the silt is thick.
+spec fn has_given(before: State, after: State, name: Str, other: Str, events: [Event]) -> Bool {
+  giver = before.dives.row(name) else return false
+  receiver = before.dives.row(other) else return false
+  gave = after.dives.row(name) else return false
+  got = after.dives.row(other) else return false
+  litres = litres_due(before, giver, receiver)
+
+  gave.air.tank == giver.air.tank - litres
+    and got.air.tank == receiver.air.tank + litres
+    and got.gifts_received == receiver.gifts_received + 1
+    and identical(gave, Dive { ..giver, air: Air { ..giver.air, tank: gave.air.tank } })
+    and identical(got, Dive {
+      ..receiver,
+      air: Air { ..receiver.air, tank: got.air.tank },
+      is_signalling: false,
+      gifts_received: got.gifts_received,
+    })
+    and (every third: Text {
+      third == name or third == other or identical(after.dives.row(third), before.dives.row(third))
+    })
+    and if before.world.silt.level(giver.at) >= 300 {
+      events == [:shared_by_touch]
+    } else {
+      events is [:shared(told)] and told == litres
+    }
+}
