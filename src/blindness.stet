@@ -3,6 +3,8 @@
 // them.
 part of session
 
+import ./sharing
+
 // Each also leaves the session the same, so that nothing can come out later.
 pub fn news_tells_nothing(take player: Session, a: State, b: State) -> ProofOnly<Bool>
     fails nothing {
@@ -41,10 +43,65 @@ pub proof fn moves_tell_nothing(a: State, b: State, name: Str, move: Move, is_lu
   claim if attempt(a, name, move, is_lucky) returns in_a
       and attempt(b, name, move, is_lucky) returns in_b
       and stays_blind(a, b, name, move, is_lucky, in_a, in_b) {
-    identical(in_a.outcome, in_b.outcome) and stay_alike(a, b, name, in_a.state, in_b.state)
+    read_alike(in_a.outcome, in_b.outcome) and stay_alike(a, b, name, in_a.state, in_b.state)
   }
 
   if move is :act(action) { acts_tell_nothing(a, b, name, action, is_lucky) }
+  if move is :share { sharing_tells_nothing(a, b, name, is_lucky) }
+}
+
+// A diver who is lost is ashore, and hears of signals as everyone there does.
+spec fn read_alike(in_a: Outcome, in_b: Outcome) -> Bool {
+  if in_a is :played(events, :ashore(came_back, _)) {
+    return in_b is :played(twin_events, :ashore(twin_came_back, _))
+      and identical(events, twin_events)
+      and came_back == twin_came_back
+  }
+
+  identical(in_a, in_b)
+}
+
+proof fn sharing_tells_nothing(a: State, b: State, name: Str, is_lucky: Bool) {
+  require feel_alike(a, b, name)
+
+  claim if attempt(a, name, :share, is_lucky) returns in_a
+      and attempt(b, name, :share, is_lucky) returns in_b
+      and stays_blind(a, b, name, :share, is_lucky, in_a, in_b) {
+    identical(in_a.outcome, in_b.outcome) and stay_alike(a, b, name, in_a.state, in_b.state)
+  }
+
+  if a.dives.row(name) is some(dive)
+      and b.dives.row(name) is some(twin)
+      and attempt(a, name, :share, is_lucky) returns in_a
+      and attempt(b, name, :share, is_lucky) returns in_b
+      and stays_blind(a, b, name, :share, is_lucky, in_a, in_b) {
+    attempt_follows_offer(a, name, is_lucky)
+    attempt_follows_offer(b, name, is_lucky)
+    sharing.offers_go_alike(a, b, name, dive, twin)
+    if in_a.outcome is :played(_, _) {
+      prove feel_alike(in_a.state, in_b.state, name)
+      senses.thick_silt_hides_the_rest(in_a.state, in_b.state, name)
+    }
+  }
+}
+
+proof fn attempt_follows_offer(state: State, name: Str, is_lucky: Bool) {
+  claim if attempt(state, name, :share, is_lucky) returns played {
+    sharing.offer(state, name) returns _
+      and follows_offer(state, sharing.offer(state, name), played)
+  }
+}
+
+spec fn follows_offer(state: State, offer: sharing.Offer, played: Attempt) -> Bool {
+  after = played.state
+  match played.outcome {
+    :refused(refusal) => offer.refusal == refusal and identical(after, state)
+    :played(events, _) => offer.refusal is none
+      and identical(events, offer.events)
+      and identical(after.dives, offer.state.dives)
+      and identical(after.world.silt, state.world.silt)
+      and every rock: Chamber { have_same_things(after.world, state.world, rock) }
+  }
 }
 
 proof fn acts_tell_nothing(a: State, b: State, name: Str, action: Action, is_lucky: Bool) {
@@ -53,7 +110,7 @@ proof fn acts_tell_nothing(a: State, b: State, name: Str, action: Action, is_luc
   claim if attempt(a, name, :act(action), is_lucky) returns in_a
       and attempt(b, name, :act(action), is_lucky) returns in_b
       and stays_blind(a, b, name, :act(action), is_lucky, in_a, in_b) {
-    identical(in_a.outcome, in_b.outcome) and stay_alike(a, b, name, in_a.state, in_b.state)
+    read_alike(in_a.outcome, in_b.outcome) and stay_alike(a, b, name, in_a.state, in_b.state)
   }
 
   if a.dives.row(name) is some(dive)
@@ -130,7 +187,8 @@ fn attempt(state: State, name: Str, move: Move, is_lucky: Bool) -> Attempt {
 }
 
 // A diver can only learn more by surfacing, by getting to another rock where the water isn't thick
-// or there's something different to feel, or from the buzz of slates that differed to begin with.
+// or there's something different to feel, or from the buzz of slates that differed to begin with,
+// or from a line in their hand that now jerks in only one cave.
 spec fn stays_blind(
   a: State,
   b: State,
@@ -141,6 +199,16 @@ spec fn stays_blind(
   in_b: Attempt,
 ) -> Bool {
   if in_a.outcome is :refused(_) { return true }
+  if in_a.state.dives.row(name) is some(now) and not jerk_alike(in_a.state, in_b.state, now.at) {
+    return false
+  }
+
+  if move is :share
+      and in_a.state.dives.row(name) is some(giver)
+      and in_b.state.dives.row(name) is some(twin_giver) {
+    return identical(a.dives.row(name), b.dives.row(name)) or buzz_alike(giver, twin_giver)
+  }
+
   :act(action) = move else return move is not :surface
   dive = a.dives.row(name) else return false
   twin = b.dives.row(name) else return false

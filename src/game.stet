@@ -79,6 +79,10 @@ pub fn play(edit state: State, name: Str, move: Move, is_lucky: Bool) -> List<Ev
   }
 
   claim if move is not :share { state.dives.differs_only_at(old state.dives, name) }
+  claim if move is :share {
+    sharing.does_no_harm(old state, state, name)
+      and identical(state.world.silt, old state.world.silt)
+  }
 
   line_count = state.world.lines.size
   events = match move {

@@ -59,6 +59,13 @@ pub fn perceive(state: State, name: Str) -> View {
       and (if sight is some(seen) { seen.way_out == dive.reading().way_out })
   }
 
+  // Signals reach a player whatever the silt.
+  claim if state.dives.row(name) is some(dive) {
+    result is :under(touch, _) and identical(touch.signals.jerks, signals.jerks_at(state, dive.at))
+  } else {
+    result is :ashore(_, exits) and exits == signals.heard_ashore(state)
+  }
+
   dive = state.dives.get(name)
     else return :ashore(state.diver(name).came_back, signals.heard_ashore(state))
   under_water(state.world, dive, state.divers_at(dive.at) - 1, signals.felt_by(state, dive))
@@ -107,10 +114,19 @@ pub spec fn have_same_things(a: World, b: World, rock: Chamber) -> Bool {
     and a.lamps.has(rock) == b.lamps.has(rock)
 }
 
+// The same divers are at this rock, and the same ones are signalling, with the same tanks.
 pub spec fn have_same_divers(a: State, b: State, rock: Chamber) -> Bool {
   every name: Text {
     (a.dives.row(name)?.at == rock) == (b.dives.row(name)?.at == rock)
+      and a.is_signalling_at(name, rock) == b.is_signalling_at(name, rock)
+      and if a.is_signalling_at(name, rock) {
+        a.dives.row(name)?.air.tank == b.dives.row(name)?.air.tank
+      }
   }
+}
+
+pub spec fn jerk_alike(a: State, b: State, rock: Chamber) -> Bool {
+  identical(signals.jerks_at(a, rock), signals.jerks_at(b, rock))
 }
 
 pub spec fn are_thick(a: World, b: World, rock: Chamber) -> Bool {
@@ -126,8 +142,8 @@ pub spec fn buzz_alike(dive: Dive, twin: Dive) -> Bool {
 }
 
 // This diver is in thick silt in both caves, has the same things and divers within reach, and feels
-// the same buzz. Anything else may differ: the rest of the cave, the survey, what's written on the
-// diver's own slate, and all about the other divers.
+// the same buzz and jerks. Anything else may differ: the rest of the cave, the survey, what's
+// written on the diver's own slate, and all else about the other divers.
 pub spec fn feel_alike(a: State, b: State, name: Str) -> Bool {
   dive = a.dives.row(name) else return false
   twin = b.dives.row(name) else return false
@@ -136,6 +152,7 @@ pub spec fn feel_alike(a: State, b: State, name: Str) -> Bool {
     and are_thick(a.world, b.world, dive.at)
     and have_same_things(a.world, b.world, dive.at)
     and have_same_divers(a, b, dive.at)
+    and jerk_alike(a, b, dive.at)
 }
 
 pub proof fn thick_silt_hides_the_rest(a: State, b: State, name: Str) {
@@ -145,7 +162,22 @@ pub proof fn thick_silt_hides_the_rest(a: State, b: State, name: Str) {
     in_a is :under(_, none) and identical(in_a, in_b)
   }
 
-  if a.dives.row(name) is some(dive) { counts_agree(a, b, dive.at) }
+  if a.dives.row(name) is some(dive)
+      and perceive(a, name) returns in_a
+      and perceive(b, name) returns in_b
+      and in_a is :under(touch, _)
+      and in_b is :under(twin_touch, _) {
+    counts_agree(a, b, dive.at)
+    signal_counts_agree(a, b, dive.at)
+    prove identical(touch.signals.jerks, twin_touch.signals.jerks)
+    prove identical(touch.signals, twin_touch.signals)
+    prove identical(touch.lines, twin_touch.lines)
+    prove touch.advice == twin_touch.advice
+    prove touch.own_cord == twin_touch.own_cord
+    prove touch.companions == twin_touch.companions
+    prove identical(touch, twin_touch)
+    prove in_a is :under(_, none) and in_b is :under(_, none)
+  }
 }
 
 proof fn counts_agree(a: State, b: State, rock: Chamber) {
@@ -155,6 +187,18 @@ proof fn counts_agree(a: State, b: State, rock: Chamber) {
   in_a = a.dives.rows_with(it => it.chamber, Int(rock))
   in_b = b.dives.rows_with(it => it.chamber, Int(rock))
   prove every name: Text { in_a.has(name) == (a.dives.row(name)?.at == rock) }
+  pigeonhole(in_a.keys(), name => name, in_b.keys())
+  pigeonhole(in_b.keys(), name => name, in_a.keys())
+}
+
+proof fn signal_counts_agree(a: State, b: State, rock: Chamber) {
+  require have_same_divers(a, b, rock)
+  claim a.signals_at(rock) == b.signals_at(rock)
+
+  in_a = a.dives.rows_with(it => it.signal, Int(rock))
+  in_b = b.dives.rows_with(it => it.signal, Int(rock))
+  prove every name: Text { in_a.has(name) == a.is_signalling_at(name, rock) }
+  prove every name: Text { in_b.has(name) == b.is_signalling_at(name, rock) }
   pigeonhole(in_a.keys(), name => name, in_b.keys())
   pigeonhole(in_b.keys(), name => name, in_a.keys())
 }

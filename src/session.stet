@@ -11,7 +11,8 @@ import ./game { Move }
 import ./outcomes { Event, Refusal }
 import ./prose
 import ./senses {
-  are_thick, buzz_alike, differ_only_in_slate, feel_alike, have_same_divers, have_same_things, View,
+  are_thick, buzz_alike, differ_only_in_slate, feel_alike, have_same_divers, have_same_things,
+  jerk_alike, View,
 }
 import ./state { State }
 import ./world { World }

@@ -5,6 +5,7 @@ import ./air { Air, Litres }
 import ./cave { Chamber }
 import ./dive { Dive }
 import ./outcomes { Event, Refusal }
+import ./senses { are_thick, differ_only_in_slate, have_same_divers }
 import ./slate { WayOut }
 import ./state { State }
 
