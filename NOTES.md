@@ -48,4 +48,4 @@ None.
 - A player is told once, unasked, of each sign of a signal as it becomes true. It's also in every whole description: `look`, an arrival, and losing or regaining sight. Only a line that goes still announces an end, and only to a diver who has stayed at its rock.
 - `share` picks the signaller at that rock with the emptiest tank, even one who has hung up, and of equals the name that sorts first. A gift under 1 L is refused. Spare bottles aren't counted, moved or opened.
 - A giver who can read their slate, as in a haze, keeps 4 L for each metre of the way out that it shows, plus 100 L, even at an exit. In thick silt, or with no known line out, nothing is held back.
-- A diver who is given air while hung up isn't told of it later.
+- A diver who is given air while hung up isn't told of it later. If a gift comes or a line goes still just before a `look`, that reply begins with the news.
