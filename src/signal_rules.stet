@@ -80,9 +80,7 @@ proof fn way_goes_on(world: World, start: Chamber, best: Distances, line: Passag
       has_way_of(world, start, end, exact_length(way) + line.metres)
     }
   } by {
-    prove way.size <= exact_length(way)
     prove is_tied_way(world, way + [line], start, end)
-    is_a_way(world, way + [line], start, end)
   }
 }
 

@@ -87,11 +87,11 @@ fn distances_from(world: World, start: Chamber) -> Distances {
   best.metres[Int(start)] = 0
   proof is_a_way(world, [], start, start)
   loop {
+    // Each distance that's in range is the length of some tied way.
     invariant are_sound(world, start, best)
 
     var has_improved = false
     for at, line in world.lines {
-      invariant are_sound(world, start, best)
       invariant has_improved or are_settled(world.lines[..at], best)
 
       proof way_goes_on(world, start, best, line.passage, line.passage.from)
