@@ -135,8 +135,13 @@ pub fn Dive.reading(self) -> Reading {
   claim (result.advice is :go_on)
     == (result.way_out is some(way) and @air.tank > 6 * way.metres + 500)
 
-  slate.reading(@slate.lines.keys() + @reel.loose, @at, @air.tank)
+  slate.reading(@known_lines(), @at, @air.tank)
 }
+
+// The way out that the slate measures.
+pub fn Dive.route_out(self) -> List<Passage>? { routes.way_out(@known_lines(), @at) }
+
+fn Dive.known_lines(self) -> List<Passage> { @slate.lines.keys() + @reel.loose }
 
 // Adds this chamber to the slate, if it's new and can be seen.
 pub fn Dive.sketch(edit self, world: World) -> List<Event> {

@@ -1,10 +1,11 @@
-// One diver gives air to another who is signalling beside them.
+// One diver gives air, and their way out, to another who is signalling beside them.
 part sharing_rules
 
 import ./air { Air, Litres }
 import ./cave { Chamber }
 import ./dive { Dive }
 import ./outcomes { Event, Refusal }
+import ./routes
 import ./senses { are_thick, differ_only_in_slate, have_same_divers }
 import ./slate { WayOut }
 import ./state { State }
@@ -44,6 +45,7 @@ pub fn share(edit state: State, name: Str) -> List<Event> {
   receiver.air.tank += litres
   receiver.is_signalling = false
   receiver.gifts_received += 1
+  copy_way_out(giver, edit receiver)
   state.dives.put(name, giver)
   state.dives.put(other, receiver)
   if is_blind { [:shared_by_touch] } else { [:shared(litres)] }
@@ -84,4 +86,14 @@ fn gift(tank: Litres, their_tank: Litres, way_out: WayOut?) -> Int {
   half = (tank - their_tank) / 2
   way = way_out else return half
   min(half, tank - slate.litres_to_swim(way.metres) - margin_litres)
+}
+
+fn copy_way_out(giver: Dive, edit receiver: Dive) {
+  route = giver.route_out() else return
+  if receiver.reading().way_out is some(own) and own.metres <= routes.length(route) { return }
+
+  // Loose cord is left out, since nobody else could follow it.
+  lines = route.filter(passage => giver.slate.lines.has(passage))
+  receiver.slate.lines.extend(lines)
+  receiver.slate.passages.extend(lines)
 }

@@ -1,6 +1,8 @@
 import ./air { Air }
-import ./helpers { after, dive_of, heard, new_state, place, run }
+import ./helpers { after, dive_of, heard, look, new_state, place, run }
 import ./session { Session }
+import ./cord
+import ./survey
 
 const given = "Another diver shares their air with you."
 
@@ -120,4 +122,177 @@ test "a diver is told once of a gift that comes just before a command of their o
 
   expect reply.count(given) == 1 and reply.count("[air ") == 1
   expect heard(edit ann, state) == ""
+}
+
+// ## The way out
+
+const over_the_gap = "dive, e, s, e, e, s"
+const bridging_the_gap = "dive, e, s, bridge e, e, s"
+
+// Ann signals in the Cloister with 540 L.
+fn stranded(way_in: Str = over_the_gap) -> State { after(way_in + ", n, s".repeat(7) + ", tug") }
+
+fn map_of(state: State) -> Text {
+  var ann = Session(state, "Ann")
+  ann.answer(state, :map)
+}
+
+fn way_of(state: State, name: Str) -> WayOut? { dive_of(state, name).reading().way_out }
+
+// Ties line through these chambers, and puts it on the diver's slate as if they had swum it.
+fn teach(edit state: State, name: Str, chambers: [Chamber]) {
+  var dive = dive_of(state, name)
+  dive.slate.chambers.extend(chambers)
+  for i in 1..chambers.size {
+    passage = cave.passages.first_where(
+      it => it.touches(chambers[i - 1]) and it.touches(chambers[i])
+    ) else panic("those chambers aren't joined")
+    dive.slate.passages.add(passage)
+    dive.slate.lines.add(passage)
+    if not state.world.has_line_in(passage) {
+      state.world.lines.push(cord.Line { ..state.world.lines[0], passage })
+    }
+  }
+
+  state.dives.put(name, dive)
+}
+
+// Ann signals with 400 L beside Bo. Each knows one stretch of line, which begins at their rock.
+fn meeting(anns: [Chamber], bos: [Chamber], bos_tank: Litres = 1800) -> State {
+  var state = new_state()
+  signal(edit state, "Ann", anns[0], 400)
+  place(edit state, "Bo", bos[0], bos_tank)
+  teach(edit state, "Ann", anns)
+  teach(edit state, "Bo", bos)
+  state
+}
+
+const by_the_nave: List<Chamber> = [:cloister, :nave, :organ, :fork, :porch, :basin]
+const by_the_slot: List<Chamber> = [:cloister, :pudding, :slot, :fork, :porch, :basin]
+
+test "a copied way out counts for the slate, the map and an arrow" {
+  var state = stranded()
+  expect way_of(state, "Ann") is none and map_of(state).contains("Fork.......Organ")
+
+  _ = run(edit state, "Bo", "{bridging_the_gap}, share")
+  expect look(state)
+    .ends_with("[slate: 115 m of line to an exit, going north | turn back at 1190 L]")
+  expect map_of(state).contains("Fork=======Organ")
+  expect run(edit state, "Ann", "arrow") is [:attached(arrow)] and arrow.metres == 115
+}
+
+test "only the way out is copied, and it reaches the survey when the receiver returns" {
+  var state = stranded()
+  _ = run(edit state, "Bo", "dive, e, s, bridge e, tie, n, cut, s, e, s, share")
+  expect tank_of(state, "Ann") == 540 + 620
+  expect map_of(state).lines().first_items(2) == ["  Basin*======Porch", "                |"]
+
+  _ = run(edit state, "Ann", "n, w, w, n, w")
+  expect state.survey == new_state().survey
+  _ = run(edit state, "Ann", "surface")
+  expect map_of(state).contains("The survey has 6 of Hollowmere's 36 chambers, and 115 m of line.")
+}
+
+test "a signaller who gets no air gets no copy" {
+  var state = stranded()
+  _ = run(edit state, "Cy", "{over_the_gap}, tug")
+  _ = run(edit state, "Bo", "{bridging_the_gap}, share")
+  expect tank_of(state, "Ann") == 1240 and way_of(state, "Ann")?.metres == 115
+
+  expect reply_to_share(edit state) == "You have no air to spare for them."
+  expect tank_of(state, "Cy") == 1940
+  expect look(state, "Cy").ends_with("NO LINE OUT that it knows of. It can't say when to turn.")
+}
+
+test "nothing is copied if neither diver has a way out, or both have the same" {
+  var state = stranded(each(over_the_gap, bridging_the_gap))
+  before = dive_of(state).slate
+  expect run(edit state, "Bo", "{over_the_gap}, share") == [:shared(700)]
+  expect dive_of(state).slate == before
+}
+
+test "a shorter way is copied without its chambers" {
+  var state = meeting(by_the_nave, by_the_slot)
+  expect run(edit state, "Bo", "share").first() == :shared(700)
+  expect way_of(state, "Ann") == WayOut { metres: 75, first_step: :west }
+  expect look(state).contains("- west: a passage of 15 m into the unknown")
+
+  _ = run(edit state, "Ann", "n, w, w, n, w, surface")
+  chart = state.survey.chart
+  expect survey.total_metres(chart.lines) == 155 and chart.passages == chart.lines
+  expect chart.chambers == Set.of(by_the_nave)
+}
+
+test "a longer way isn't copied, and the giver learns nothing of the shorter one" {
+  var state = meeting(by_the_slot, by_the_nave)
+  name = each("Ann", "Bo")
+  before = dive_of(state, name).slate
+  expect run(edit state, "Bo", "share") == [:shared(700)]
+  expect dive_of(state, name).slate == before
+}
+
+test "copied lines join the receiver's own, which can make a shorter way than the giver's" {
+  var state = meeting(
+    [:mill, :chimney, :dunes, :nave, :organ],
+    [Chamber.mill, :scallops, :ribs, :stair] + by_the_nave,
+    bos_tank: 1400,
+  )
+  expect way_of(state, "Ann") is none
+  expect run(edit state, "Bo", "share").first() == :shared(400)
+  expect way_of(state, "Ann") == WayOut { metres: 195, first_step: :north }
+  expect way_of(state, "Bo") == WayOut { metres: 225, first_step: :west }
+}
+
+test "a giver's loose cord isn't copied, so no arrow or survey can show it" {
+  var state = stranded()
+  before = dive_of(state).slate
+  _ = run(edit state, "Bo", "dive, e, s, tie, s, e, e", is_lucky: true)
+  expect way_of(state, "Bo")?.metres == 75
+
+  expect run(edit state, "Bo", "share") == [:shared(780)]
+  expect dive_of(state).slate == before
+  expect run(edit state, "Ann", "arrow") fails Refusal.no_line_out
+}
+
+test "the tied lines beyond a giver's loose cord are copied" {
+  var state = after("dive, e, s, e, n, s, n, tug")
+  _ = run(edit state, "Bo", "dive, e, s, bridge e, tie, n")
+  if each(false, true) { _ = run(edit state, "Cy", "dive, e, s, e, tie, n, cut") }
+
+  _ = run(edit state, "Bo", "share")
+  expect dive_of(state).slate.lines == dive_of(state, "Bo").slate.lines
+  expect way_of(state, "Ann") is none
+  _ = run(edit state, "Ann", "s")
+  expect way_of(state, "Ann") == WayOut { metres: 60, first_step: :west }
+}
+
+test "a receiver's own loose cord counts as their way out" {
+  var state = new_state()
+  _ = run(edit state, "Bo", bridging_the_gap)
+  _ = run(edit state, "Ann", "dive, e, s, n, s, n, s, tie, s, e, e, tug", is_lucky: true)
+  before = dive_of(state).slate
+  expect run(edit state, "Bo", "share") == [:shared(80)]
+  expect dive_of(state).slate == before
+}
+
+// Each is 205 m.
+const equal_ways: List<List<Chamber>> = [
+  [:pudding, :slot, :fork, :organ, :nave, :dunes, :chimney, :roots, :well],
+  [:pudding, :cloister, :stair, :ribs, :scallops, :mill, :chimney, :roots, :well],
+]
+
+test "of two equally short ways, the one that the giver's slate measures is copied" {
+  first = each(0, 1)
+  var state = meeting([:pudding], equal_ways[first])
+  teach(edit state, "Bo", equal_ways[1 - first])
+  _ = run(edit state, "Bo", "share")
+  expect way_of(state, "Ann") == way_of(state, "Bo")
+  expect survey.total_metres(dive_of(state).slate.lines) == 205
+}
+
+test "another way that's just as long as the receiver's isn't copied" {
+  var state = meeting(equal_ways[0], equal_ways[1])
+  before = dive_of(state).slate
+  expect run(edit state, "Bo", "share") == [:shared(700)]
+  expect dive_of(state).slate == before
 }
