@@ -24,7 +24,9 @@ pub const help = """
   tug           signal for help, up to 150 m along tied line. It lasts until
                 you reach another rock or are given air
   share         even out your tank with a signalling diver's at your rock. You
-                keep enough to get out, if you can read the way on your slate
+                keep enough to get out, if you can read the way on your slate.
+                If they have no way out, or a longer one, you copy yours onto
+                their slate, apart from your loose cord
   surface       climb out at an exit, and add your discoveries to the survey
   map           the shared survey, or under water, the copy on your slate
   look, help, quit

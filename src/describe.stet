@@ -73,6 +73,10 @@ pub fn rescue_news(before: View, now: View) -> List<Text> {
     lines.push("Another diver shares their air with you.")
   }
 
+  if touch.copies_seen > old_touch.copies_seen {
+    lines.push("They copy their way out onto your slate.")
+  }
+
   if touch.rock != old_touch.rock { return lines }
   stilled = old_touch.signals.jerks.filter(way => not touch.signals.jerks.has(way))
   lines + stilled.map(way => "The line to the {way.name} goes still.")

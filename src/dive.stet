@@ -28,6 +28,8 @@ pub data Dive {
   address: Address? = none,  // where its `dive` came from, unless an older build began it
   is_signalling: Bool = false,
   gifts_received: Size = 0,  // A connection tells its player whenever this goes up.
+  // The same goes for ways out that are copied onto the slate in plain sight.
+  copies_seen: Size = 0,
 }
 
 pub type Action =

@@ -19,6 +19,7 @@ pub type Event =
   | tugged
   | shared(litres: Size)
   | shared_by_touch
+  | copied_way_out
   | sketched(Chamber)
   | surfaced(Discoveries)
 

@@ -24,6 +24,7 @@ pub fn of_event(event: Event) -> Text {
     :tugged => signalling
     :shared(litres) => "You share {litres} L of your air."
     :shared_by_touch => "You share your air by touch."
+    :copied_way_out => "You copy your way out onto their slate."
     :sketched(chamber) => "This place isn't on your slate. You sketch it in as the {chamber.title}."
     :surfaced(found) => "You break the surface. The air smells of grass. {of_discoveries(found)}"
   }

@@ -24,6 +24,7 @@ pub data Touch {
   spares: Size,
   spares_used: Size,
   gifts_received: Size,
+  copies_seen: Size,
   companions: Size,
   signals: Signals,
   advice: Advice,  // The slate buzzes, so this needs no eyes.
@@ -216,6 +217,7 @@ fn feel(world: World, dive: Dive, companions: Size, felt: Signals, advice: Advic
     spares: dive.air.spares,
     spares_used: dive.air.spares_used,
     gifts_received: dive.gifts_received,
+    copies_seen: dive.copies_seen,
     companions,
     signals: felt,
     advice,

@@ -45,10 +45,15 @@ pub fn share(edit state: State, name: Str) -> List<Event> {
   receiver.air.tank += litres
   receiver.is_signalling = false
   receiver.gifts_received += 1
-  copy_way_out(giver, edit receiver)
+  has_copied = copy_way_out(giver, edit receiver)
+
+  // Word of a copy would tell a blind diver how two slates that they can't read compare.
+  is_copy_seen = has_copied and not is_blind
+  if is_copy_seen { receiver.copies_seen += 1 }
   state.dives.put(name, giver)
   state.dives.put(other, receiver)
-  if is_blind { [:shared_by_touch] } else { [:shared(litres)] }
+  if is_blind { return [:shared_by_touch] }
+  if is_copy_seen { [:shared(litres), :copied_way_out] } else { [:shared(litres)] }
 }
 
 // Returns the name of the other signaller at this rock who has the emptiest tank.
@@ -88,12 +93,15 @@ fn gift(tank: Litres, their_tank: Litres, way_out: WayOut?) -> Int {
   min(half, tank - slate.litres_to_swim(way.metres) - margin_litres)
 }
 
-fn copy_way_out(giver: Dive, edit receiver: Dive) {
-  route = giver.route_out() else return
-  if receiver.reading().way_out is some(own) and own.metres <= routes.length(route) { return }
+// Returns whether the receiver's slate has gained a line.
+fn copy_way_out(giver: Dive, edit receiver: Dive) -> Bool {
+  route = giver.route_out() else return false
+  if receiver.reading().way_out is some(own) and own.metres <= routes.length(route) { return false }
 
   // Loose cord is left out, since nobody else could follow it.
   lines = route.filter(passage => giver.slate.lines.has(passage))
+  has_new_line = lines.any(line => not receiver.slate.lines.has(line))
   receiver.slate.lines.extend(lines)
   receiver.slate.passages.extend(lines)
+  has_new_line
 }

@@ -78,11 +78,11 @@ test "a giver keeps air for the way on their own slate, with loose cord and no u
   state.world.silt.levels.clear()
   signal(edit state, "Cy", :cloister, 40)
   _ = run(edit state, "Bo", "dive, e, s, bridge e, e, s" + ", n, s".repeat(5))
-  expect run(edit state, "Bo", "share") == [:shared(940 - (4 * 115 + 100))]
+  expect run(edit state, "Bo", "share") == [:shared(940 - (4 * 115 + 100)), :copied_way_out]
 
   signal(edit state, "Ed", :larder, 10)
   _ = run(edit state, "Di", "dive, e, s" + ", n, s".repeat(10) + ", tie, w")
-  expect run(edit state, "Di", "share") == [:shared(560 - (4 * 60 + 100))]
+  expect run(edit state, "Di", "share") == [:shared(560 - (4 * 60 + 100)), :copied_way_out]
 }
 
 test "in thick silt, air is shared by touch, nothing is held back, and nobody is shown a figure" {
@@ -126,6 +126,8 @@ test "a diver is told once of a gift that comes just before a command of their o
 
 // ## The way out
 
+const copied = "They copy their way out onto your slate."
+const turn_back = "Your slate buzzes against your wrist: TURN BACK."
 const over_the_gap = "dive, e, s, e, e, s"
 const bridging_the_gap = "dive, e, s, bridge e, e, s"
 
@@ -170,6 +172,46 @@ fn meeting(anns: [Chamber], bos: [Chamber], bos_tank: Litres = 1800) -> State {
 const by_the_nave: List<Chamber> = [:cloister, :nave, :organ, :fork, :porch, :basin]
 const by_the_slot: List<Chamber> = [:cloister, :pudding, :slot, :fork, :porch, :basin]
 
+test "both divers hear of a copy right after the gift, and then see their gauges" {
+  var state = stranded()
+  _ = run(edit state, "Bo", bridging_the_gap)
+  state.world.silt.levels[:cloister] = each(0, 299)
+  var ann = Session(state, "Ann")
+
+  way = "[slate: 115 m of line to an exit, going north | turn back at 1190 L]"
+  expect reply_to_share(edit state)
+    == "You share 700 L of your air. You copy your way out onto their slate. "
+      + "[air 1240 L + 1 spare | cord 95 m left, 25 tied] {way}"
+  expect heard(edit ann, state)
+    == "{given} {copied} [air 1240 L + 1 spare | cord 120 m left, 0 tied] {way}"
+}
+
+test "a copy that comes just before a look is told once, and not again with the next gift" {
+  var state = stranded()
+  var ann = Session(state, "Ann")
+  _ = run(edit state, "Bo", "{bridging_the_gap}, share")
+  expect ann.answer(state, :look).starts_with("{given}\n{copied}\n== The Cloister ==")
+  expect heard(edit ann, state) == ""
+
+  _ = run(edit state, "Ann", "tug")
+  expect run(edit state, "Cy", "{over_the_gap}, share") == [:shared(350)]
+  news = heard(edit ann, state)
+  expect news.starts_with(given) and not news.contains(copied)
+}
+
+test "in thick silt the way out is copied, and only the receiver's buzz shows it" {
+  var state = stranded()
+  _ = run(edit state, "Bo", "{bridging_the_gap}, n, s")
+  state.world.silt.levels[:cloister] = 300
+  var ann = Session(state, "Ann")
+  expect reply_to_share(edit state) == "You share your air by touch. {turn_back}"
+  expect heard(edit ann, state) == "{given} {turn_back}"
+
+  state.world.silt.levels.clear()
+  news = heard(edit ann, state)
+  expect news.contains("115 m of line to an exit") and not news.contains(copied)
+}
+
 test "a copied way out counts for the slate, the map and an arrow" {
   var state = stranded()
   expect way_of(state, "Ann") is none and map_of(state).contains("Fork.......Organ")
@@ -183,8 +225,10 @@ test "a copied way out counts for the slate, the map and an arrow" {
 
 test "only the way out is copied, and it reaches the survey when the receiver returns" {
   var state = stranded()
-  _ = run(edit state, "Bo", "dive, e, s, bridge e, tie, n, cut, s, e, s, share")
-  expect tank_of(state, "Ann") == 540 + 620
+  _ = run(edit state, "Bo", "dive, e, s, bridge e, tie, n, cut, s, e, s")
+  var ann = Session(state, "Ann")
+  expect run(edit state, "Bo", "share") == [:shared(620), :copied_way_out]
+  expect heard(edit ann, state).ends_with(turn_back)
   expect map_of(state).lines().first_items(2) == ["  Basin*======Porch", "                |"]
 
   _ = run(edit state, "Ann", "n, w, w, n, w")
@@ -213,7 +257,7 @@ test "nothing is copied if neither diver has a way out, or both have the same" {
 
 test "a shorter way is copied without its chambers" {
   var state = meeting(by_the_nave, by_the_slot)
-  expect run(edit state, "Bo", "share").first() == :shared(700)
+  expect run(edit state, "Bo", "share") == [:shared(700), :copied_way_out]
   expect way_of(state, "Ann") == WayOut { metres: 75, first_step: :west }
   expect look(state).contains("- west: a passage of 15 m into the unknown")
 
@@ -238,7 +282,7 @@ test "copied lines join the receiver's own, which can make a shorter way than th
     bos_tank: 1400,
   )
   expect way_of(state, "Ann") is none
-  expect run(edit state, "Bo", "share").first() == :shared(400)
+  expect run(edit state, "Bo", "share") == [:shared(400), :copied_way_out]
   expect way_of(state, "Ann") == WayOut { metres: 195, first_step: :north }
   expect way_of(state, "Bo") == WayOut { metres: 225, first_step: :west }
 }
@@ -259,7 +303,7 @@ test "the tied lines beyond a giver's loose cord are copied" {
   _ = run(edit state, "Bo", "dive, e, s, bridge e, tie, n")
   if each(false, true) { _ = run(edit state, "Cy", "dive, e, s, e, tie, n, cut") }
 
-  _ = run(edit state, "Bo", "share")
+  expect run(edit state, "Bo", "share") == [:shared(80), :copied_way_out]
   expect dive_of(state).slate.lines == dive_of(state, "Bo").slate.lines
   expect way_of(state, "Ann") is none
   _ = run(edit state, "Ann", "s")
