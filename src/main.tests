@@ -455,3 +455,69 @@ test "whatever fails, a gift is saved for both divers or for neither, and a conf
     expect not (is_signalling and reply.contains("You share"))
   })
 }
+
+const over_the_gap = "dive, e, s, e, e, s"
+const gave_and_copied = "You share 700 L of your air. You copy your way out onto their slate."
+const way_north = "[slate: 115 m of line to an exit, going north | turn back at 1190 L]"
+
+// Ann signals in the Cloister with 540 L and no way out. Bo has bridged the gap to reach her.
+fn meet_in_the_cloister() {
+  for name in ["ann", "bo"] { _ = sign_in_on(name, name) }
+  expect tank_in(rush("ann", over_the_gap + ", n, s".repeat(7) + ", tug")) == 540
+  _ = rush("bo", to_the_cloister)
+}
+
+test "a diver with no way out is told unasked of the gift, the copy and the new gauges" {
+  with_server(() => {
+    meet_in_the_cloister()
+    _ = receive("ann")
+    expect rush("bo", "share").starts_with(gave_and_copied)
+    expect receive("ann").trim()
+      == "Another diver shares their air with you. They copy their way out onto your slate. "
+        + "[air 1240 L + 1 spare | cord 120 m left, 0 tied] {way_north}"
+  })
+}
+
+test "a diver who has hung up gets a copy that outlasts a crash, and isn't told of it" {
+  with_server(() => {
+    meet_in_the_cloister()
+    close("ann")
+    expect rush("bo", "share").starts_with(gave_and_copied)
+    kill()
+    start([])
+
+    welcome = sign_in_on("again", "ann")
+    expect tank_in(welcome) == 1240 and welcome.contains(way_north)
+    expect not welcome.contains("shares their air") and not welcome.contains("They copy")
+    expect receive("again") == ""
+  })
+}
+
+test "when two divers share at once, only the one who gives copies their way out" {
+  with_server(() => {
+    meet_in_the_cloister()
+    _ = sign_in_on("cy", "cy")
+    _ = rush("cy", over_the_gap)
+    expect receive("bo").trim() == "Another diver bumps in beside you."
+
+    replies = simulate(only: [], () => tasks.map(["bo", "cy"], name => rush(name, "share")))
+    expect replies.count(reply => reply.starts_with(gave_and_copied)) == 1
+    expect replies.count(reply => reply.ends_with(nobody_signals)) == 1
+
+    seen = rush("ann", "look")
+    expect seen.count("They copy their way out") == 1 and seen.ends_with(way_north)
+  })
+}
+
+test "whatever fails, a copy is saved exactly if its gift is" {
+  set_time_limit(120s)
+  with_server(() => {
+    meet_in_the_cloister()
+    reply = simulate(() => send("bo", "share"))
+
+    seen = sign_in_on("again", "ann")
+    has_air = tank_in(seen) > 540
+    expect seen.contains(way_north) == has_air
+    expect has_air or not reply.contains("You copy your way out")
+  })
+}

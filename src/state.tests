@@ -1,5 +1,6 @@
 // Two divers play at random, and each rule in NOTES.md is checked after every move.
 import random
+import ./air { Litres }
 import ./cave { Direction, Passage }
 import ./game
 import ./helpers { after, dive_of, look, new_state, place, run }
@@ -38,6 +39,10 @@ fn plain_distance(lines: Set<Passage>, at: Chamber, visited: List<Chamber> = [])
   lengths.min()
 }
 
+fn known_to(dive: Dive) -> Set<Passage> { dive.slate.lines.union(Set.of(dive.reel.loose)) }
+
+fn plain_way_out(dive: Dive) -> Int? { plain_distance(known_to(dive), dive.at) }
+
 fn all_air(state: State) -> Int {
   state.dives.all().values().sum(dive => dive.air.tank + 800 * dive.air.spares)
     + 800 * state.world.bottles.values().sum()
@@ -63,8 +68,7 @@ fn check_cord_slates_and_arrows(state: State) {
     expect in_cave.sum(passage => passage.metres) + doubled + dive.reel.left == 120
 
     expect real_lines.has_all(dive.slate.lines)
-    expect dive.reading().way_out?.metres
-      == plain_distance(dive.slate.lines.union(Set.of(dive.reel.loose)), dive.at)
+    expect dive.reading().way_out?.metres == plain_way_out(dive)
     check_first_step(dive, state.world)
   }
 
@@ -135,6 +139,76 @@ test "the rules hold through random play" (seed: u32) {
     expect keeps_lines(before, state)
     expect surveys_only_on_return(before, state) and surveys_every_return(before, state)
     expect move.starts_with("dive") or all_air(state) <= all_air(before)
+  }
+}
+
+// The receiver's slate after a gift. The giver's way is found by following their slate to an exit.
+fn plain_copy(take giver: Dive, receiver: Dive) -> survey.Chart {
+  var chart = copy receiver.slate
+  metres = plain_way_out(giver) else return chart
+  if plain_way_out(receiver) is some(own) and own <= metres { return chart }
+
+  while giver.reading().way_out?.first_step is some(direction) {
+    passage = giver.at.passage(direction) else panic("a slate points at rock")
+    if giver.slate.lines.has(passage) {
+      chart.lines.add(passage)
+      chart.passages.add(passage)
+    }
+
+    giver.at = passage.far_end(giver.at)
+  }
+
+  chart
+}
+
+// The diver knows most of the cave's lines, and may have trailed cord through a bare passage.
+fn arrive_at_random(
+  edit state: State,
+  edit rng: random.Rng,
+  name: Str,
+  rock: Chamber,
+  tank: Litres,
+) {
+  place(edit state, name, rock, tank)
+  var dive = dive_of(state, name)
+  for line in state.world.lines {
+    if rng.chance(0.85) { dive.slate.lines.add(line.passage) }
+  }
+
+  if rock.passage(Direction.all[rng.below(4)]) is some(behind)
+      and not state.world.has_line_in(behind) {
+    dive.reel.tie_on()
+    _ = dive.reel.pay_out(behind)
+  }
+
+  dive.slate.passages = known_to(dive)
+  state.dives.put(name, dive)
+}
+
+test "a rescue between any two slates copies just what a plain model does" (seed: u32) {
+  var state = new_state(), rng = random.new(seed)
+  old_line = state.world.lines[0]
+  state.world.lines =
+    cave.passages.filter(_ => rng.chance(0.85)).map(passage => cord.Line { ..old_line, passage })
+  rock = Chamber.all[rng.below(Chamber.all.size)]
+  arrive_at_random(edit state, edit rng, "Ann", rock, 400)
+  for name in ["Bo", "Cy"] { arrive_at_random(edit state, edit rng, name, rock, 2400) }
+  for name in ["Ann", "Cy"] { _ = run(edit state, name, "tug") }
+  is_blind = each(false, true)
+  if is_blind { state.world.silt.levels[rock] = 300 }
+
+  before = copy state
+  reply = attempt(edit state, "Bo", "share", is_lucky: false)
+  expected = if reply.starts_with("You share") {
+    plain_copy(dive_of(before, "Bo"), dive_of(before))
+  } else {
+    dive_of(before).slate
+  }
+
+  expect dive_of(state).slate == expected
+  expect reply.contains("You copy") == (not is_blind and expected != dive_of(before).slate)
+  for name in ["Bo", "Cy"] {
+    expect dive_of(state, name).slate == dive_of(before, name).slate
   }
 }
 

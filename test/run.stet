@@ -1,7 +1,7 @@
 // Runs the built server on real sockets: as many divers as one address may sign up all make the
 // same dive at once, from four addresses, and what they leave is still there after a restart. An
 // address's dives still count in a new process, which a simulated restart can't show. Last, the
-// cave is filled with divers who signal and share air.
+// cave is filled with divers who signal, and share air and ways out.
 import exec
 import net
 import settings
@@ -60,10 +60,20 @@ fn play_together(clients: [net.Conn], commands: fn(Int) -> Text) -> Text {
   clients.map(client => read_until(client, "That isn't a command.")).join("")
 }
 
+fn is_guide(number: Int) -> Bool { number % 10 == 7 }
+
 fn rescue_in_a_full_cave(port: net.Port) {
   clients = tasks.map_index(500, max_tasks: 4, number => sign_in(port, number, from: number / 50))
   way_in = ["dive", "e", "s", "e", "e", "s", "s", "w", "s", "e"]
-  _ = play_together(clients, number => way_in[..1 + number % way_in.size].join("\n"))
+  _ = play_together(clients, number => {
+    if is_guide(number) { "look" } else { way_in[..1 + number % way_in.size].join("\n") }
+  })
+
+  // Guides wait until the gap is bridged, and lay line on to the Nursery, so they have a way out.
+  _ = play_together(clients[3..4], _ => "bridge w\ne")
+  _ = play_together(clients, number => {
+    if is_guide(number) { "dive\ne\ns\ne\ne\ns\ntie\ns\nw\ncut" } else { "look" }
+  })
 
   // Those who can swim back north meet divers who have come less far, and so have more air.
   signals = play_together(clients, _ => "n\ntug")
@@ -72,10 +82,16 @@ fn rescue_in_a_full_cave(port: net.Port) {
     panic("no line jerks")
   }
 
-  story = play_together(clients, _ => "share") + play_together(clients, _ => "look")
+  story = play_together(clients, number => if is_guide(number) { "share" } else { "look" })
+    + play_together(clients, _ => "share")
+    + play_together(clients, _ => "look")
   gifts = story.count("L of your air.")
   if gifts < 100 { panic("too few divers were helped") }
   if story.count("shares their air with you.") != gifts { panic("a gift wasn't announced once") }
+
+  copies = story.count("You copy your way out")
+  if copies != 50 { panic("a diver from the Veil wasn't given the way out") }
+  if story.count("They copy their way out") != copies { panic("a copy wasn't announced once") }
 }
 
 fn main() {
