@@ -124,6 +124,15 @@ proof fn acts_tell_nothing(a: State, b: State, name: Str, action: Action, is_luc
     if in_a.state.dives.row(name) is some(now) and in_a.outcome is :played(_, _) {
       prove in_b.state.dives.row(name) is some(twin_now) and differ_only_in_slate(now, twin_now)
 
+      prove are_thick(in_a.state.world, in_b.state.world, now.at)
+      prove have_same_things(in_a.state.world, in_b.state.world, now.at)
+      prove have_same_divers(in_a.state, in_b.state, now.at)
+      prove jerk_alike(in_a.state, in_b.state, now.at)
+      prove in_b.state.dives.row(name) is some(twin_now) and buzz_alike(now, twin_now)
+      prove if identical(dive, twin) {
+        identical(in_a.state.dives.row(name), in_b.state.dives.row(name))
+      }
+
       // The caves still feel alike, so the view that ends the reply is the same.
       prove feel_alike(in_a.state, in_b.state, name)
       senses.thick_silt_hides_the_rest(in_a.state, in_b.state, name)

@@ -123,6 +123,10 @@ pub fn Dive.reading(self) -> Reading {
     }
   }
 
+  claim if result.way_out is some(way) {
+    any route: [Passage] { @knows_way(route) and exact_length(route) == way.metres }
+  }
+
   claim if result.way_out is some(way)
       and (every line: Passage {
         if @knows_line_in(line) { line.is_real() }
@@ -141,7 +145,18 @@ pub fn Dive.reading(self) -> Reading {
 }
 
 // The way out that the slate measures.
-pub fn Dive.route_out(self) -> List<Passage>? { routes.way_out(@known_lines(), @at) }
+pub fn Dive.route_out(self) -> List<Passage>? {
+  claim if result is some(route) { @knows_way(route) }
+  claim if result is some(route) {
+    @reading().way_out is some(way)
+      and way.metres == exact_length(route)
+      and way.first_step == route.last().map(step => step.direction_from(@at))
+  } else {
+    @reading().way_out is none
+  }
+
+  routes.way_out(@known_lines(), @at)
+}
 
 fn Dive.known_lines(self) -> List<Passage> { @slate.lines.keys() + @reel.loose }
 

@@ -4,8 +4,8 @@ import ./cave { Chamber }
 import ./cord { DiveId }
 import ./dive { Action, Dive }
 import ./invariants {
-  have_only_waited, is_fair_change, has_left_its_cord, lost_divers_leave_their_cord,
-  only_divers_lay_cord, is_shared, is_sound, is_sound_with,
+  have_only_waited, is_fair_change, has_left_its_cord, learn_by_touch, learn_from,
+  lost_divers_leave_their_cord, only_divers_lay_cord, is_shared, is_sound, is_sound_with,
 }
 import ./outcomes { Event, Refusal }
 import ./sharing
@@ -55,6 +55,13 @@ pub fn play(edit state: State, name: Str, move: Move, is_lucky: Bool) -> List<Ev
   claim if move is :surface and succeeds { is_surveyed_return(old state, state, name) }
   claim if succeeds and is_sound(old state) { is_sound(state) }
   claim if succeeds and is_sound(old state) { is_fair_change(old state, state) }
+  claim if succeeds and is_sound(old state) {
+    if move is :share {
+      learn_from(name, old state, state)
+    } else {
+      learn_by_touch(old state, state)
+    }
+  }
 
   // A dive begins from the survey, so nothing is left over from one that was lost.
   claim if move is :dive(_, _) and succeeds {
@@ -81,6 +88,7 @@ pub fn play(edit state: State, name: Str, move: Move, is_lucky: Bool) -> List<Ev
   claim if move is not :share { state.dives.differs_only_at(old state.dives, name) }
   claim if move is :share {
     sharing.does_no_harm(old state, state, name)
+      and sharing.spoils_no_slate(old state, state)
       and identical(state.world.silt, old state.world.silt)
   }
 
@@ -166,6 +174,7 @@ fn act(edit state: State, name: Str, action: Action, is_lucky: Bool) -> List<Eve
   }
 
   claim if succeeds and is_sound(old state) { is_fair_change(old state, state) }
+  claim if succeeds and is_sound(old state) { learn_by_touch(old state, state) }
   claim if succeeds and is_sound(old state) { is_sound(state) }
 
   var dive = state.dives.get(name) else fail Refusal.not_diving

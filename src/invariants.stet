@@ -30,7 +30,7 @@ pub spec fn is_sound_with(state: State, name: Str, dive: Dive) -> Bool {
 }
 
 pub spec fn is_fair_change(before: State, after: State) -> Bool {
-  learn_by_touch(before, after)
+  (learn_by_touch(before, after) or any giver: Text { learn_from(giver, before, after) })
     and only_divers_lay_cord(before, after)
     and keep_their_addresses(before, after)
 }
@@ -88,8 +88,8 @@ pub spec fn has_single_lines(lines: [Line]) -> Bool {
 
 // ## Known lines
 
-// A dive begins with the survey's lines. After that, the only line that a diver can come to know
-// is the one in the passage that they have just swum.
+// A dive begins with the survey's lines. After that, the only line that a diver can find out for
+// themselves is the one in the passage that they have just swum.
 pub spec fn learn_by_touch(before: State, after: State) -> Bool {
   every name: Text {
     if after.dives.row(name) is some(now) {
@@ -109,6 +109,26 @@ pub spec fn learns_by_touch(was: Dive, now: Dive) -> Bool {
     (if was.slate.lines.has(passage) { now.slate.lines.has(passage) })
       and (if now.knows_line_in(passage) and not was.knows_line_in(passage) {
         passage.touches(was.at) and now.at == passage.far_end(was.at)
+      })
+  }
+}
+
+// Nobody forgets a line. Any that a diver learns comes with a gift of air, off the slate of this
+// giver, who is at the same rock.
+pub spec fn learn_from(giver: Str, before: State, after: State) -> Bool {
+  teacher = before.dives.row(giver) else return false
+  every name: Text {
+    if after.dives.row(name) is some(now) {
+      before.dives.row(name) is some(was) and learns_from(teacher, was, now)
+    }
+  }
+}
+
+pub spec fn learns_from(giver: Dive, was: Dive, now: Dive) -> Bool {
+  every passage: Passage {
+    (if was.slate.lines.has(passage) { now.slate.lines.has(passage) })
+      and (if now.knows_line_in(passage) and not was.knows_line_in(passage) {
+        giver.slate.lines.has(passage) and giver.at == was.at and now.air.tank > was.air.tank
       })
   }
 }

@@ -2,13 +2,15 @@
 part sharing_rules
 
 import ./air { Air, Litres }
-import ./cave { Chamber }
+import ./cave { Chamber, Passage }
 import ./dive { Dive }
+import ./invariants { is_sound, learn_from }
 import ./outcomes { Event, Refusal }
-import ./routes
+import ./routes { exact_length }
 import ./senses { are_thick, differ_only_in_slate, have_same_divers }
 import ./slate { WayOut }
 import ./state { State }
+import ./survey { Chart }
 
 // A giver keeps this much more than a gentle swim out takes.
 const margin_litres = 100
@@ -17,6 +19,9 @@ pub fn share(edit state: State, name: Str) -> List<Event> {
   claim if fails { identical(state, old state) }
   claim identical(state, State { ..old state, dives: state.dives })
   claim does_no_harm(old state, state, name)
+  claim spoils_no_slate(old state, state)
+  claim if succeeds { learn_from(name, old state, state) }
+  claim if is_sound(old state) { is_sound(state) }
 
   claim (fails Refusal.not_diving) == ((old state.dives).row(name) is none)
   claim if (old state.dives).row(name) is some(giver) {
@@ -41,15 +46,16 @@ pub fn share(edit state: State, name: Str) -> List<Event> {
   litres = gift(giver.air.tank, receiver.air.tank, way_out)
   if litres < 1 { fail Refusal.no_air_to_spare }
 
-  giver.air.tank -= litres
-  receiver.air.tank += litres
-  receiver.is_signalling = false
-  receiver.gifts_received += 1
   has_copied = copy_way_out(giver, edit receiver)
 
   // Word of a copy would tell a blind diver how two slates that they can't read compare.
   is_copy_seen = has_copied and not is_blind
   if is_copy_seen { receiver.copies_seen += 1 }
+
+  giver.air.tank -= litres
+  receiver.air.tank += litres
+  receiver.is_signalling = false
+  receiver.gifts_received += 1
   state.dives.put(name, giver)
   state.dives.put(other, receiver)
   if is_blind { return [:shared_by_touch] }
@@ -95,6 +101,10 @@ fn gift(tank: Litres, their_tank: Litres, way_out: WayOut?) -> Int {
 
 // Returns whether the receiver's slate has gained a line.
 fn copy_way_out(giver: Dive, edit receiver: Dive) -> Bool {
+  claim identical(receiver, Dive { ..old receiver, slate: receiver.slate })
+  claim has_copy(giver, old receiver, receiver.slate)
+  claim result == has_gained_a_line(old receiver.slate, receiver.slate)
+
   route = giver.route_out() else return false
   if receiver.reading().way_out is some(own) and own.metres <= routes.length(route) { return false }
 

@@ -13,6 +13,58 @@ pub spec fn does_no_harm(before: State, after: State, giver: Str) -> Bool {
   }
 }
 
+// Every diver is where they were, with their cord, and with all that was on their slate.
+pub spec fn spoils_no_slate(before: State, after: State) -> Bool {
+  every name: Text {
+    if before.dives.row(name) is some(was) {
+      after.dives.row(name) is some(now) and has_lost_nothing(was, now)
+    }
+  }
+}
+
+spec fn has_lost_nothing(was: Dive, now: Dive) -> Bool {
+  now.at == was.at
+    and identical(now.reel, was.reel)
+    and identical(now.slate.chambers, was.slate.chambers)
+    and (every passage in was.slate.passages { now.slate.passages.has(passage) })
+    and every line in was.slate.lines { now.slate.lines.has(line) }
+}
+
+pub proof fn no_way_out_gets_longer(state: State, giver: Str, name: Str) {
+  claim if offer(state, giver) returns made
+      and state.dives.row(name) is some(was)
+      and was.reading().way_out is some(old_way) {
+    made.state.dives.row(name) is some(now)
+      and now.reading().way_out is some(way)
+      and way.metres <= old_way.metres
+  }
+
+  if offer(state, giver) returns made
+      and state.dives.row(name) is some(was)
+      and made.state.dives.row(name) is some(now) {
+    prove has_lost_nothing(was, now)
+    prove every route: [Passage] {
+      if was.knows_way(route) { now.knows_way(route) }
+    }
+  }
+}
+
+// If the giver's way out is all tied, the receiver ends up with one that's as short.
+pub proof fn a_tied_way_is_passed_on(giver: Dive, receiver: Dive, got: Dive) {
+  require giver.at == receiver.at, has_lost_nothing(receiver, got)
+
+  claim if giver.route_out() is some(route)
+      and receiver.reading() returns _
+      and has_copy(giver, receiver, got.slate)
+      and (every step in route { giver.slate.lines.has(step) }) {
+    got.reading().way_out is some(way) and way.metres <= exact_length(route)
+  }
+
+  prove every route: [Passage] {
+    if receiver.knows_way(route) { got.knows_way(route) }
+  }
+}
+
 pub spec fn litres_in(state: State, name: Str) -> Int { state.dives.row(name)?.air.tank else 0 }
 
 pub spec fn is_neediest(state: State, rock: Chamber, giver: Str, name: Str) -> Bool {
@@ -35,30 +87,62 @@ spec fn litres_due(state: State, giver: Dive, receiver: Dive) -> Int {
   half
 }
 
-// What's due has gone from one tank to the other, and ended the receiver's signal. No other dive
-// has changed. The giver learns the amount unless the silt is thick.
+// It has a tied line, and is on the giver's way out, and the receiver has no way that's as short.
+spec fn is_to_be_copied(giver: Dive, receiver: Dive, passage: Passage) -> Bool {
+  giver.slate.lines.has(passage)
+    and giver.route_out() is some(route)
+    and route.has(passage)
+    and not (receiver.reading().way_out is some(own) and own.metres <= exact_length(route))
+}
+
+// `now` is the receiver's slate with just those lines and their passages added.
+spec fn has_copy(giver: Dive, receiver: Dive, now: Chart) -> Bool {
+  opaque
+  was = receiver.slate
+  identical(now.chambers, was.chambers) and every passage: Passage {
+    now.lines.has(passage) == (was.lines.has(passage) or is_to_be_copied(giver, receiver, passage))
+      and now.passages.has(passage)
+        == (was.passages.has(passage) or is_to_be_copied(giver, receiver, passage))
+  }
+}
+
+spec fn has_gained_a_line(was: Chart, now: Chart) -> Bool {
+  any line: Passage { now.lines.has(line) and not was.lines.has(line) }
+}
+
+// What's due has gone from one tank to the other, along with any copy, and ended the receiver's
+// signal. No other dive has changed. Unless the silt is thick, the giver learns the amount, and
+// both learn of a copy.
 spec fn has_given(before: State, after: State, name: Str, other: Str, events: [Event]) -> Bool {
   giver = before.dives.row(name) else return false
   receiver = before.dives.row(other) else return false
   gave = after.dives.row(name) else return false
   got = after.dives.row(other) else return false
   litres = litres_due(before, giver, receiver)
+  is_blind = before.world.silt.level(giver.at) >= 300
+  is_copy_told = not is_blind and has_gained_a_line(receiver.slate, got.slate)
 
   gave.air.tank == giver.air.tank - litres
     and got.air.tank == receiver.air.tank + litres
     and got.gifts_received == receiver.gifts_received + 1
+    and has_copy(giver, receiver, got.slate)
+    and got.copies_seen == receiver.copies_seen + (if is_copy_told { 1 } else { 0 })
     and identical(gave, Dive { ..giver, air: Air { ..giver.air, tank: gave.air.tank } })
     and identical(got, Dive {
       ..receiver,
       air: Air { ..receiver.air, tank: got.air.tank },
       is_signalling: false,
       gifts_received: got.gifts_received,
+      slate: got.slate,
+      copies_seen: got.copies_seen,
     })
     and (every third: Text {
       third == name or third == other or identical(after.dives.row(third), before.dives.row(third))
     })
-    and if before.world.silt.level(giver.at) >= 300 {
+    and if is_blind {
       events == [:shared_by_touch]
+    } else if is_copy_told {
+      events is [:shared(told), :copied_way_out] and told == litres
     } else {
       events is [:shared(told)] and told == litres
     }
