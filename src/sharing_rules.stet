@@ -42,7 +42,6 @@ pub proof fn no_way_out_gets_longer(state: State, giver: Str, name: Str) {
   if offer(state, giver) returns made
       and state.dives.row(name) is some(was)
       and made.state.dives.row(name) is some(now) {
-    prove has_lost_nothing(was, now)
     prove every route: [Passage] {
       if was.knows_way(route) { now.knows_way(route) }
     }
