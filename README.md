@@ -40,22 +40,26 @@ If the diver who gets your air has no way out, or a longer one than yours, you a
 
 ## What's proved
 
-- **Silt.** In thick silt a diver sees nothing. Put that diver, with the same luck, in two caves that have the same things and companions at their rock, with the same lines jerking and the same companions signalling with the same tanks, however the caves differ elsewhere. What's on the diver's own slate may differ too, as long as it buzzes the same. They get the same text in both: for `look` and `map`, as news that arrives unasked, and in the reply or refusal to any move. That lasts until the silt thins, or they surface, or they reach a rock where the water isn't thick or there's something different to feel, or a line jerks in just one cave, or the two slates buzz differently. A diver who is lost is ashore, and hears of signals as everyone there does. A missed opening is the same as a wall. Both caves are cut from the same rock, and the diver has the same air in both, so it's only tested that the words don't give away a chamber's shape or the gauge. That the connection's main loop adds nothing to a reply is only tested too, and how long a reply takes isn't covered.
+These rules are about what happens in the cave, and what a diver can sense of it. Except where a rule says otherwise, the sentences, figures and maps that a player is sent, their order and when they arrive are only tested.
+
+- **Thick silt.** What you're told in it depends on nothing out of reach, whether you `look`, ask for the `map`, make a move or get news unasked. Within reach are your own gear, your slate's buzz, the things and divers at your rock, the tanks of those who are signalling there, and which lines jerk. What's written on your slate isn't. A missed opening is the same as a wall. Once you surface or are lost, you hear what everyone ashore does. It's only tested that the words don't give away a chamber's name, its shape or your gauge, and that the connection adds nothing to a reply. How long a reply takes isn't covered.
 - **Raising silt.** A fast swim raises silt at both ends of its passage, and so does a squeeze at any pace, with or without a line in it. How much goes by the floor and the pace alone, up to what a chamber holds. No other action under water changes the silt.
-- **The slate.** A diver knows the lines that were on the survey when the dive began, and learns of another only by swimming its passage, or from the slate of a diver who gives them air. Each of them is really there. Along those lines and the diver's own loose cord, the slate measures the shortest connected way to an exit, shows the direction in which that way begins, and warns by its length and the air in the tank. A diver on a line who hasn't been warned has the air to swim one more passage, come back and get out, apart from what they spend waiting or groping, or give away. The words for what has changed around a diver end with any warning that's new, even if they kept still. That those words then reach the player, and the warning's wording, are only tested.
-- **Arrows.** Every arrow points along tied line that reaches an exit without coming back past it, and its notch is the length of that way. A diver can follow a tied line however thick the silt. That's about one arrow. The next may show another way, and it's only tested that they never lead in a circle.
-- **Cord.** After every move and tick, the cord that's tied in the cave from a dive, trailing loose and left on its reel adds up to the 120 m brought in. A running reel gives up the length of each bare passage, and takes it back if the diver turns round. When the diver surfaces or is lost, all that the reel gave up is tied in the cave, and that never changes again. The figures that a player is shown are only tested.
-- **The survey.** A slate begins as a copy of it, and its diver's own move adds just the passage that was swum and the chamber that can be seen. No move but surfacing changes the survey, and nor does time. A diver can surface exactly when they're at an exit, and that adds the chambers, passages and lines on their slate, that exit however thick the silt, and the cord that they tie off there. It adds nothing else, and removes nothing. They get the credit for just the chambers that are new. If there's room, a dive can begin at any exit that's on the survey, and nowhere else.
-- **Spare air.** Leaving, taking or opening a bottle neither makes nor loses air, and touches only the bottles at the diver's own rock. No other action under water makes air or moves a bottle. That only one of several divers gets a bottle that they all reach for is only tested.
-- **Signals.** A line jerks exactly when it begins a shortest tied way, of at most 150 m, to a diver who is signalling now. Those ashore learn of exactly the surveyed exits that are within 150 m of one by tied line. Of a diver's own actions, only `tug` starts their signal, and under water only reaching another rock ends it. Waiting doesn't. `tug` uses no air, and changes nothing in the cave. Noticing a signaller at your own rock, the sentences, their order and when they're sent are only tested.
-- **Sharing.** It makes no air and loses none, touches no spare and raises no silt. It takes air only from the diver who typed `share`, and never leaves their tank emptier than the receiver's. It gives the amount above to the emptiest other signaller at the rock, or of equals the first by name, and ends that diver's signal. It's refused exactly when the player is ashore, there's no such diver or the gift would be under 1 L, and then changes nothing. What each diver is told, and that only one of two divers who share at once gives, are only tested.
-- **Copying a way out.** Sharing makes nobody's way out longer, takes nothing off any slate, and changes none but the receiver's. If the receiver has no way that's as short as the one that the giver's slate measures, theirs gains just the lines along it that the giver knows are tied, and their passages. Otherwise it gains nothing. So if the giver's way is all tied, the receiver ends up with one that's as short. A copy is marked to be told exactly when a line was gained and the silt isn't thick, though a blind receiver's buzz may change. The sentences, their order, when they're sent and that a copy survives a restart are only tested.
-- **Tied lines.** No change removes or alters one, or adds a second to a passage. Cord that's tied beside a line still counts as laid.
-- **Room in the cave.** No address has more than 50 dives under way. A dive keeps the address that began it, and holds a place only until it ends. A player on the bank is refused a surveyed exit only if the cave has 500 dives or their address has 50, and that changes nothing. No other move gets the refusal for a full address. Which address a connection comes from, that it's the same after a restart, and which refusal comes first are only tested.
+- **Known lines.** You know the lines that were on the survey when you dived, and learn of another only by swimming its passage, or from the slate of a diver who gives you air. Each of them is really there.
+- **The warning.** Your slate finds the shortest connected way to an exit along the lines that you know and your own loose cord, and the direction in which it begins. It warns by that length and the air in your tank. Until it does, you have the air to swim one more passage, come back and get out, apart from what you spend waiting or groping, or give away. News of what has changed around you ends with any warning that's new, even if you kept still.
+- **Arrows.** Every arrow points along tied line that reaches an exit without coming back past it, and its notch is the length of that way. The next arrow may show another way, even a longer one. When you may attach an arrow, and that arrows never lead in a circle, are only tested.
+- **Cord.** What you've tied on a dive, what trails loose and what's left on your reel always add up to the 120 m that you brought in. A running reel gives up the length of each bare passage, and takes it back if you turn round. When you surface or are lost, all that the reel gave up is tied in the cave for good.
+- **Tied lines.** You can follow one however thick the silt. None is ever removed or altered. A passage has at most one, and cord that's tied beside it still counts as laid.
+- **Discoveries.** Your slate begins as a copy of the survey. Your own move adds the passage that you swam and the chamber that you can see, and no other passage or chamber. Waiting in thick silt adds nothing. That waiting in clearer water adds just the chamber that you're in, and loses none, is only tested.
+- **The survey.** Only surfacing changes it, and you can surface exactly when you're at an exit. That adds all that's on your slate, that exit however thick the silt, and the cord that you tie off there. It adds nothing else, and removes nothing. You get the credit for just the chambers that are new.
+- **Spare air.** Leaving, taking or opening a bottle neither makes nor loses air, and touches only the bottles at your own rock. No other action under water makes air or moves a bottle.
+- **Signals.** A line jerks exactly when it begins a shortest tied way, of at most 150 m, to a diver who is signalling now. Those ashore learn of exactly the surveyed exits that are within 150 m of such a diver by tied line. Of your own actions under water, only `tug` starts your signal, and only reaching another rock ends it. Waiting doesn't end it, unless you're lost. `tug` uses no air, and changes nothing in the cave. Noticing a signaller at your own rock is only tested.
+- **Sharing.** It makes no air and loses none, touches no spare and raises no silt. It takes air only from the diver who typed `share`, and never leaves their tank emptier than the receiver's. It gives the amount under "A rescue" to the emptiest other signaller at the rock, or of equals the first by name, and ends that diver's signal. It's refused exactly when you're ashore, there's no such diver or the gift would be under 1 L, and then changes nothing.
+- **Copying a way out.** Sharing makes nobody's way out longer, takes nothing off any slate, and changes none but the receiver's. If the receiver has no way out, or a longer one than the giver's, they gain just the lines on the giver's way that the giver knows are tied, and their passages. Otherwise they gain nothing. So if the giver's way is all tied, the receiver ends up with one that's as short. If part of it is loose cord, they may still have none. A copy counts as news for the two divers exactly when it adds a line and the silt isn't thick.
+- **Room in the cave.** No address has more than 50 dives under way. A dive counts against the address that began it, until it ends. From the bank, you can dive at any surveyed exit and nowhere else, unless the cave has 500 dives or your address has 50. A refused dive changes nothing, and no other move gets the refusal for a full address. Which address a connection comes from, and which refusal comes first, are only tested.
 
-What a return adds to the survey, that nothing else changes it, and that tied lines stay are also checked before each save. That slates show real lines, arrows are true, cord adds up, a passage has one line and an address has at most 50 dives is proved of a new cave, and of every change to one, but nothing checks a data folder that was altered some other way. The proofs take the store's own code on trust, and don't rule out a panic.
+The rules about the survey's contents, and that tied lines stay, are also checked before each save. The proofs are about a cave that began new and was changed only by this program: nothing checks these rules in a data folder that was altered some other way. They take the store's own code on trust, and don't rule out a panic.
 
-The rest is only tested, including how silt drifts, that waiting in clear water uses air, signing in, the limit on a name's connections, and that a confirmed move survives a crash.
+The rest is only tested, including how silt drifts, that waiting in clear water uses air, signing in, and the limit on a name's connections. So is what happens when players act at once, as when several reach for one bottle or share with one signaller, and that a confirmed move, a copied way out and a dive's address survive a crash.
 
 ## Where things are
 
