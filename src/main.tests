@@ -521,3 +521,25 @@ test "whatever fails, a copy is saved exactly if its gift is" {
     expect has_air or not reply.contains("You copy your way out")
   })
 }
+
+const to_the_den = "dive, e, s, w, s" + ", n, s".repeat(7)
+const cracked = "You crack a spare bottle, and it hisses into your tank."
+
+test "a diver who holds down Enter is told once that their last spare has opened" {
+  set_time_limit(120s)
+  (way_back, seconds) = each(("n, fast s", 60), ("n, s", 210))
+  with_server(() => {
+    _ = sign_in_on("ann", "ann")
+    _ = rush("ann", "{to_the_den}, {way_back}")
+
+    var story = ""
+    for _ in 0..8 * seconds {
+      story.add(write_bytes("ann", "look\n", 125ms).bytes().utf8_lossy())
+    }
+
+    rest = write_bytes_until("ann", "refill\n", 10m, said => said.contains("no spare bottle"))
+    story.add(rest.bytes().utf8_lossy())
+    expect story.ends_with("You have no spare bottle.\n\n")
+    expect story.count(cracked) == 1
+  })
+}
