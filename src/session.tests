@@ -1,5 +1,7 @@
-import ./helpers { after, dive_of, heard, look }
+import random
+import ./helpers { address, after, dive_of, heard, look }
 import ./slate { Advice }
+import ./air
 
 test "a diver who has been told to turn back, and keeps still, hears once that their tank won't last" {
   var state = after("dive, e, s, bridge e, e, s" + ", n, s".repeat(7))
@@ -53,4 +55,58 @@ test "a diver who stays at a rock is told of each new warning and no old one, wh
   }
 
   expect heard(edit player, state) == ""
+}
+
+// ## Spares
+
+const cracked = "You crack a spare bottle, and it hisses into your tank."
+
+const moves: List<Text> = ["e", "w", "fast e", "take", "refill", "tug", "surface", "dive"]
+
+// What a player is sent for a command. A move that's refused leaves the cave as it was.
+fn reply_to(edit player: Session, edit state: State, line: Str) -> Text {
+  match commands.parse(line, address(0)) else panic("that isn't a command") {
+    :ask(question) => player.answer(state, question)
+    :play(move) => {
+      var draft = copy state
+      outcome = play(edit draft, player.name, move, false) catch refusal { :refused(refusal) }
+      if outcome is :played(_, _) { state = draft }
+      player.report(outcome)
+    }
+  }
+}
+
+fn spares_used(state: State) -> Int { state.dives.get("Ann")?.air.spares_used else 0 }
+
+// While a command waits its turn, time passes, and another connection may steer the same diver.
+test "a diver is told once of each spare that opens, whatever they type and whenever it opens" (
+  seed: u32,
+) {
+  var rng = random.new(seed), state = after("dive")
+  for rock in [Chamber.basin, :porch] { state.world.bottles[rock] = 100 }
+  var player = Session(state, "Ann"), elsewhere = Session(state, "Ann")
+  lines = moves + Question.all.map(question => "{question.name}")
+
+  for _ in 0..40 {
+    var told = spares_used(state)
+    for _ in 0..rng.below(8) {
+      if rng.chance(0.3) and state.dives.get("Ann") is some(dive) {
+        state.dives.put("Ann", Dive { ..dive, air: air.Air { ..dive.air, tank: 1 } })
+        game.tick(edit state)
+      } else {
+        _ = reply_to(edit elsewhere, edit state, moves[rng.below(moves.size)])
+      }
+
+      if not state.dives.has("Ann") { told = 0 }  // That dive's spares no longer matter.
+    }
+
+    line = lines[rng.below(lines.size)]
+    used_before = spares_used(state)
+    var sent = reply_to(edit player, edit state, line)
+    if line != "quit" { sent += player.news(state) }
+
+    used = if state.dives.has("Ann") { spares_used(state) } else { used_before }
+    expect sent.count(cracked) == used - told
+    if line == "quit" { player = Session(state, "Ann") }
+  }
 }
