@@ -19,6 +19,7 @@
 12. A signal never gives a name, a distance or a number of signallers, and puts nothing on a slate or the survey.
 13. Sharing never makes anyone's way out longer, and takes nothing off any slate.
 14. Sharing changes no slate but the receiver's, and adds nothing to it that isn't on the giver's way out.
+15. While I'm connected and under water, I'm told when a spare of mine opens, whatever I'm typing.
 
 ## Other rules
 - Loose cord is its own diver's alone, and nobody else can see or follow it. It's tied off where the dive ends, even if the diver is lost.
@@ -41,6 +42,7 @@
 - A true arrow is refused if the arrows beyond it would lead back to it. Its diver has to put those right first, from the exit inward.
 - A chamber keeps the lamp of the last diver who was lost there.
 - A diver brings one spare bottle and can carry two. One opens by itself when the tank runs dry.
+- Each connection is told once of each spare that opens. If a `look` comes first, its reply says so after any news of a rescue and before the description. The reply to a `surface` or a `quit` begins with it. Nobody is told later of a spare that opened while they were hung up, or on a dive that has ended.
 - The slate says to turn when the tank is down to 6 L for each metre of line out, plus 500 L. Spares don't count. With no known line out, it says so and gives no estimate.
 - An unknown shortcut is a passage with no line, or a line that this diver doesn't know of. A diver knows the lines that were on the survey when the dive began, and those they have followed, laid or been given by `share` since.
 - A player is told whenever their slate's warning changes, even while keeping still. A slate with nothing to warn of is silent.

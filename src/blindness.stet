@@ -95,6 +95,7 @@ proof fn attempt_follows_offer(state: State, name: Str, is_lucky: Bool) {
 spec fn follows_offer(state: State, offer: sharing.Offer, played: Attempt) -> Bool {
   after = played.state
   match played.outcome {
+    :surfaced(_, _, _) => false
     :refused(refusal) => offer.refusal == refusal and identical(after, state)
     :played(events, _) => offer.refusal is none
       and identical(events, offer.events)
@@ -167,6 +168,7 @@ proof fn attempt_follows_trial(
 spec fn follows(state: State, name: Str, trial: Trial, played: Attempt) -> Bool {
   after = played.state
   match played.outcome {
+    :surfaced(_, _, _) => false
     :refused(refusal) => trial.refusal == refusal and identical(after, state)
     :played(events, view) => trial.refusal is none
       and identical(events, trial.events)

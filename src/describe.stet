@@ -38,13 +38,9 @@ pub fn changes(before: View, now: View, has_given_air: Bool) -> List<Text> {
     return not_yet_told(calls_from_below(old_exits), calls_from_below(exits))
   }
 
-  :under(old_touch, old_sight) = before else return in_full(now)
-  :under(touch, sight) = now else return in_full(now)
-
-  var lines = rescue_news(before, now)
-  if touch.spares_used > old_touch.spares_used {
-    lines.push("You crack a spare bottle, and it hisses into your tank.")
-  }
+  var lines = passing_news(before, now)
+  :under(old_touch, old_sight) = before else return lines + in_full(now)
+  :under(touch, sight) = now else return lines + in_full(now)
 
   if touch.rock != old_touch.rock { return lines + in_full(now) }
   if change_in_water(old_sight?.is_hazy, sight?.is_hazy) is some(words) { lines.push(words) }
@@ -63,8 +59,28 @@ pub fn changes(before: View, now: View, has_given_air: Bool) -> List<Text> {
   lines
 }
 
-// What has happened in a rescue that no description of `now` would show.
-pub fn rescue_news(before: View, now: View) -> List<Text> {
+// What has happened that no description of `now` would show.
+pub fn passing_news(before: View, now: View) -> List<Text> {
+  rescue_news(before, now) + opened_spares(before, now)
+}
+
+// A sentence for each. Another connection may have begun a new dive since `before`.
+pub fn opened_spares(before: View, now: View) -> List<Text> {
+  :under(touch, _) = now else return []
+  told = match before {
+    :under(old_touch, _) if old_touch.dive_number == touch.dive_number => old_touch.spares_used
+    else => 0
+  }
+
+  var lines = List<Text>()
+  for _ in told..touch.spares_used {
+    lines.push("You crack a spare bottle, and it hisses into your tank.")
+  }
+
+  lines
+}
+
+fn rescue_news(before: View, now: View) -> List<Text> {
   :under(old_touch, _) = before else return []
   :under(touch, _) = now else return []
 

@@ -22,7 +22,8 @@ pub data Touch {
   has_lamp: Bool,
   bottles: Size,
   spares: Size,
-  spares_used: Size,
+  dive_number: Size,
+  spares_used: Size,  // on that dive
   gifts_received: Size,
   copies_seen: Size,
   companions: Size,
@@ -215,6 +216,7 @@ fn feel(world: World, dive: Dive, companions: Size, felt: Signals, advice: Advic
     has_lamp: world.lamps.has(dive.at),
     bottles: world.bottles.get(dive.at) else 0,
     spares: dive.air.spares,
+    dive_number: dive.id.number,
     spares_used: dive.air.spares_used,
     gifts_received: dive.gifts_received,
     copies_seen: dive.copies_seen,

@@ -39,16 +39,21 @@ pub fn Session.answer(edit self, state: State, question: Question) -> Text {
     :look => @look(state)
     :map => @map(state)
     :help => "{commands.help}\n"
-    :quit if @told is :under(_, _) =>
-      "Goodbye. You are still under water, and still using air. Come back soon.\n"
-    :quit => "Goodbye.\n"
+    :quit => @quit(state)
   }
 }
 
 // The cave may have changed while this command waited its turn.
 fn Session.look(edit self, state: State) -> Text {
   before = replace(edit @told, senses.perceive(state, @name))
-  page(describe.rescue_news(before, @told) + describe.in_full(@told))
+  page(describe.passing_news(before, @told) + describe.in_full(@told))
+}
+
+// No news can follow this reply.
+fn Session.quit(self, state: State) -> Text {
+  spares = page(describe.opened_spares(@told, senses.perceive(state, @name)))
+  if @told is :ashore(_, _) { return "{spares}Goodbye.\n" }
+  "{spares}Goodbye. You are still under water, and still using air. Come back soon.\n"
 }
 
 fn Session.map(self, state: State) -> Text {
@@ -62,12 +67,17 @@ fn Session.map(self, state: State) -> Text {
 }
 
 // The reply to a move is written from this alone.
-pub type Outcome = played(List<Event>, View) | refused(Refusal)
+pub type Outcome =
+  | played(List<Event>, View)
+  | surfaced(last_under_water: View, events: List<Event>, ashore: View)
+  | refused(Refusal)
 
 // Fails with a Refusal, so that the store discards the change.
 pub fn play(edit state: State, name: Str, move: Move, is_lucky: Bool) -> Outcome {
+  last_under_water = if move is :surface { senses.perceive(state, name) } else { none }
   events = game.play(edit state, name, move, is_lucky)
-  :played(events, senses.perceive(state, name))
+  view = senses.perceive(state, name)
+  if last_under_water is some(last) { :surfaced(last, events, view) } else { :played(events, view) }
 }
 
 pub fn Session.report(edit self, take outcome: Outcome) -> Text uses nothing {
@@ -76,6 +86,8 @@ pub fn Session.report(edit self, take outcome: Outcome) -> Text uses nothing {
       has_given_air = events.any(event => event is :shared(_))
       page(events.map(prose.of_event) + @catch_up(view, has_given_air))
     }
+    :surfaced(last, events, view) =>
+      page(describe.opened_spares(@told, last) + events.map(prose.of_event) + @catch_up(view))
     :refused(refusal) => page([prose.of_refusal(refusal)])
   }
 }

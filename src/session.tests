@@ -1,5 +1,5 @@
 import random
-import ./helpers { address, after, dive_of, heard, look }
+import ./helpers { address, after, dive_of, heard, look, run }
 import ./slate { Advice }
 import ./air
 
@@ -70,13 +70,46 @@ fn reply_to(edit player: Session, edit state: State, line: Str) -> Text {
     :play(move) => {
       var draft = copy state
       outcome = play(edit draft, player.name, move, false) catch refusal { :refused(refusal) }
-      if outcome is :played(_, _) { state = draft }
+      if outcome is not :refused(_) { state = draft }
       player.report(outcome)
     }
   }
 }
 
 fn spares_used(state: State) -> Int { state.dives.get("Ann")?.air.spares_used else 0 }
+
+// Ann is signalling in the Basin, and one more tick will empty her tank.
+fn on_her_last_breath() -> State {
+  var state = after("dive, tug"), dive = dive_of(state)
+  dive.air = air.Air { tank: 3, spares: 2 }
+  state.dives.put("Ann", dive)
+  state
+}
+
+test "a look tells of a rescue, then of a spare, and then describes the place" {
+  var state = on_her_last_breath()
+  state.world.silt.levels[:basin] = each(0, 200, 1000)
+  var player = Session(state, "Ann")
+  game.tick(edit state)
+  _ = run(edit state, "Bo", "dive, share")
+
+  expect player.answer(state, :look)
+    .starts_with("Another diver shares their air with you.\n{cracked}\n== ")
+  expect heard(edit player, state) == ""
+}
+
+test "a spare that opens just before a refill, a surface or a quit is told in its reply" {
+  var state = on_her_last_breath()
+  var player = Session(state, "Ann")
+  game.tick(edit state)
+
+  (line, next_words) = each(
+    ("refill", "{cracked}\n[air 1600 L + 0 spare"),
+    ("surface", "You break the surface."),
+    ("quit", "Goodbye. You are still under water"),
+  )
+  expect reply_to(edit player, edit state, line).starts_with("{cracked}\n{next_words}")
+}
 
 // While a command waits its turn, time passes, and another connection may steer the same diver.
 test "a diver is told once of each spare that opens, whatever they type and whenever it opens" (
