@@ -310,6 +310,72 @@ test "the tied lines beyond a giver's loose cord are copied" {
   expect way_of(state, "Ann") == WayOut { metres: 60, first_step: :west }
 }
 
+const gave_and_copied = "You share 460 L of your air. You copy your way out onto their slate."
+
+// After the Cloister and the Fork, Bo comes back to the Cloister by the Slot, trailing cord.
+fn come_round_by_the_slot(edit state: State, way_in: Str) {
+  _ = run(edit state, "Bo", "{way_in}, n, w, w, tie, s, e, e", is_lucky: true)
+  expect tank_of(state, "Bo") == 1460
+  expect way_of(state, "Bo") == WayOut { metres: 75, first_step: :west }
+}
+
+test "a giver who has come by a shorter way on loose cord copies the tied way that they know" {
+  var state = stranded()
+  come_round_by_the_slot(edit state, bridging_the_gap)
+  var ann = Session(state, "Ann")
+
+  expect reply_to_share(edit state).starts_with(gave_and_copied)
+  expect heard(edit ann, state)
+    == "{given} {copied} [air 1000 L + 1 spare | cord 120 m left, 0 tied] "
+      + "[slate: 115 m of line to an exit, going north | turn back at 1190 L] {turn_back}"
+
+  chart = dive_of(state).slate
+  expect not chart.chambers.has(:slot)
+  for passage in dive_of(state, "Bo").reel.loose {
+    expect not chart.passages.has(passage) and not chart.lines.has(passage)
+  }
+
+  expect way_of(state, "Bo")?.metres == 75
+}
+
+test "a tied way that's no shorter than the receiver's isn't copied, whatever the giver's slate shows" {
+  var state = stranded(bridging_the_gap)
+  come_round_by_the_slot(edit state, over_the_gap)
+  before = dive_of(state).slate
+  var ann = Session(state, "Ann")
+
+  expect run(edit state, "Bo", "share") == [:shared(460)]
+  expect dive_of(state).slate == before and not heard(edit ann, state).contains(copied)
+}
+
+// Ann signals at the Stair with no way out. Bo's last 30 m to her is loose cord.
+fn meeting_at_the_stair() -> State {
+  var state = after("{over_the_gap}, s" + ", n, s".repeat(4) + ", tug")
+  _ = run(edit state, "Bo", "{bridging_the_gap}, tie, s")
+  state
+}
+
+test "a giver whose only way out needs their loose cord copies nothing, and nobody hears of a copy" {
+  var state = meeting_at_the_stair()
+  map = map_of(state)
+  var ann = Session(state, "Ann")
+
+  expect run(edit state, "Bo", "share") == [:shared(480)]
+  expect not heard(edit ann, state).contains(copied) and map_of(state) == map
+  expect look(state).ends_with("NO LINE OUT that it knows of. It can't say when to turn.")
+}
+
+test "a giver who ties their cord first copies the whole way" {
+  var state = meeting_at_the_stair()
+  _ = run(edit state, "Bo", "tie")
+  var ann = Session(state, "Ann")
+
+  expect run(edit state, "Bo", "share") == [:shared(480), :copied_way_out]
+  expect heard(edit ann, state)
+    == "{given} {copied} [air 1340 L + 1 spare | cord 120 m left, 0 tied] "
+      + "[slate: 145 m of line to an exit, going north | turn back at 1370 L] {turn_back}"
+}
+
 test "a receiver's own loose cord counts as their way out" {
   var state = new_state()
   _ = run(edit state, "Bo", bridging_the_gap)
