@@ -116,6 +116,11 @@ pub spec fn Dive.knows_way(self, route: [Passage]) -> Bool {
   leads_out(route, @at) and every step in route { @knows_line_in(step) }
 }
 
+// The same, without their loose cord, so anyone could follow it.
+pub spec fn Dive.knows_tied_way(self, route: [Passage]) -> Bool {
+  leads_out(route, @at) and every step in route { @slate.lines.has(step) }
+}
+
 pub fn Dive.reading(self) -> Reading {
   claim every route: [Passage] {
     if @knows_way(route) {

@@ -48,19 +48,28 @@ pub proof fn no_way_out_gets_longer(state: State, giver: Str, name: Str) {
   }
 }
 
-// If the giver's way out is all tied, the receiver ends up with one that's as short.
-pub proof fn a_tied_way_is_passed_on(giver: Dive, receiver: Dive, got: Dive) {
-  require giver.at == receiver.at, has_lost_nothing(receiver, got)
-
-  claim if giver.route_out() is some(route)
-      and receiver.reading() returns _
-      and has_copy(giver, receiver, got.slate)
-      and (every step in route { giver.slate.lines.has(step) }) {
-    got.reading().way_out is some(way) and way.metres <= exact_length(route)
+// A diver who is given air ends up with a way out that's as short as any tied one that the giver
+// knows.
+pub proof fn a_tied_way_is_passed_on(state: State, giver: Str, name: Str, route: [Passage]) {
+  claim if offer(state, giver) returns made
+      and state.dives.row(giver) is some(teacher)
+      and teacher.knows_tied_way(route)
+      and state.dives.row(name) is some(was)
+      and made.state.dives.row(name) is some(now)
+      and now.air.tank > was.air.tank {
+    now.reading().way_out is some(way) and way.metres <= exact_length(route)
   }
+}
 
-  prove every route: [Passage] {
-    if receiver.knows_way(route) { got.knows_way(route) }
+// A diver whose slate gains anything, or who is told that it has, then has a way out, and a shorter
+// one than any they had.
+pub proof fn a_copy_is_a_better_way_out(state: State, giver: Str, name: Str) {
+  claim if offer(state, giver) returns made
+      and state.dives.row(name) is some(was)
+      and made.state.dives.row(name) is some(now)
+      and (now.slate != was.slate or now.copies_seen != was.copies_seen) {
+    now.reading().way_out is some(way)
+      and (if was.reading().way_out is some(own) { way.metres < own.metres })
   }
 }
 
