@@ -1,9 +1,5 @@
 # Notes
 
-## Open questions
-- Should `share` announce a copied way out in thick silt? The ticket makes no exception, but either sentence would tell a blind diver how two slates that they can't read compare, against rule 1. For now the copy is made, and neither diver is told, then or later. The receiver's slate buzzes by what it now holds.
-- What should `share` copy when the giver's way out runs along their own loose cord? Nobody else can follow that cord, and it may be wound in, so copying it would break rules 2 and 6. For now only the tied lines along that way are copied, which may leave the receiver with no way out. A longer way that's all tied isn't copied in its place, because of rule 14.
-
 ## Rules that must always hold
 1. Until I surface, in thick silt I learn only what is within reach. That includes the jerking of the lines at my rock, and the signals and tanks of the divers beside me.
 2. My turnaround warning goes by the length of connected line back to an exit, and never counts on a shortcut that I don't know.
@@ -18,8 +14,9 @@
 11. A line that jerks begins a shortest way along tied line to a diver who is signalling now, within 150 m.
 12. A signal never gives a name, a distance or a number of signallers, and puts nothing on a slate or the survey.
 13. Sharing never makes anyone's way out longer, and takes nothing off any slate.
-14. Sharing changes no slate but the receiver's, and adds nothing to it that isn't on the giver's way out.
+14. Sharing changes no slate but the receiver's, and adds nothing to it that isn't on the giver's tied way out.
 15. While I'm connected and under water, I'm told when a spare of mine opens, whatever I'm typing.
+16. A copy leaves the receiver with a way out, and a shorter one than any they had.
 
 ## Other rules
 - Loose cord is its own diver's alone, and nobody else can see or follow it. It's tied off where the dive ends, even if the diver is lost.
@@ -53,5 +50,6 @@
 - A player is told once, unasked, of each sign of a signal as it becomes true. It's also in every whole description: `look`, an arrival, and losing or regaining sight. Only a line that goes still announces an end, and only to a diver who has stayed at its rock.
 - `share` picks the signaller at that rock with the emptiest tank, even one who has hung up, and of equals the name that sorts first. A gift under 1 L is refused. Spare bottles aren't counted, moved or opened.
 - A giver who can read their slate, as in a haze, keeps 4 L for each metre of the way out that it shows, plus 100 L, even at an exit. In thick silt, or with no known line out, nothing is held back.
-- `share` compares the ways out that the two slates measure, each with its own diver's loose cord. The giver's loose cord isn't copied, nor is its passage, even if a line that they don't know of has been tied beside it. If that leaves no line that's new to the receiver, neither is told of a copy.
+- `share` copies the way that the giver's `arrow` would show, even where an arrow would be refused. It's compared with the way out that the receiver's slate measures, which counts the receiver's own loose cord.
+- In thick silt a copy is made, and neither diver is told, then or later. The receiver's slate buzzes by what it now holds.
 - A diver who is given air while hung up isn't told of it later, nor of a copy. If a gift or a copy comes or a line goes still just before a `look`, that reply begins with the news.

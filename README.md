@@ -36,7 +36,9 @@ An address may have 50 dives under way, so the address is saved with each dive. 
 
 `share` gives half the difference between your tanks to the emptiest signaller at your rock. If you can read a way out on your slate, you keep 4 L for each metre of it, plus 100 L. In thick silt, or with no known line out, nothing is held back. Neither command uses air or raises silt.
 
-If the diver who gets your air has no way out, or a longer one than yours, you also copy your way out onto their slate: each tied line along it, with its passage, but no chamber and none of your loose cord. Those lines then count like any others of theirs. In thick silt the copy is still made, but neither of you is told.
+You also copy your shortest tied way out, the one that your `arrow` would show, if the slate of the diver who gets your air measures no way out or a longer one. It's copied whole: each line along it, with its passage, but no chamber. Those lines then count like any others of theirs. In thick silt the copy is still made, but neither of you is told.
+
+If you know no tied way out, nothing is copied. So if your only way out needs your loose cord, you must `tie` before you `share`.
 
 ## What's proved
 
@@ -54,7 +56,7 @@ These rules are about what happens in the cave, and what a diver can sense of it
 - **Spare air.** Leaving, taking or opening a bottle neither makes nor loses air, and touches only the bottles at your own rock. No other action under water makes air or moves a bottle.
 - **Signals.** A line jerks exactly when it begins a shortest tied way, of at most 150 m, to a diver who is signalling now. Those ashore learn of exactly the surveyed exits that are within 150 m of such a diver by tied line. Of your own actions under water, only `tug` starts your signal, and only reaching another rock ends it. Waiting doesn't end it, unless you're lost. `tug` uses no air, and changes nothing in the cave. Noticing a signaller at your own rock is only tested.
 - **Sharing.** It makes no air and loses none, touches no spare and raises no silt. It takes air only from the diver who typed `share`, and never leaves their tank emptier than the receiver's. It gives the amount under "A rescue" to the emptiest other signaller at the rock, or of equals the first by name, and ends that diver's signal. It's refused exactly when you're ashore, there's no such diver or the gift would be under 1 L, and then changes nothing.
-- **Copying a way out.** Sharing makes nobody's way out longer, takes nothing off any slate, and changes none but the receiver's. If the receiver has no way out, or a longer one than the giver's, they gain just the lines on the giver's way that the giver knows are tied, and their passages. Otherwise they gain nothing. So if the giver's way is all tied, the receiver ends up with one that's as short. If part of it is loose cord, they may still have none. A copy counts as news for the two divers exactly when it adds a line and the silt isn't thick.
+- **Copying a way out.** Sharing makes nobody's way out longer, takes nothing off any slate, and changes none but the receiver's. If the giver knows a tied way out, and the receiver's slate measures none as short, the receiver gains just the lines and passages of the giver's shortest tied way. Otherwise they gain nothing. So whoever gets air ends up with a way out that's as short as any tied one that the giver knows, and a copy always leaves them a shorter way than any they had. A copy counts as news for the two divers exactly when the silt isn't thick. That it's the way that the giver's `arrow` would show, when two are equally short, is only tested.
 - **Room in the cave.** No address has more than 50 dives under way. A dive counts against the address that began it, until it ends. From the bank, you can dive at any surveyed exit and nowhere else, unless the cave has 500 dives or your address has 50. A refused dive changes nothing, and no other move gets the refusal for a full address. Which address a connection comes from, and which refusal comes first, are only tested.
 
 The rules about the survey's contents, and that tied lines stay, are also checked before each save. The proofs are about a cave that began new and was changed only by this program: nothing checks these rules in a data folder that was altered some other way. They take the store's own code on trust, and don't rule out a panic.

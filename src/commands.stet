@@ -25,8 +25,8 @@ pub const help = """
                 you reach another rock or are given air
   share         even out your tank with a signalling diver's at your rock. You
                 keep enough to get out, if you can read the way on your slate.
-                If they have no way out, or a longer one, you copy yours onto
-                their slate, apart from your loose cord
+                You also copy your shortest tied way out onto their slate, if
+                they have none as short. Loose cord doesn't count until you tie
   surface       climb out at an exit, and add your discoveries to the survey
   map           the shared survey, or under water, the copy on your slate
   look, help, quit

@@ -149,18 +149,17 @@ pub fn Dive.reading(self) -> Reading {
   slate.reading(@known_lines(), @at, @air.tank)
 }
 
-// The way out that the slate measures.
-pub fn Dive.route_out(self) -> List<Passage>? {
-  claim if result is some(route) { @knows_way(route) }
-  claim if result is some(route) {
-    @reading().way_out is some(way)
-      and way.metres == exact_length(route)
-      and way.first_step == route.last().map(step => step.direction_from(@at))
-  } else {
-    @reading().way_out is none
+// The shortest way out that the diver can show to others, by an arrow or a copy. Loose cord doesn't
+// count, since nobody else could follow it.
+pub fn Dive.tied_route_out(self) -> List<Passage>? {
+  claim if result is some(route) { @knows_tied_way(route) }
+  claim every other: [Passage] {
+    if @knows_tied_way(other) {
+      result is some(route) and exact_length(route) <= exact_length(other)
+    }
   }
 
-  routes.way_out(@known_lines(), @at)
+  routes.way_out(@slate.lines.keys(), @at)
 }
 
 fn Dive.known_lines(self) -> List<Passage> { @slate.lines.keys() + @reel.loose }
@@ -314,8 +313,7 @@ fn Dive.attach_arrow(self, edit world: World) -> List<Event> {
   // The notch and the direction are read off the slate.
   if world.silt.visibility(@at) is :thick { fail Refusal.slate_is_hidden }
 
-  // Loose cord doesn't count here, since nobody else could follow it.
-  route = routes.way_out(@slate.lines.keys(), @at) else fail Refusal.no_line_out
+  route = @tied_route_out() else fail Refusal.no_line_out
   first_step = route.last() else fail Refusal.already_at_exit
   arrow = Arrow { direction: first_step.direction_from(@at), metres: routes.length(route) }
   if world.arrows.get(@at) is some(earlier) and earlier.metres <= arrow.metres {

@@ -99,19 +99,16 @@ fn gift(tank: Litres, their_tank: Litres, way_out: WayOut?) -> Int {
   min(half, tank - slate.litres_to_swim(way.metres) - margin_litres)
 }
 
-// Returns whether the receiver's slate has gained a line.
+// Returns whether anything was copied.
 fn copy_way_out(giver: Dive, edit receiver: Dive) -> Bool {
   claim identical(receiver, Dive { ..old receiver, slate: receiver.slate })
   claim has_copy(giver, old receiver, receiver.slate)
-  claim result == has_gained_a_line(old receiver.slate, receiver.slate)
+  claim result == is_copy_due(giver, old receiver)
 
-  route = giver.route_out() else return false
+  route = giver.tied_route_out() else return false
   if receiver.reading().way_out is some(own) and own.metres <= routes.length(route) { return false }
 
-  // Loose cord is left out, since nobody else could follow it.
-  lines = route.filter(passage => giver.slate.lines.has(passage))
-  has_new_line = lines.any(line => not receiver.slate.lines.has(line))
-  receiver.slate.lines.extend(lines)
-  receiver.slate.passages.extend(lines)
-  has_new_line
+  receiver.slate.lines.extend(route)
+  receiver.slate.passages.extend(route)
+  true
 }

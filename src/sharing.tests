@@ -82,7 +82,7 @@ test "a giver keeps air for the way on their own slate, with loose cord and no u
 
   signal(edit state, "Ed", :larder, 10)
   _ = run(edit state, "Di", "dive, e, s" + ", n, s".repeat(10) + ", tie, w")
-  expect run(edit state, "Di", "share") == [:shared(560 - (4 * 60 + 100)), :copied_way_out]
+  expect run(edit state, "Di", "share") == [:shared(560 - (4 * 60 + 100))]
 }
 
 test "in thick silt, air is shared by touch, nothing is held back, and nobody is shown a figure" {
@@ -298,16 +298,14 @@ test "a giver's loose cord isn't copied, so no arrow or survey can show it" {
   expect run(edit state, "Ann", "arrow") fails Refusal.no_line_out
 }
 
-test "the tied lines beyond a giver's loose cord are copied" {
+test "the tied lines beyond a giver's loose cord aren't copied, even if an unknown line joins them" {
   var state = after("dive, e, s, e, n, s, n, tug")
   _ = run(edit state, "Bo", "dive, e, s, bridge e, tie, n")
   if each(false, true) { _ = run(edit state, "Cy", "dive, e, s, e, tie, n, cut") }
 
-  expect run(edit state, "Bo", "share") == [:shared(80), :copied_way_out]
-  expect dive_of(state).slate.lines == dive_of(state, "Bo").slate.lines
-  expect way_of(state, "Ann") is none
-  _ = run(edit state, "Ann", "s")
-  expect way_of(state, "Ann") == WayOut { metres: 60, first_step: :west }
+  before = dive_of(state).slate
+  expect run(edit state, "Bo", "share") == [:shared(80)]
+  expect dive_of(state).slate == before and way_of(state, "Ann") is none
 }
 
 const gave_and_copied = "You share 460 L of your air. You copy your way out onto their slate."
@@ -391,13 +389,15 @@ const equal_ways: List<List<Chamber>> = [
   [:pudding, :cloister, :stair, :ribs, :scallops, :mill, :chimney, :roots, :well],
 ]
 
-test "of two equally short ways, the one that the giver's slate measures is copied" {
+test "of two equally short ways, the one that the giver's arrow shows is copied" {
   first = each(0, 1)
   var state = meeting([:pudding], equal_ways[first])
   teach(edit state, "Bo", equal_ways[1 - first])
   _ = run(edit state, "Bo", "share")
   expect way_of(state, "Ann") == way_of(state, "Bo")
   expect survey.total_metres(dive_of(state).slate.lines) == 205
+  expect run(edit state, "Bo", "arrow") is [:attached(arrow)]
+    and way_of(state, "Ann") == WayOut { metres: arrow.metres, first_step: arrow.direction }
 }
 
 test "another way that's just as long as the receiver's isn't copied" {

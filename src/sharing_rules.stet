@@ -95,12 +95,14 @@ spec fn litres_due(state: State, giver: Dive, receiver: Dive) -> Int {
   half
 }
 
-// It has a tied line, and is on the giver's way out, and the receiver has no way that's as short.
-spec fn is_to_be_copied(giver: Dive, receiver: Dive, passage: Passage) -> Bool {
-  giver.slate.lines.has(passage)
-    and giver.route_out() is some(route)
-    and route.has(passage)
+// The giver knows a tied way out, and the receiver's slate measures none that's as short.
+spec fn is_copy_due(giver: Dive, receiver: Dive) -> Bool {
+  giver.tied_route_out() is some(route)
     and not (receiver.reading().way_out is some(own) and own.metres <= exact_length(route))
+}
+
+spec fn is_to_be_copied(giver: Dive, receiver: Dive, passage: Passage) -> Bool {
+  is_copy_due(giver, receiver) and giver.tied_route_out() is some(route) and route.has(passage)
 }
 
 // `now` is the receiver's slate with just those lines and their passages added.
@@ -114,10 +116,6 @@ spec fn has_copy(giver: Dive, receiver: Dive, now: Chart) -> Bool {
   }
 }
 
-spec fn has_gained_a_line(was: Chart, now: Chart) -> Bool {
-  any line: Passage { now.lines.has(line) and not was.lines.has(line) }
-}
-
 // What's due has gone from one tank to the other, along with any copy, and ended the receiver's
 // signal. No other dive has changed. Unless the silt is thick, the giver learns the amount, and
 // both learn of a copy.
@@ -128,7 +126,7 @@ spec fn has_given(before: State, after: State, name: Str, other: Str, events: [E
   got = after.dives.row(other) else return false
   litres = litres_due(before, giver, receiver)
   is_blind = before.world.silt.level(giver.at) >= 300
-  is_copy_told = not is_blind and has_gained_a_line(receiver.slate, got.slate)
+  is_copy_told = not is_blind and is_copy_due(giver, receiver)
 
   gave.air.tank == giver.air.tank - litres
     and got.air.tank == receiver.air.tank + litres

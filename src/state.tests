@@ -142,19 +142,18 @@ test "the rules hold through random play" (seed: u32) {
   }
 }
 
-// The receiver's slate after a gift. The giver's way is found by following their slate to an exit.
+// The receiver's slate after a gift. The giver's way is found by following their slate to an exit,
+// as it would read if they had no loose cord.
 fn plain_copy(take giver: Dive, receiver: Dive) -> survey.Chart {
   var chart = copy receiver.slate
+  giver.reel = cord.Reel()
   metres = plain_way_out(giver) else return chart
   if plain_way_out(receiver) is some(own) and own <= metres { return chart }
 
   while giver.reading().way_out?.first_step is some(direction) {
     passage = giver.at.passage(direction) else panic("a slate points at rock")
-    if giver.slate.lines.has(passage) {
-      chart.lines.add(passage)
-      chart.passages.add(passage)
-    }
-
+    chart.lines.add(passage)
+    chart.passages.add(passage)
     giver.at = passage.far_end(giver.at)
   }
 
