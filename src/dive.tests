@@ -96,6 +96,18 @@ test "two divers who know different ways out can't leave arrows that face each o
   expect state.world.arrows.get(:nave) == Arrow { direction: :south, metres: 100 }
 }
 
+test "an arrow that would make a circle is refused without advice, since there may be none to give" {
+  var state = after("dive, e, s, bridge e, e, arrow")
+  expect state.world.arrows.get(:nave) == Arrow { direction: :west, metres: 90 }
+  _ = run(edit state, "Bo", "dive, e, s, tie, s, e, e, n, w", is_lucky: true)
+
+  var words = ""
+  _ = run(edit state, "Bo", "arrow") catch refusal { words = prose.of_refusal(refusal) }
+  expect words
+    == "The arrows further along your way out lead back here, so yours would make a circle."
+  expect not state.world.arrows.has(:organ)
+}
+
 // Where a diver stops who goes wherever the arrows point, or none if they come round again.
 fn end_of_arrows(world: World, at: Chamber, visited: List<Chamber> = []) -> Chamber? {
   arrow = world.arrows.get(at) else return at
