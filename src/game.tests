@@ -133,6 +133,19 @@ test "whatever a refusal tells a diver to type is accepted, unless it's done alr
   }
 }
 
+// None of these asks a diver to spend any air.
+const harmless_remarks: List<Text> = [
+  "Wait for one to come out",
+  "The way out is straight up",
+  "There's no bottle",
+  "You can only surface at an exit",
+]
+
+test "after its reason, a refusal only advises a command by name, which the test above can try" {
+  sentences = prose.of_refusal(each(Refusal.all)).trim_suffix(".").split_text(". ").list()
+  for sentence in sentences[1..] { expect sentence.has('`') or harmless_remarks.has(sentence) }
+}
+
 fn refusal_of(state: State, move: Str) -> Refusal? {
   var draft = copy state
   _ = run(edit draft, "Ann", move, is_lucky: true) catch refusal { return refusal }
