@@ -36,7 +36,7 @@
 - A 51st `dive` from an address is refused and changes nothing. Any other reason to refuse it is given first. That limit never stops anyone from signing in, or from steering a dive that has begun.
 - Up to four connections under one name steer the same diver. A fifth closes the oldest.
 - An arrow shows the shortest tied line out that its diver knew, so two divers' arrows may show different ways. A chamber has one arrow, which only a shorter way replaces.
-- A true arrow is refused if the arrows beyond it would lead back to it. Its diver has to put those right first, from the exit inward.
+- A true arrow is refused if the arrows beyond it would lead back to it. The refusal gives no advice, since its diver may be unable to replace any of those.
 - A chamber keeps the lamp of the last diver who was lost there.
 - A diver brings one spare bottle and can carry two. One opens by itself when the tank runs dry.
 - Each connection is told once of each spare that opens. If a `look` comes first, its reply says so after any news of a rescue and before the description. The reply to a `surface` or a `quit` begins with it. Nobody is told later of a spare that opened while they were hung up, or on a dive that has ended.

@@ -49,7 +49,7 @@ pub table of_refusal(refusal: Refusal) -> Str {
   :no_line_out         => "An arrow has to be true, and you know of no tied line from here to an exit."
   :already_at_exit     => "Nobody needs an arrow here. The way out is straight up."
   :already_marked      => "The arrow that's here shows as short a way out as you know."
-  :arrows_would_circle => "The arrows further along your way out would send a diver back here. Put those right first."
+  :arrows_would_circle => "The arrows further along your way out lead back here, so yours would make a circle."
   :no_spare            => "You have no spare bottle."
   :tank_too_full       => "Your tank hasn't room for a whole bottle yet."
   :no_bottle_here      => "You feel all round the rock. There's no bottle."
