@@ -35,6 +35,22 @@ test "haze hides the far end of each passage" {
     and not seen.contains("of 10 m")
 }
 
+test "a diver sees a line beside their loose cord, and still has to swim it to know it" {
+  var state = after("dive, e, s, tie, w")
+  expect look(state).contains("- east: a passage of 25 m to the Fork, with your loose cord\n")
+
+  _ = run(edit state, "Bo", "dive, e, s, tie, w, cut")
+  (silt_level, passage) = each((0, "a passage of 25 m"), (100, "a passage"))
+  state.world.silt.levels[:larder] = silt_level
+  expect look(state)
+    .contains("- east: {passage} to the Fork, with your loose cord beside Bo's line\n")
+  expect run(edit state, "Ann", "arrow") fails Refusal.no_line_out
+
+  (move, cord_left) = each(("e", 120), ("tie", 95))
+  _ = run(edit state, "Ann", move)
+  expect dive_of(state).reel.left == cord_left and dive_of(state).reel.loose.is_empty()
+}
+
 test "a line can be followed blind, but a chamber that wasn't seen isn't discovered" {
   dive = dive_of(after("dive, fast e, s"))
   expect dive.at == :fork and not dive.slate.chambers.has(:porch)
