@@ -51,6 +51,28 @@ test "a diver sees a line beside their loose cord, and still has to swim it to k
   expect dive_of(state).reel.left == cord_left and dive_of(state).reel.loose.is_empty()
 }
 
+test "in any water, a diver is shown each cord and line that leaves their rock, and no other" {
+  passage = each(cave.passages)
+  rock = each(passage.from, passage.to)
+  has_cord = each(false, true)
+  has_line = each(false, true)
+
+  var state = after("dive, tie"), dive = dive_of(state)
+  dive.at = rock
+  if has_cord { _ = dive.reel.pay_out(passage) }
+  state.dives.put("Ann", dive)
+  line = cord.Line { passage, laid_on: cord.DiveId { diver: "Bo", number: 1 } }
+  state.world.lines = if has_line { [line] } else { [] }
+
+  way = passage.direction_from(rock).name
+  for silt_level in [0, 100, 300] {
+    state.world.silt.levels[rock] = silt_level
+    shown = look(state).lines().filter(row => row.starts_with("- ") and row.contains(way)).join("")
+    expect shown.contains("loose cord") == has_cord
+    expect shown.contains(if silt_level < 300 { "Bo's line" } else { "A line runs" }) == has_line
+  }
+}
+
 test "a line can be followed blind, but a chamber that wasn't seen isn't discovered" {
   dive = dive_of(after("dive, fast e, s"))
   expect dive.at == :fork and not dive.slate.chambers.has(:porch)
