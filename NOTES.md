@@ -21,6 +21,7 @@
 ## Other rules
 - Loose cord is its own diver's alone, and nobody else can see or follow it. It's tied off where the dive ends, even if the diver is lost.
 - Divers who trail cord through a passage at the same time each spend their own when they tie it. The line goes by the name of the first.
+- A diver who can see is shown both their loose cord and a line that's tied beside it. Seeing a line doesn't put it on the slate.
 - A running reel is tied off and stowed when its diver enters a passage that has a line.
 - A swim that would take more cord than is left is refused, and costs no air. That's felt as the cord coming taut, so it happens in thick silt too.
 - A diver is lost when their last litre is gone, even under an exit. They lose that dive's discoveries, and may dive again under the same name.

@@ -180,11 +180,12 @@ fn of_opening(opening: Opening) -> Text {
     "- {opening.direction.name}: {if opening.is_tight { "a squeeze" } else { "a passage" }}"
   if opening.far_end is some(far_end) { text.add(" of {far_end.metres} m") }
   text.add(opening.leads_to.map(chamber => " to the {chamber.title}") else " into the unknown")
-  text.add(match opening.rigging {
-    :bare if opening.far_end?.is_across_gap == true => ", with a gap to `bridge`"
-    :bare => ", with no line"
-    :own_cord => ", with your loose cord"
-    :line(laid_by) => ", with {laid_by}'s line"
+  text.add(match (opening.has_own_cord, opening.line_laid_by) {
+    (false, none) if opening.far_end?.is_across_gap == true => ", with a gap to `bridge`"
+    (false, none) => ", with no line"
+    (false, some(name)) => ", with {name}'s line"
+    (true, none) => ", with your loose cord"
+    (true, some(name)) => ", with your loose cord beside {name}'s line"
   })
 
   if opening.far_end?.is_silty == true { text.add(" (silty)") }

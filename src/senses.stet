@@ -44,12 +44,11 @@ pub data Sight {
 pub data Opening {
   direction: Direction,
   is_tight: Bool,
-  rigging: Rigging,
+  has_own_cord: Bool,
+  line_laid_by: Text?,
   leads_to: Chamber?,  // if the slate says
   far_end: FarEnd?,    // if the water is clear
 }
-
-pub type Rigging = bare | own_cord | line(laid_by: Text)
 
 pub data FarEnd { metres: Size, is_across_gap: Bool, is_silty: Bool }
 
@@ -238,7 +237,8 @@ fn see(world: World, dive: Dive, way_out: WayOut?) -> Sight? {
     Opening {
       direction,
       is_tight: passage.is_tight,
-      rigging: rigging_of(world, dive, passage),
+      has_own_cord: dive.reel.loose.last() == passage,
+      line_laid_by: world.line_in(passage)?.laid_on.diver,
       leads_to: if is_charted { beyond } else { none },
       far_end: if is_hazy { none } else { look_along(world, passage, beyond) },
     }
@@ -253,11 +253,6 @@ fn see(world: World, dive: Dive, way_out: WayOut?) -> Sight? {
     slate: dive.slate,
     way_out,
   }
-}
-
-fn rigging_of(world: World, dive: Dive, passage: Passage) -> Rigging {
-  if dive.reel.loose.last() == passage { return :own_cord }
-  if world.line_in(passage) is some(line) { :line(line.laid_on.diver) } else { :bare }
 }
 
 fn look_along(world: World, passage: Passage, beyond: Chamber) -> FarEnd {
