@@ -61,7 +61,7 @@ These rules are about what happens in the cave, and what a diver can sense of it
 
 The rules about the survey's contents, and that tied lines stay, are also checked before each save. The proofs are about a cave that began new and was changed only by this program: nothing checks these rules in a data folder that was altered some other way. They take the store's own code on trust, and don't rule out a panic.
 
-The rest is only tested, including how silt drifts, that waiting in clear water uses air, signing in, and the limit on a name's connections. So is what happens when players act at once, as when several reach for one bottle or share with one signaller, and that a confirmed move, a copied way out and a dive's address survive a crash.
+The rest is only tested, including how silt drifts, that waiting in clear water uses air, that you're told once of each spare that opens, that you're shown every cord and line at your rock, signing in, and the limit on a name's connections. So is what happens when players act at once, as when several reach for one bottle or share with one signaller, and that a confirmed move, a copied way out and a dive's address survive a crash.
 
 ## Where things are
 
