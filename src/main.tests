@@ -92,6 +92,76 @@ test "a player dives, mistypes, returns and quits" {
   })
 }
 
+// Returns all that the server sends Ann for each command, up to her `quit`.
+fn replies_until_quit(commands: [Text]) -> List<Text> {
+  var replies = List<Text>()
+  with_server(() => {
+    _ = sign_in_on("ann", "ann")
+    for command in commands {
+      reply = write_bytes("ann", "{command}\n", 1s)
+      expect reply.is_closed() == (command == "quit")
+      replies.push(reply.bytes().utf8_lossy())
+    }
+  })
+
+  replies
+}
+
+test "each other word for a command gets the same reply" {
+  replies = replies_until_quit([
+    "DIVE", "drop bottle", "feel", "get air", "go e", "w fast", "l", "", "?", "up", "survey",
+    "quit",
+  ])
+  expect replies == replies_until_quit([
+    "dive", "leave", "look", "take", "e", "fast w", "look", "look", "help", "surface", "map",
+    "quit",
+  ])
+  expect replies[2].contains("Spare air is clipped to the rock: 1 bottle.")
+  expect replies.last() == "Goodbye.\n\n"
+}
+
+test "a line of over 256 bytes closes the connection, and the dive goes on" {
+  with_server(() => {
+    enter("ann", "dive")
+    expect send("ann", "x".repeat(256)) == "That isn't a command. Type `help` for the list."
+
+    reply = write_bytes("ann", "x".repeat(257) + "\n", 1s)
+    expect reply.bytes().utf8_lossy() == "That line is too long.\n" and reply.is_closed()
+    expect sign_in_on("again", "ann").contains("== The Basin ==")
+  })
+}
+
+test "a second connection is told where its diver is and what they have, but not what they did" {
+  with_server(() => {
+    for connection in ["first", "second"] { _ = sign_in_on(connection, "ann") }
+    _ = send("first", "dive")
+    _ = receive("second")
+
+    reply = send("first", "e")
+    news = receive("second").trim()
+    expect news.starts_with("== The Porch ==") and news.contains("[air 2340 L + 1 spare")
+    expect reply
+      == "You glide 15 m east. This place isn't on your slate. You sketch it in as the Porch. {news}"
+
+    _ = send("first", "leave")
+    expect receive("second").trim()
+      == "[air 2340 L + 0 spare | cord 120 m left, 0 tied] "
+        + "[slate: 15 m of line to an exit, going west | turn back at 590 L]"
+  })
+}
+
+test "a diver is told of the haze that another leaves behind, and once when it clears" {
+  with_server(() => {
+    for name in ["ann", "bo"] { enter(name, "dive, e, s") }
+    _ = receive("ann")
+    _ = send("bo", "s")
+    expect receive("ann").trim() == "A haze of silt drifts in. A diver who was beside you is gone."
+
+    wait(1m)
+    expect receive("ann").trim() == "The water clears."
+  })
+}
+
 test "when two divers bridge one gap at once, only one spends the cord" {
   with_server(() => {
     for name in ["ann", "bo"] { enter(name, "dive, e, s") }

@@ -57,6 +57,65 @@ test "a diver who stays at a rock is told of each new warning and no old one, wh
   expect heard(edit player, state) == ""
 }
 
+// ## Replies
+
+// Ann types these commands, which are separated by commas. Returns the reply to the last.
+fn reply_to_last(edit state: State, script: Str) -> Text {
+  var player = Session(state, "Ann"), reply = ""
+  for line in script.split(',') { reply = reply_to(edit player, edit state, line) }
+
+  reply
+}
+
+test "a lost diver's lamp has a name on it, but not for a diver who can only feel it" {
+  var state = after("dive, e, s, e, e, s, s, w")
+  expect reply_to_last(edit state, "s")
+    .contains("A dead lamp lies by the rock. It was old Marrow's.")
+
+  reply = reply_to_last(edit state, "n, fast s")
+  expect reply.contains("== Thick silt ==") and not reply.contains("Marrow")
+  expect reply.contains("Your fingers close on a lamp. It isn't yours, and it's cold.")
+}
+
+test "a blind diver feels their loose cord, and then the line that it's tied into" {
+  var state = after("dive, e, s, tie")
+  reply = reply_to_last(edit state, "fast w")
+  expect reply.contains("== Thick silt ==") and reply.contains("- Your loose cord trails east.")
+  expect not reply.contains("There's no line.")
+
+  expect reply_to_last(edit state, "tie")
+    == "You tie off 25 m of new line, for everyone who comes later.\n"
+  felt = reply_to_last(edit state, "look")
+  expect felt.contains("- A line runs east.") and not felt.contains("loose cord")
+}
+
+test "the map on a slate shows cord as a line only once it's tied" {
+  var state = after("dive, e, s, tie, w")
+  expect reply_to_last(edit state, "map").lines()[2] == "  @Larder.....Fork"
+  expect reply_to_last(edit state, "tie, s, n")
+    .starts_with("You turn back along your loose cord, winding it in.")
+  expect reply_to_last(edit state, "map").lines()[2..5]
+    == ["  @Larder=====Fork", "     :", "    Den"]
+}
+
+test "a diver sees which passage is silty, and returns with a line of their own for the survey" {
+  var state = after("dive, e, s, arrow, bridge e, tie, n, cut, leave, s, fast w")
+  porch = reply_to_last(edit state, "n")
+  expect porch.contains("- south: a passage of 20 m to the Fork, with old Marrow's line (silty)\n")
+  expect porch.contains("- west: a passage of 15 m to the Basin, with old Marrow's line\n")
+
+  expect reply_to_last(edit state, "w, surface")
+    .replace("\n", " ")
+    .contains(
+      "You add to the survey: the Porch, the Fork, the Organ, the Mirror, 80 m of passage, 80 m of line."
+    )
+  expect reply_to_last(edit state, "map").lines()[..3] == [
+    "  Basin*======Porch     Mirror",
+    "                |          |",
+    "              Fork=======Organ",
+  ]
+}
+
 // ## Spares
 
 const cracked = "You crack a spare bottle, and it hisses into your tank."
