@@ -1,6 +1,5 @@
 import random
-import ./helpers { after, dive_of, look, run }
-import ./prose
+import ./helpers { after, dive_of, last_reply, look, on_one_line, run }
 
 // Returns Ann's cord that's tied, loose and left.
 fn cord_after(script: Str) -> (Int, Int, Int) {
@@ -46,8 +45,8 @@ test "a diver with too little cord for a gap isn't told to cut a cord that's sto
   var state = after("dive, e, s, e, e, s, tie, s, e, n, e, cut, w, s, w, n, n, w")
   expect dive_of(state).reel.left == 10
 
-  var words = ""
-  _ = run(edit state, "Ann", "bridge w") catch refusal { words = prose.of_refusal(refusal) }
+  expect run(edit state, "Ann", "bridge w") fails Refusal.gap_too_wide
+  words = last_reply(edit state, "Ann", "bridge w")
   expect words.contains("cord") and not words.contains("`cut`")
 }
 
@@ -101,10 +100,9 @@ test "an arrow that would make a circle is refused without advice, since there m
   expect state.world.arrows.get(:nave) == Arrow { direction: :west, metres: 90 }
   _ = run(edit state, "Bo", "dive, e, s, tie, s, e, e, n, w", is_lucky: true)
 
-  var words = ""
-  _ = run(edit state, "Bo", "arrow") catch refusal { words = prose.of_refusal(refusal) }
-  expect words
+  expect on_one_line(last_reply(edit state, "Bo", "arrow"))
     == "The arrows further along your way out lead back here, so yours would make a circle."
+  expect run(edit state, "Bo", "arrow") fails Refusal.arrows_would_circle
   expect not state.world.arrows.has(:organ)
 }
 

@@ -1,4 +1,4 @@
-import ./helpers { address, after, dive_of, look, new_state, run }
+import ./helpers { address, after, dive_of, look, new_state, refusal_of, run }
 import ./prose
 
 test "a swim costs air by the metre, and less if it's fast" {
@@ -144,10 +144,4 @@ const harmless_remarks: List<Text> = [
 test "after its reason, a refusal only advises a command by name, which the test above can try" {
   sentences = prose.of_refusal(each(Refusal.all)).trim_suffix(".").split_text(". ").list()
   for sentence in sentences[1..] { expect sentence.has('`') or harmless_remarks.has(sentence) }
-}
-
-fn refusal_of(state: State, move: Str) -> Refusal? {
-  var draft = copy state
-  _ = run(edit draft, "Ann", move, is_lucky: true) catch refusal { return refusal }
-  none
 }

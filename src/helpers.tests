@@ -5,10 +5,10 @@ import ./cave { Chamber }
 import ./commands
 import ./describe
 import ./dive { Dive }
-import ./game
-import ./outcomes { Event }
+import ./game { Move }
+import ./outcomes { Event, Refusal }
 import ./senses
-import ./session { Session }
+import ./session { Outcome, Session }
 import ./state { Diver, State }
 
 pub fn new_state() -> State {
@@ -22,7 +22,13 @@ pub fn new_state() -> State {
 
 pub fn address(number: u32) -> Address { Address(:v4(number)) }
 
-// Plays moves that are separated by commas, and returns the events of the last.
+fn move_of(line: Str, from: u32 = 0) -> Move {
+  some(:play(move)) = commands.parse(line, address(from)) else panic("that isn't a move")
+  move
+}
+
+// Plays moves that are separated by commas, and returns the events of the last. If one is refused,
+// this fails, and doesn't undo what that move has edited.
 pub fn run(
   edit state: State,
   name: Str,
@@ -32,11 +38,46 @@ pub fn run(
 ) -> List<Event> {
   var events = List<Event>()
   for line in script.split(',') {
-    some(:play(move)) = commands.parse(line, address(from)) else panic("a script has only moves")
-    events = game.play(edit state, name, move, is_lucky)
+    events = game.play(edit state, name, move_of(line, from), is_lucky)
   }
 
   events
+}
+
+// Plays one move as the store would, so one that's refused leaves the cave as it was.
+pub fn attempt(edit state: State, name: Str, line: Str, is_lucky: Bool = false) -> Outcome {
+  var draft = copy state
+  outcome = session.play(edit draft, name, move_of(line), is_lucky) catch refusal {
+    return :refused(refusal)
+  }
+
+  state = draft
+  outcome
+}
+
+// Why Ann's move would be refused, if it would.
+pub fn refusal_of(state: State, line: Str) -> Refusal? {
+  var draft = copy state
+  if attempt(edit draft, "Ann", line, is_lucky: true) is :refused(refusal) { refusal } else { none }
+}
+
+// What a player is sent for any command.
+pub fn reply_to(edit player: Session, edit state: State, line: Str) -> Text {
+  if commands.parse(line, address(0)) is some(:ask(question)) {
+    return player.answer(state, question)
+  }
+
+  outcome = attempt(edit state, player.name, line)
+  player.report(outcome)
+}
+
+// What a player who is up to date is sent for the last of some commands, which are separated by
+// commas.
+pub fn last_reply(edit state: State, name: Str, script: Str) -> Text {
+  var player = Session(state, name), reply = ""
+  for line in script.split(',') { reply = reply_to(edit player, edit state, line) }
+
+  reply
 }
 
 // Returns a new cave, as it is after Ann's moves. She finds each opening that she gropes for.
@@ -64,7 +105,7 @@ pub fn look(state: State, name: Str = "Ann") -> Text {
   describe.in_full(senses.perceive(state, name)).join("\n")
 }
 
+pub fn on_one_line(text: Str) -> Text { text.replace("\n", " ").trim() }
+
 // What a player is sent unasked, on one line.
-pub fn heard(edit player: Session, state: State) -> Text {
-  player.news(state).replace("\n", " ").trim()
-}
+pub fn heard(edit player: Session, state: State) -> Text { on_one_line(player.news(state)) }

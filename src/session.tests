@@ -1,5 +1,5 @@
 import random
-import ./helpers { address, after, dive_of, heard, look, run }
+import ./helpers { after, dive_of, heard, last_reply, look, on_one_line, reply_to, run }
 import ./slate { Advice }
 import ./air
 
@@ -59,57 +59,47 @@ test "a diver who stays at a rock is told of each new warning and no old one, wh
 
 // ## Replies
 
-// Ann types these commands, which are separated by commas. Returns the reply to the last.
-fn reply_to_last(edit state: State, script: Str) -> Text {
-  var player = Session(state, "Ann"), reply = ""
-  for line in script.split(',') { reply = reply_to(edit player, edit state, line) }
-
-  reply
-}
-
 test "a lost diver's lamp has a name on it, but not for a diver who can only feel it" {
   var state = after("dive, e, s, e, e, s, s, w")
-  expect reply_to_last(edit state, "s")
+  expect last_reply(edit state, "Ann", "s")
     .contains("A dead lamp lies by the rock. It was old Marrow's.")
 
-  reply = reply_to_last(edit state, "n, fast s")
+  reply = last_reply(edit state, "Ann", "n, fast s")
   expect reply.contains("== Thick silt ==") and not reply.contains("Marrow")
   expect reply.contains("Your fingers close on a lamp. It isn't yours, and it's cold.")
 }
 
 test "a blind diver feels their loose cord, and then the line that it's tied into" {
   var state = after("dive, e, s, tie")
-  reply = reply_to_last(edit state, "fast w")
+  reply = last_reply(edit state, "Ann", "fast w")
   expect reply.contains("== Thick silt ==") and reply.contains("- Your loose cord trails east.")
   expect not reply.contains("There's no line.")
 
-  expect reply_to_last(edit state, "tie")
+  expect last_reply(edit state, "Ann", "tie")
     == "You tie off 25 m of new line, for everyone who comes later.\n"
-  felt = reply_to_last(edit state, "look")
+  felt = last_reply(edit state, "Ann", "look")
   expect felt.contains("- A line runs east.") and not felt.contains("loose cord")
 }
 
 test "the map on a slate shows cord as a line only once it's tied" {
   var state = after("dive, e, s, tie, w")
-  expect reply_to_last(edit state, "map").lines()[2] == "  @Larder.....Fork"
-  expect reply_to_last(edit state, "tie, s, n")
+  expect last_reply(edit state, "Ann", "map").lines()[2] == "  @Larder.....Fork"
+  expect last_reply(edit state, "Ann", "tie, s, n")
     .starts_with("You turn back along your loose cord, winding it in.")
-  expect reply_to_last(edit state, "map").lines()[2..5]
+  expect last_reply(edit state, "Ann", "map").lines()[2..5]
     == ["  @Larder=====Fork", "     :", "    Den"]
 }
 
 test "a diver sees which passage is silty, and returns with a line of their own for the survey" {
   var state = after("dive, e, s, arrow, bridge e, tie, n, cut, leave, s, fast w")
-  porch = reply_to_last(edit state, "n")
+  porch = last_reply(edit state, "Ann", "n")
   expect porch.contains("- south: a passage of 20 m to the Fork, with old Marrow's line (silty)\n")
   expect porch.contains("- west: a passage of 15 m to the Basin, with old Marrow's line\n")
 
-  expect reply_to_last(edit state, "w, surface")
-    .replace("\n", " ")
-    .contains(
-      "You add to the survey: the Porch, the Fork, the Organ, the Mirror, 80 m of passage, 80 m of line."
-    )
-  expect reply_to_last(edit state, "map").lines()[..3] == [
+  expect on_one_line(last_reply(edit state, "Ann", "w, surface")).contains(
+    "You add to the survey: the Porch, the Fork, the Organ, the Mirror, 80 m of passage, 80 m of line."
+  )
+  expect last_reply(edit state, "Ann", "map").lines()[..3] == [
     "  Basin*======Porch     Mirror",
     "                |          |",
     "              Fork=======Organ",
@@ -121,19 +111,6 @@ test "a diver sees which passage is silty, and returns with a line of their own 
 const cracked = "You crack a spare bottle, and it hisses into your tank."
 
 const moves: List<Text> = ["e", "w", "fast e", "take", "refill", "tug", "surface", "dive"]
-
-// What a player is sent for a command. A move that's refused leaves the cave as it was.
-fn reply_to(edit player: Session, edit state: State, line: Str) -> Text {
-  match commands.parse(line, address(0)) else panic("that isn't a command") {
-    :ask(question) => player.answer(state, question)
-    :play(move) => {
-      var draft = copy state
-      outcome = play(edit draft, player.name, move, false) catch refusal { :refused(refusal) }
-      if outcome is not :refused(_) { state = draft }
-      player.report(outcome)
-    }
-  }
-}
 
 fn spares_used(state: State) -> Int { state.dives.get("Ann")?.air.spares_used else 0 }
 

@@ -1,5 +1,7 @@
 import ./air { Air }
-import ./helpers { after, dive_of, heard, look, new_state, place, run }
+import ./helpers {
+  after, dive_of, heard, last_reply, look, new_state, on_one_line, place, reply_to, run,
+}
 import ./session { Session }
 import ./cord
 import ./survey
@@ -7,11 +9,7 @@ import ./survey
 const given = "Another diver shares their air with you."
 
 // What Bo is told, on one line.
-fn reply_to_share(edit state: State) -> Text {
-  var bo = Session(state, "Bo")
-  outcome = session.play(edit state, "Bo", :share, false) catch refusal { :refused(refusal) }
-  bo.report(outcome).replace("\n", " ").trim()
-}
+fn reply_to_share(edit state: State) -> Text { on_one_line(last_reply(edit state, "Bo", "share")) }
 
 fn signal(edit state: State, name: Str, rock: Chamber, tank: Litres) {
   place(edit state, name, rock, tank)
@@ -38,6 +36,7 @@ test "air goes to the emptiest signaller, and of equals to the name that sorts f
   expect run(edit state, "Bo", "share") == [:shared(800)] and tank_of(state, "Cy") == 1200
   expect run(edit state, "Bo", "share") == [:shared(400)] and tank_of(state, "Di") == 800
   expect reply_to_share(edit state) == "You have no air to spare for them."
+  expect run(edit state, "Bo", "share") fails Refusal.no_air_to_spare
   expect tank_of(state, "Bo") == 801 and tank_of(state, "Ed") == 100
   expect dive_of(state).is_signalling and tank_of(state, "Ann") == 1000
 }
@@ -49,6 +48,9 @@ fn litres_given(bos: Litres, anns: Litres, silt_level: Int) -> Int {
   signal(edit state, "Bo", :basin, bos)
   state.world.silt.levels[:basin] = silt_level
   is_refused = reply_to_share(edit state) == "You have no air to spare for them."
+  if is_refused {
+    expect run(edit state, "Bo", "share") fails Refusal.no_air_to_spare
+  }
 
   litres = bos - tank_of(state, "Bo")
   expect dive_of(state).air == Air { tank: anns + litres }
@@ -114,12 +116,7 @@ test "a diver is told once of a gift that comes just before a command of their o
   var ann = Session(state, "Ann")
   _ = run(edit state, "Bo", "dive, share")
 
-  reply = match each("look", "tug", "e") {
-    "look" => ann.answer(state, :look)
-    "tug" => ann.report(session.play(edit state, "Ann", :act(:tug), false))
-    else => ann.report(session.play(edit state, "Ann", :act(:swim(:east, :gentle)), false))
-  }
-
+  reply = reply_to(edit ann, edit state, each("look", "tug", "e"))
   expect reply.count(given) == 1 and reply.count("[air ") == 1
   expect heard(edit ann, state) == ""
 }
@@ -244,6 +241,7 @@ test "a signaller who gets no air gets no copy" {
   expect tank_of(state, "Ann") == 1240 and way_of(state, "Ann")?.metres == 115
 
   expect reply_to_share(edit state) == "You have no air to spare for them."
+  expect run(edit state, "Bo", "share") fails Refusal.no_air_to_spare
   expect tank_of(state, "Cy") == 1940
   expect look(state, "Cy").ends_with("NO LINE OUT that it knows of. It can't say when to turn.")
 }

@@ -3,7 +3,7 @@ import random
 import ./air { Litres }
 import ./cave { Direction, Passage }
 import ./game
-import ./helpers { after, dive_of, look, new_state, place, run }
+import ./helpers { after, attempt, dive_of, look, new_state, place, run }
 import ./prose
 import ./signals
 
@@ -106,12 +106,13 @@ fn imitate_jerks(edit state: State, real: State, rock: Chamber) {
   }
 }
 
-// Plays a move as the store would, and returns all that the player can then read.
-fn attempt(edit state: State, name: Str, move: Str, is_lucky: Bool) -> Text {
-  var draft = copy state
-  events = run(edit draft, name, move, is_lucky) catch refusal { return prose.of_refusal(refusal) }
-  state = draft
-  events.map(prose.of_event).join("\n") + look(state, name)
+// Plays a move, and returns all that the player can then read.
+fn play_and_look(edit state: State, name: Str, move: Str, is_lucky: Bool) -> Text {
+  match attempt(edit state, name, move, is_lucky) {
+    :refused(refusal) => prose.of_refusal(refusal)
+    :played(events, _) | :surfaced(_, events, _) =>
+      events.map(prose.of_event).join("\n") + look(state, name)
+  }
 }
 
 test "the rules hold through random play" (seed: u32) {
@@ -122,7 +123,7 @@ test "the rules hold through random play" (seed: u32) {
     name = if rng.chance(0.5) { "Ann" } else { "Bo" }
     move = random_move(edit rng)
     is_lucky = rng.chance(0.5)
-    reply = attempt(edit state, name, move, is_lucky)
+    reply = play_and_look(edit state, name, move, is_lucky)
 
     // A blind diver who hasn't left their rock has learned nothing of the rest of the cave.
     if before.dives.get(name)?.at is some(rock)
@@ -130,7 +131,7 @@ test "the rules hold through random play" (seed: u32) {
         and before.world.silt.visibility(rock) is :thick {
       var emptied = emptied_except(before, rock)
       imitate_jerks(edit emptied, state, rock)
-      expect attempt(edit emptied, name, move, is_lucky) == reply
+      expect play_and_look(edit emptied, name, move, is_lucky) == reply
     }
 
     expect move is not "tug" | "share" or all_air(state) == all_air(before)
@@ -197,7 +198,7 @@ test "a rescue between any two slates copies just what a plain model does" (seed
   if is_blind { state.world.silt.levels[rock] = 300 }
 
   before = copy state
-  reply = attempt(edit state, "Bo", "share", is_lucky: false)
+  reply = play_and_look(edit state, "Bo", "share", is_lucky: false)
   expected = if reply.starts_with("You share") {
     plain_copy(dive_of(before, "Bo"), dive_of(before))
   } else {
