@@ -1,5 +1,7 @@
 import random
-import ./helpers { after, dive_of, last_reply, look, on_one_line, run }
+import ./helpers {
+  after, cloister_by_bridge, cloister_by_gap, dive_of, last_reply, lines_in, look, on_one_line, run,
+}
 
 // Returns Ann's cord that's tied, loose and left.
 fn cord_after(script: Str) -> (Int, Int, Int) {
@@ -20,7 +22,7 @@ test "no cord is laid beside a line" {
 }
 
 test "a reel can be run to its very end, and then holds the diver back until it's cut" {
-  to_the_end = "dive, e, s, e, e, s, s, e, tie, n, e, n, w"
+  to_the_end = "{cloister_by_gap}, s, e, tie, n, e, n, w"
   expect cord_after(to_the_end) == (0, 120, 0)
   expect after("{to_the_end}, w") fails Refusal.too_little_cord
   expect cord_after("{to_the_end}, cut, w") == (120, 0, 0)
@@ -42,7 +44,7 @@ test "only a gap between two lines can be bridged" {
 }
 
 test "a diver with too little cord for a gap isn't told to cut a cord that's stowed" {
-  var state = after("dive, e, s, e, e, s, tie, s, e, n, e, cut, w, s, w, n, n, w")
+  var state = after("{cloister_by_gap}, tie, s, e, n, e, cut, w, s, w, n, n, w")
   expect dive_of(state).reel.left == 10
 
   expect run(edit state, "Ann", "bridge w") fails Refusal.gap_too_wide
@@ -73,7 +75,7 @@ test "an arrow needs tied line all the way out" {
 }
 
 test "an arrow is replaced only by one for a shorter way" {
-  marked = "dive, e, s, bridge e, e, s, arrow"
+  marked = "{cloister_by_bridge}, arrow"
   expect after("{marked}, arrow") fails Refusal.already_marked
 
   state = after("{marked}, tie, w, w, n, cut, s, e, e, arrow")
@@ -81,7 +83,7 @@ test "an arrow is replaced only by one for a shorter way" {
 }
 
 test "two divers who know different ways out can't leave arrows that face each other" {
-  var state = after("dive, e, s, bridge e, e, s, arrow")
+  var state = after("{cloister_by_bridge}, arrow")
   _ = run(edit state, "Bo", "dive, e, s, tie, s, e, e, cut, n", is_lucky: true)
   expect state.world.arrows.get(:cloister) == Arrow { direction: :north, metres: 115 }
 
@@ -127,8 +129,7 @@ fn try_arrow(edit world: World, at: Chamber, known: [Passage]) {
 test "whatever lines divers know, arrows never lead in a circle, and all can still be put right" (
   seed: u32,
 ) {
-  laid_on = DiveId { diver: "Bo", number: 1 }
-  var world = World { lines: cave.passages.map(passage => cord.Line { passage, laid_on }) }
+  var world = World { lines: lines_in(cave.passages) }
   var rng = random.new(seed)
   for _ in 0..60 {
     at = Chamber.all[rng.below(Chamber.all.size)]

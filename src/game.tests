@@ -1,4 +1,4 @@
-import ./helpers { address, after, dive_of, look, new_state, refusal_of, run }
+import ./helpers { address, after, cloister_by_gap, dive_of, look, new_state, refusal_of, run }
 import ./prose
 
 test "a swim costs air by the metre, and less if it's fast" {
@@ -114,7 +114,7 @@ test "a dive counts against the address that began it, wherever it's steered fro
 const places: List<Text> = [
   "dive, surface",
   "dive, e, s, e",
-  "dive, e, s, e, e, s, tie, s, e, n, e, cut, w, s, w, n, n, w",
+  "{cloister_by_gap}, tie, s, e, n, e, cut, w, s, w, n, n, w",
 ]
 
 const every_move: List<Text> = [

@@ -1,8 +1,9 @@
-// Plays the game on a plain State, with no server.
+// What the tests share. The functions play the game on a plain State, with no server.
 import ./addresses { Address }
 import ./air { Litres }
-import ./cave { Chamber }
+import ./cave { Chamber, Passage }
 import ./commands
+import ./cord { DiveId, Line }
 import ./describe
 import ./dive { Dive }
 import ./game { Move }
@@ -10,6 +11,17 @@ import ./outcomes { Event, Refusal }
 import ./senses
 import ./session { Outcome, Session }
 import ./state { Diver, State }
+
+// Both swims follow old Marrow's line to the Cloister. A diver who bridges its gap has 115 m of
+// line out, and one who only swims across has none.
+pub const cloister_by_bridge = "dive, e, s, bridge e, e, s"
+pub const cloister_by_gap = "dive, e, s, e, e, s"
+
+pub const cracked = "You crack a spare bottle, and it hisses into your tank."
+
+pub fn gave_and_copied(litres: Int) -> Text {
+  "You share {litres} L of your air. You copy your way out onto their slate."
+}
 
 pub fn new_state() -> State {
   var state = State {}
@@ -21,6 +33,11 @@ pub fn new_state() -> State {
 }
 
 pub fn address(number: u32) -> Address { Address(:v4(number)) }
+
+// A tied line in each passage.
+pub fn lines_in(passages: [Passage], laid_by: Str = "old Marrow") -> List<Line> {
+  passages.map(passage => Line { passage, laid_on: DiveId { diver: laid_by, number: 1 } })
+}
 
 fn move_of(line: Str, from: u32 = 0) -> Move {
   some(:play(move)) = commands.parse(line, address(from)) else panic("that isn't a move")

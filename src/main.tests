@@ -5,6 +5,7 @@ import server/scenarios {
   checkpoint, close, host, kill, main_host, power_loss, send_sigterm, set_disk_fault, start, wait,
   write_bytes, write_bytes_until,
 }
+import ./helpers { cloister_by_bridge, cloister_by_gap, cracked, gave_and_copied, on_one_line }
 
 with scenarios
 
@@ -26,7 +27,7 @@ fn send(connection: Str, script: Str) -> Text {
     reply = write_bytes(connection, "{command}\n", 2s).bytes().utf8_lossy()
   }
 
-  reply.replace("\n", " ").trim()
+  on_one_line(reply)
 }
 
 // Returns what the server has said without being asked.
@@ -220,7 +221,7 @@ test "a diver who lingers is warned, and hanging up doesn't save them" {
 
 test "a diver who ignores the warning and keeps still is sent the next one" {
   with_server(() => {
-    enter("ann", "dive, e, s, bridge e, e, s" + ", n, s".repeat(7))
+    enter("ann", cloister_by_bridge + ", n, s".repeat(7))
     wait(2m)
     expect receive("ann") == ""
     wait(1m)
@@ -420,7 +421,6 @@ test "when ten players dive at once for their address's last place, only one goe
   })
 }
 
-const to_the_cloister = "dive, e, s, bridge e, e, s"
 const east_jerks = "The line to the east jerks in your hand. Someone needs help."
 const nobody_signals = "Nobody beside you is signalling for help."
 
@@ -430,18 +430,18 @@ fn tank_in(reply: Str) -> Int {
   gauges.cut(' ').0.to_int() else panic("there's no gauge in: {reply}")
 }
 
-// The ticket's figures assume that no time passes, so these players type all their commands at
-// once.
+// Sends all the commands at once, for tests of exact figures, which each tick would change. Returns
+// every reply, on one line. The line that isn't a command marks where they end.
 fn rush(name: Str, script: Str) -> Text {
   lines = "{script.replace(",", "\n")}\nxyzzy\n"
   reply = write_bytes_until(name, lines, 10s, said => said.contains("That isn't a command."))
-  reply.bytes().utf8_lossy().cut_text("That isn't a command.").0.replace("\n", " ").trim()
+  on_one_line(reply.bytes().utf8_lossy().cut_text("That isn't a command.").0)
 }
 
 test "a diver follows a jerking line to the signaller, and shares air with them" {
   with_server(() => {
     for name in ["ann", "bo", "cy"] { _ = sign_in_on(name, name) }
-    expect tank_in(rush("ann", to_the_cloister + ", n, s".repeat(7))) == 540
+    expect tank_in(rush("ann", cloister_by_bridge + ", n, s".repeat(7))) == 540
     _ = rush("bo", "dive, e, s")
     map = rush("bo", "map")
 
@@ -471,13 +471,13 @@ test "a diver follows a jerking line to the signaller, and shares air with them"
 test "a signal outlasts a hang-up and a crash, and a giver keeps the air to get out" {
   with_server(() => {
     _ = sign_in_on("first", "ann")
-    expect tank_in(rush("first", to_the_cloister + ", n, s".repeat(8) + ", tug")) == 340
+    expect tank_in(rush("first", cloister_by_bridge + ", n, s".repeat(8) + ", tug")) == 340
     close("first")
     kill()
     start([])
 
     _ = sign_in_on("bo", "bo")
-    expect tank_in(rush("bo", "dive, e, s, e, e, s" + ", n, s".repeat(6))) == 740
+    expect tank_in(rush("bo", cloister_by_gap + ", n, s".repeat(6))) == 740
     expect rush("bo", "share").starts_with("You share 180 L of your air. [air 560 L")
 
     welcome = sign_in_on("ann", "ann")
@@ -526,22 +526,20 @@ test "whatever fails, a gift is saved for both divers or for neither, and a conf
   })
 }
 
-const over_the_gap = "dive, e, s, e, e, s"
-const gave_and_copied = "You share 700 L of your air. You copy your way out onto their slate."
 const way_north = "[slate: 115 m of line to an exit, going north | turn back at 1190 L]"
 
 // Ann signals in the Cloister with 540 L and no way out. Bo has bridged the gap to reach her.
 fn meet_in_the_cloister() {
   for name in ["ann", "bo"] { _ = sign_in_on(name, name) }
-  expect tank_in(rush("ann", over_the_gap + ", n, s".repeat(7) + ", tug")) == 540
-  _ = rush("bo", to_the_cloister)
+  expect tank_in(rush("ann", cloister_by_gap + ", n, s".repeat(7) + ", tug")) == 540
+  _ = rush("bo", cloister_by_bridge)
 }
 
 test "a diver with no way out is told unasked of the gift, the copy and the new gauges" {
   with_server(() => {
     meet_in_the_cloister()
     _ = receive("ann")
-    expect rush("bo", "share").starts_with(gave_and_copied)
+    expect rush("bo", "share").starts_with(gave_and_copied(700))
     expect receive("ann").trim()
       == "Another diver shares their air with you. They copy their way out onto your slate. "
         + "[air 1240 L + 1 spare | cord 120 m left, 0 tied] {way_north}"
@@ -552,7 +550,7 @@ test "a diver who has hung up gets a copy that outlasts a crash, and isn't told 
   with_server(() => {
     meet_in_the_cloister()
     close("ann")
-    expect rush("bo", "share").starts_with(gave_and_copied)
+    expect rush("bo", "share").starts_with(gave_and_copied(700))
     kill()
     start([])
 
@@ -567,11 +565,11 @@ test "when two divers share at once, only the one who gives copies their way out
   with_server(() => {
     meet_in_the_cloister()
     _ = sign_in_on("cy", "cy")
-    _ = rush("cy", over_the_gap)
+    _ = rush("cy", cloister_by_gap)
     expect receive("bo").trim() == "Another diver bumps in beside you."
 
     replies = simulate(only: [], () => tasks.map(["bo", "cy"], name => rush(name, "share")))
-    expect replies.count(reply => reply.starts_with(gave_and_copied)) == 1
+    expect replies.count(reply => reply.starts_with(gave_and_copied(700))) == 1
     expect replies.count(reply => reply.ends_with(nobody_signals)) == 1
 
     seen = rush("ann", "look")
@@ -593,7 +591,6 @@ test "whatever fails, a copy is saved exactly if its gift is" {
 }
 
 const to_the_den = "dive, e, s, w, s" + ", n, s".repeat(7)
-const cracked = "You crack a spare bottle, and it hisses into your tank."
 
 test "a diver who holds down Enter is told once that their last spare has opened" {
   set_time_limit(120s)

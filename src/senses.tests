@@ -1,4 +1,4 @@
-import ./helpers { after, dive_of, look, run }
+import ./helpers { after, dive_of, lines_in, look, run }
 import ./outcomes { Refusal }
 import ./scenery
 
@@ -61,8 +61,7 @@ test "in any water, a diver is shown each cord and line that leaves their rock, 
   dive.at = rock
   if has_cord { _ = dive.reel.pay_out(passage) }
   state.dives.put("Ann", dive)
-  line = cord.Line { passage, laid_on: cord.DiveId { diver: "Bo", number: 1 } }
-  state.world.lines = if has_line { [line] } else { [] }
+  state.world.lines = if has_line { lines_in([passage], laid_by: "Bo") } else { [] }
 
   way = passage.direction_from(rock).name
   for silt_level in [0, 100, 300] {

@@ -1,10 +1,13 @@
 import random
-import ./helpers { after, dive_of, heard, last_reply, look, on_one_line, reply_to, run }
+import ./helpers {
+  after, cloister_by_bridge, cloister_by_gap, cracked, dive_of, heard, last_reply, look,
+  on_one_line, reply_to, run,
+}
 import ./slate { Advice }
 import ./air
 
 test "a diver who has been told to turn back, and keeps still, hears once that their tank won't last" {
-  var state = after("dive, e, s, bridge e, e, s" + ", n, s".repeat(7))
+  var state = after(cloister_by_bridge + ", n, s".repeat(7))
   expect dive_of(state).at == :cloister and dive_of(state).air.tank == 540
   expect look(state).contains("115 m of line to an exit") and look(state).ends_with("TURN BACK.")
 
@@ -60,7 +63,7 @@ test "a diver who stays at a rock is told of each new warning and no old one, wh
 // ## Replies
 
 test "a lost diver's lamp has a name on it, but not for a diver who can only feel it" {
-  var state = after("dive, e, s, e, e, s, s, w")
+  var state = after("{cloister_by_gap}, s, w")
   expect last_reply(edit state, "Ann", "s")
     .contains("A dead lamp lies by the rock. It was old Marrow's.")
 
@@ -107,8 +110,6 @@ test "a diver sees which passage is silty, and returns with a line of their own 
 }
 
 // ## Spares
-
-const cracked = "You crack a spare bottle, and it hisses into your tank."
 
 const moves: List<Text> = ["e", "w", "fast e", "take", "refill", "tug", "surface", "dive"]
 

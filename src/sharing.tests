@@ -1,9 +1,9 @@
 import ./air { Air }
 import ./helpers {
-  after, dive_of, heard, last_reply, look, new_state, on_one_line, place, reply_to, run,
+  after, cloister_by_bridge, cloister_by_gap, dive_of, gave_and_copied, heard, last_reply, lines_in,
+  look, new_state, on_one_line, place, reply_to, run,
 }
 import ./session { Session }
-import ./cord
 import ./survey
 
 const given = "Another diver shares their air with you."
@@ -79,7 +79,7 @@ test "a giver keeps air for the way on their own slate, with loose cord and no u
   var state = after("dive, e, s, tie, s, e, e, cut")
   state.world.silt.levels.clear()
   signal(edit state, "Cy", :cloister, 40)
-  _ = run(edit state, "Bo", "dive, e, s, bridge e, e, s" + ", n, s".repeat(5))
+  _ = run(edit state, "Bo", cloister_by_bridge + ", n, s".repeat(5))
   expect run(edit state, "Bo", "share") == [:shared(940 - (4 * 115 + 100)), :copied_way_out]
 
   signal(edit state, "Ed", :larder, 10)
@@ -88,8 +88,8 @@ test "a giver keeps air for the way on their own slate, with loose cord and no u
 }
 
 test "in thick silt, air is shared by touch, nothing is held back, and nobody is shown a figure" {
-  var state = after("dive, e, s, bridge e, e, s" + ", n, s".repeat(8) + ", tug")
-  _ = run(edit state, "Bo", "dive, e, s, e, e, s" + ", n, s".repeat(6))
+  var state = after(cloister_by_bridge + ", n, s".repeat(8) + ", tug")
+  _ = run(edit state, "Bo", cloister_by_gap + ", n, s".repeat(6))
   state.world.silt.levels[:cloister] = 300
   var ann = Session(state, "Ann")
 
@@ -125,11 +125,9 @@ test "a diver is told once of a gift that comes just before a command of their o
 
 const copied = "They copy their way out onto your slate."
 const turn_back = "Your slate buzzes against your wrist: TURN BACK."
-const over_the_gap = "dive, e, s, e, e, s"
-const bridging_the_gap = "dive, e, s, bridge e, e, s"
 
 // Ann signals in the Cloister with 540 L.
-fn stranded(way_in: Str = over_the_gap) -> State { after(way_in + ", n, s".repeat(7) + ", tug") }
+fn stranded(way_in: Str = cloister_by_gap) -> State { after(way_in + ", n, s".repeat(7) + ", tug") }
 
 fn map_of(state: State) -> Text {
   var ann = Session(state, "Ann")
@@ -148,9 +146,7 @@ fn teach(edit state: State, name: Str, chambers: [Chamber]) {
     ) else panic("those chambers aren't joined")
     dive.slate.passages.add(passage)
     dive.slate.lines.add(passage)
-    if not state.world.has_line_in(passage) {
-      state.world.lines.push(cord.Line { ..state.world.lines[0], passage })
-    }
+    if not state.world.has_line_in(passage) { state.world.lines += lines_in([passage]) }
   }
 
   state.dives.put(name, dive)
@@ -171,7 +167,7 @@ const by_the_slot: List<Chamber> = [:cloister, :pudding, :slot, :fork, :porch, :
 
 test "both divers hear of a copy right after the gift, and then see their gauges" {
   var state = stranded()
-  _ = run(edit state, "Bo", bridging_the_gap)
+  _ = run(edit state, "Bo", cloister_by_bridge)
   state.world.silt.levels[:cloister] = each(0, 299)
   var ann = Session(state, "Ann")
 
@@ -186,19 +182,19 @@ test "both divers hear of a copy right after the gift, and then see their gauges
 test "a copy that comes just before a look is told once, and not again with the next gift" {
   var state = stranded()
   var ann = Session(state, "Ann")
-  _ = run(edit state, "Bo", "{bridging_the_gap}, share")
+  _ = run(edit state, "Bo", "{cloister_by_bridge}, share")
   expect ann.answer(state, :look).starts_with("{given}\n{copied}\n== The Cloister ==")
   expect heard(edit ann, state) == ""
 
   _ = run(edit state, "Ann", "tug")
-  expect run(edit state, "Cy", "{over_the_gap}, share") == [:shared(350)]
+  expect run(edit state, "Cy", "{cloister_by_gap}, share") == [:shared(350)]
   news = heard(edit ann, state)
   expect news.starts_with(given) and not news.contains(copied)
 }
 
 test "in thick silt the way out is copied, and only the receiver's buzz shows it" {
   var state = stranded()
-  _ = run(edit state, "Bo", "{bridging_the_gap}, n, s")
+  _ = run(edit state, "Bo", "{cloister_by_bridge}, n, s")
   state.world.silt.levels[:cloister] = 300
   var ann = Session(state, "Ann")
   expect reply_to_share(edit state) == "You share your air by touch. {turn_back}"
@@ -213,7 +209,7 @@ test "a copied way out counts for the slate, the map and an arrow" {
   var state = stranded()
   expect way_of(state, "Ann") is none and map_of(state).contains("Fork.......Organ")
 
-  _ = run(edit state, "Bo", "{bridging_the_gap}, share")
+  _ = run(edit state, "Bo", "{cloister_by_bridge}, share")
   expect look(state)
     .ends_with("[slate: 115 m of line to an exit, going north | turn back at 1190 L]")
   expect map_of(state).contains("Fork=======Organ")
@@ -236,8 +232,8 @@ test "only the way out is copied, and it reaches the survey when the receiver re
 
 test "a signaller who gets no air gets no copy" {
   var state = stranded()
-  _ = run(edit state, "Cy", "{over_the_gap}, tug")
-  _ = run(edit state, "Bo", "{bridging_the_gap}, share")
+  _ = run(edit state, "Cy", "{cloister_by_gap}, tug")
+  _ = run(edit state, "Bo", "{cloister_by_bridge}, share")
   expect tank_of(state, "Ann") == 1240 and way_of(state, "Ann")?.metres == 115
 
   expect reply_to_share(edit state) == "You have no air to spare for them."
@@ -247,9 +243,9 @@ test "a signaller who gets no air gets no copy" {
 }
 
 test "nothing is copied if neither diver has a way out, or both have the same" {
-  var state = stranded(each(over_the_gap, bridging_the_gap))
+  var state = stranded(each(cloister_by_gap, cloister_by_bridge))
   before = dive_of(state).slate
-  expect run(edit state, "Bo", "{over_the_gap}, share") == [:shared(700)]
+  expect run(edit state, "Bo", "{cloister_by_gap}, share") == [:shared(700)]
   expect dive_of(state).slate == before
 }
 
@@ -306,8 +302,6 @@ test "the tied lines beyond a giver's loose cord aren't copied, even if an unkno
   expect dive_of(state).slate == before and way_of(state, "Ann") is none
 }
 
-const gave_and_copied = "You share 460 L of your air. You copy your way out onto their slate."
-
 // After the Cloister and the Fork, Bo comes back to the Cloister by the Slot, trailing cord.
 fn come_round_by_the_slot(edit state: State, way_in: Str) {
   _ = run(edit state, "Bo", "{way_in}, n, w, w, tie, s, e, e", is_lucky: true)
@@ -317,10 +311,10 @@ fn come_round_by_the_slot(edit state: State, way_in: Str) {
 
 test "a giver who has come by a shorter way on loose cord copies the tied way that they know" {
   var state = stranded()
-  come_round_by_the_slot(edit state, bridging_the_gap)
+  come_round_by_the_slot(edit state, cloister_by_bridge)
   var ann = Session(state, "Ann")
 
-  expect reply_to_share(edit state).starts_with(gave_and_copied)
+  expect reply_to_share(edit state).starts_with(gave_and_copied(460))
   expect heard(edit ann, state)
     == "{given} {copied} [air 1000 L + 1 spare | cord 120 m left, 0 tied] "
       + "[slate: 115 m of line to an exit, going north | turn back at 1190 L] {turn_back}"
@@ -335,8 +329,8 @@ test "a giver who has come by a shorter way on loose cord copies the tied way th
 }
 
 test "a tied way that's no shorter than the receiver's isn't copied, whatever the giver's slate shows" {
-  var state = stranded(bridging_the_gap)
-  come_round_by_the_slot(edit state, over_the_gap)
+  var state = stranded(cloister_by_bridge)
+  come_round_by_the_slot(edit state, cloister_by_gap)
   before = dive_of(state).slate
   var ann = Session(state, "Ann")
 
@@ -346,8 +340,8 @@ test "a tied way that's no shorter than the receiver's isn't copied, whatever th
 
 // Ann signals at the Stair with no way out. Bo's last 30 m to her is loose cord.
 fn meeting_at_the_stair() -> State {
-  var state = after("{over_the_gap}, s" + ", n, s".repeat(4) + ", tug")
-  _ = run(edit state, "Bo", "{bridging_the_gap}, tie, s")
+  var state = after("{cloister_by_gap}, s" + ", n, s".repeat(4) + ", tug")
+  _ = run(edit state, "Bo", "{cloister_by_bridge}, tie, s")
   state
 }
 
@@ -374,7 +368,7 @@ test "a giver who ties their cord first copies the whole way" {
 
 test "a receiver's own loose cord counts as their way out" {
   var state = new_state()
-  _ = run(edit state, "Bo", bridging_the_gap)
+  _ = run(edit state, "Bo", cloister_by_bridge)
   _ = run(edit state, "Ann", "dive, e, s, n, s, n, s, tie, s, e, e, tug", is_lucky: true)
   before = dive_of(state).slate
   expect run(edit state, "Bo", "share") == [:shared(80)]

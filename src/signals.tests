@@ -1,7 +1,6 @@
 import random
-import ./cord { DiveId, Line }
 import ./game
-import ./helpers { after, dive_of, heard, look, new_state, place, run }
+import ./helpers { after, dive_of, heard, lines_in, look, new_state, place, run }
 import ./outcomes { Refusal }
 import ./session { Session }
 
@@ -61,8 +60,7 @@ fn signs(state: State, name: Str) -> List<Text> {
 
 fn lined(passages: [Passage]) -> State {
   var state = new_state()
-  laid_on = DiveId { diver: "old Marrow", number: 1 }
-  state.world.lines = passages.map(passage => Line { passage, laid_on })
+  state.world.lines = lines_in(passages)
   state
 }
 

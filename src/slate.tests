@@ -1,25 +1,24 @@
 import random
 import ./game
-import ./helpers { after, dive_of, look, run }
+import ./helpers { after, cloister_by_bridge, dive_of, look, run }
 
 fn way_out_after(script: Str) -> WayOut? { dive_of(after(script)).reading().way_out }
 
 // The Cloister is 115 m from the Basin by the main line, and 75 m by the Slot.
-const to_the_cloister = "dive, e, s, bridge e, e, s"
 const line_the_slot = "dive, e, s, tie, s, e, e, cut"
 
 test "the slate shows the distance, the direction and when to turn" {
-  expect look(after(to_the_cloister))
+  expect look(after(cloister_by_bridge))
     .contains("[slate: 115 m of line to an exit, going north | turn back at 1190 L]")
 }
 
 test "a shortcut with no line is ignored, even by a diver who has swum it" {
-  way = way_out_after(to_the_cloister + each("", ", w, w, n, s, e, e"))
+  way = way_out_after(cloister_by_bridge + each("", ", w, w, n, s, e, e"))
   expect way == WayOut { metres: 115, first_step: :north }
 }
 
 test "a line counts once the diver has followed it, or copied it from the survey" {
-  var state = after(to_the_cloister)
+  var state = after(cloister_by_bridge)
   _ = run(edit state, "Bo", "{line_the_slot}, w, w, n, n, w, surface", is_lucky: true)
   expect dive_of(state).reading().way_out?.metres == 115
 
@@ -32,7 +31,7 @@ test "a line counts once the diver has followed it, or copied it from the survey
 }
 
 test "a line that's tied during a dive doesn't count just because the diver is beside it" {
-  var state = after(to_the_cloister)
+  var state = after(cloister_by_bridge)
   _ = run(edit state, "Bo", line_the_slot, is_lucky: true)
   _ = run(edit state, "Ann", "leave")
   game.tick(edit state)

@@ -1,9 +1,9 @@
-// Two divers play at random, and each rule in NOTES.md is checked after every move.
+// Checks the game against plain models, and the store's rules against forged changes.
 import random
 import ./air { Litres }
 import ./cave { Direction, Passage }
 import ./game
-import ./helpers { after, attempt, dive_of, look, new_state, place, run }
+import ./helpers { after, attempt, dive_of, lines_in, look, new_state, place, run }
 import ./prose
 import ./signals
 
@@ -115,6 +115,8 @@ fn play_and_look(edit state: State, name: Str, move: Str, is_lucky: Bool) -> Tex
   }
 }
 
+// Two divers play. After every move, this checks the cord, the slates' ways out, the arrows, the
+// air, the store's rules and what a blind diver has learned.
 test "the rules hold through random play" (seed: u32) {
   set_time_limit(120s)
   var state = new_state(), rng = random.new(seed)
@@ -187,9 +189,7 @@ fn arrive_at_random(
 
 test "a rescue between any two slates copies just what a plain model does" (seed: u32) {
   var state = new_state(), rng = random.new(seed)
-  old_line = state.world.lines[0]
-  state.world.lines =
-    cave.passages.filter(_ => rng.chance(0.85)).map(passage => cord.Line { ..old_line, passage })
+  state.world.lines = lines_in(cave.passages.filter(_ => rng.chance(0.85)))
   rock = Chamber.all[rng.below(Chamber.all.size)]
   arrive_at_random(edit state, edit rng, "Ann", rock, 400)
   for name in ["Bo", "Cy"] { arrive_at_random(edit state, edit rng, name, rock, 2400) }
