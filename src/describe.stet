@@ -5,6 +5,7 @@ import ./prose
 import ./scenery
 import ./senses { Opening, Sight, Touch, View }
 import ./signals { Signals }
+import ./silt { Visibility }
 import ./slate { Advice }
 import ./state { Diver }
 import ./survey { Survey }
@@ -16,8 +17,8 @@ pub fn in_full(view: View) -> List<Text> {
   match view {
     :ashore(true, exits) => [on_the_bank] + calls_from_below(exits)
     :ashore(false, exits) => [lost] + calls_from_below(exits)
-    :under(touch, none) => by_touch(touch) + warning(touch.advice)
-    :under(touch, some(sight)) =>
+    :under(touch, none, _) => by_touch(touch) + warning(touch.advice)
+    :under(touch, some(sight), _) =>
       by_sight(touch, sight) + gauges(touch, sight) + warning(touch.advice)
   }
 }
@@ -25,8 +26,8 @@ pub fn in_full(view: View) -> List<Text> {
 // What's worth telling a diver who was last told about `before`.
 pub fn changes(before: View, now: View, has_given_air: Bool) -> List<Text> {
   // It ends with the slate's warning whenever that's new, whatever else has changed.
-  claim if now is :under(felt, _)
-      and not (before is :under(told, _) and told.advice == felt.advice)
+  claim if now is :under(felt, _, _)
+      and not (before is :under(told, _, _) and told.advice == felt.advice)
       and warning(felt.advice).last() is some(words) {
     result.last() == words
   }
@@ -38,25 +39,31 @@ pub fn changes(before: View, now: View, has_given_air: Bool) -> List<Text> {
     return not_yet_told(calls_from_below(old_exits), calls_from_below(exits))
   }
 
-  var lines = passing_news(before, now)
-  :under(old_touch, old_sight) = before else return lines + in_full(now)
-  :under(touch, sight) = now else return lines + in_full(now)
+  var paragraphs = passing_news(before, now)
+  :under(old_touch, old_sight, old_tally) = before else return paragraphs + in_full(now)
+  :under(touch, sight, tally) = now else return paragraphs + in_full(now)
 
-  if touch.rock != old_touch.rock { return lines + in_full(now) }
-  if change_in_water(old_sight?.is_hazy, sight?.is_hazy) is some(words) { lines.push(words) }
-  if (sight is none) != (old_sight is none) { return lines + in_full(now) }
+  if touch.rock != old_touch.rock { return paragraphs + in_full(now) }
+  if change_in_water(water(old_sight), water(sight)) is some(words) { paragraphs.push(words) }
+  if (sight is none) != (old_sight is none) { return paragraphs + in_full(now) }
 
-  if touch.companions > old_touch.companions { lines.push("Another diver bumps in beside you.") }
-  if touch.companions < old_touch.companions { lines.push("A diver who was beside you is gone.") }
-  lines += not_yet_told(calls_for_help(old_touch.signals), calls_for_help(touch.signals))
-  has_shared = has_given_air or touch.gifts_received > old_touch.gifts_received
-  if sight is some(seen)
-      and (has_shared or old_sight?.reel != seen.reel or old_touch.spares != touch.spares) {
-    lines += gauges(touch, seen)
+  if touch.companions > old_touch.companions {
+    paragraphs.push("Another diver bumps in beside you.")
   }
 
-  if touch.advice != old_touch.advice { lines += warning(touch.advice) }
-  lines
+  if touch.companions < old_touch.companions {
+    paragraphs.push("A diver who was beside you is gone.")
+  }
+
+  paragraphs += not_yet_told(calls_for_help(old_touch.signals), calls_for_help(touch.signals))
+  has_shared = has_given_air or tally.gifts_received > old_tally.gifts_received
+  if sight is some(seen)
+      and (has_shared or old_sight?.reel != seen.reel or old_touch.spares != touch.spares) {
+    paragraphs += gauges(touch, seen)
+  }
+
+  if touch.advice != old_touch.advice { paragraphs += warning(touch.advice) }
+  paragraphs
 }
 
 // What has happened that no description of `now` would show.
@@ -66,104 +73,113 @@ pub fn passing_news(before: View, now: View) -> List<Text> {
 
 // A sentence for each. Another connection may have begun a new dive since `before`.
 pub fn opened_spares(before: View, now: View) -> List<Text> {
-  :under(touch, _) = now else return []
+  :under(_, _, tally) = now else return []
   told = match before {
-    :under(old_touch, _) if old_touch.dive_number == touch.dive_number => old_touch.spares_used
+    :under(_, _, old_tally) if old_tally.dive_number == tally.dive_number => old_tally.spares_used
     else => 0
   }
 
-  var lines = List<Text>()
-  for _ in told..touch.spares_used {
-    lines.push("You crack a spare bottle, and it hisses into your tank.")
+  var paragraphs = List<Text>()
+  for _ in told..tally.spares_used {
+    paragraphs.push("You crack a spare bottle, and it hisses into your tank.")
   }
 
-  lines
+  paragraphs
 }
 
 fn rescue_news(before: View, now: View) -> List<Text> {
-  :under(old_touch, _) = before else return []
-  :under(touch, _) = now else return []
+  :under(old_touch, _, old_tally) = before else return []
+  :under(touch, _, tally) = now else return []
 
-  var lines = List<Text>()
-  if touch.gifts_received > old_touch.gifts_received {
-    lines.push("Another diver shares their air with you.")
+  var paragraphs = List<Text>()
+  if tally.gifts_received > old_tally.gifts_received {
+    paragraphs.push("Another diver shares their air with you.")
   }
 
-  if touch.copies_seen > old_touch.copies_seen {
-    lines.push("They copy their way out onto your slate.")
+  if tally.copies_seen > old_tally.copies_seen {
+    paragraphs.push("They copy their way out onto your slate.")
   }
 
-  if touch.rock != old_touch.rock { return lines }
+  if touch.rock != old_touch.rock { return paragraphs }
   stilled = old_touch.signals.jerks.filter(way => not touch.signals.jerks.has(way))
-  lines + stilled.map(way => "The line to the {way.name} goes still.")
+  paragraphs + stilled.map(way => "The line to the {way.name} goes still.")
 }
 
-// Each is none in thick silt.
-fn change_in_water(was_hazy: Bool?, is_hazy: Bool?) -> Str? {
-  match (was_hazy, is_hazy) {
-    (some(_), none) => "Silt rolls over you, and the cave goes out."
-    (none, some(_)) => "The silt thins, and your lamp finds the walls."
-    (some(false), some(true)) => "A haze of silt drifts in."
-    (some(true), some(false)) => "The water clears."
-    else => none
-  }
+fn water(sight: Sight?) -> Visibility { sight?.visibility else :thick }
+
+table change_in_water(was: Visibility, now: Visibility) -> Str? {
+  :clear or :hazy | :thick          => "Silt rolls over you, and the cave goes out."
+  :thick          | :clear or :hazy => "The silt thins, and your lamp finds the walls."
+  :clear          | :hazy           => "A haze of silt drifts in."
+  :hazy           | :clear          => "The water clears."
+  _               | _               => none
 }
 
 fn by_touch(touch: Touch) -> List<Text> {
-  var lines: List<Text> = [
+  var paragraphs: List<Text> = [
     "== Thick silt ==",
     "Your lamp is a brown smear, and you can't read your gauge. Your hand finds {scenery.touch(touch.rock)}.",
   ]
-  lines += touch.lines.map(direction => "- A line runs {direction.name}.")
+  paragraphs += touch.lines.map(direction => "- A line runs {direction.name}.")
   if touch.own_cord is some(direction) {
-    lines.push("- Your loose cord trails {direction.name}.")
+    paragraphs.push("- Your loose cord trails {direction.name}.")
   } else if touch.lines.is_empty() {
-    lines.push("You sweep your arm in a circle. There's no line.")
+    paragraphs.push("You sweep your arm in a circle. There's no line.")
   }
 
   if touch.has_lamp {
-    lines.push("Your fingers close on a lamp. It isn't yours, and it's cold.")
+    paragraphs.push("Your fingers close on a lamp. It isn't yours, and it's cold.")
   }
 
-  lines + at_hand(touch)
+  paragraphs + at_hand(touch)
 }
 
 fn by_sight(touch: Touch, sight: Sight) -> List<Text> {
-  heading = "== The {touch.rock.title}{if sight.is_hazy { ", through a haze" } else { "" }} =="
-  var lines: List<Text> = [heading, scenery.sight(touch.rock)]
+  haze = if sight.visibility is :hazy { ", through a haze" } else { "" }
+  var paragraphs: List<Text> = ["== The {touch.rock.title}{haze} ==", scenery.sight(touch.rock)]
   if sight.name_on_lamp is some(name) {
-    lines.push("A dead lamp lies by the rock. It was {name}'s.")
+    paragraphs.push("A dead lamp lies by the rock. It was {name}'s.")
   }
 
-  lines + sight.openings.map(of_opening) + at_hand(touch)
+  paragraphs + sight.openings.map(of_opening) + at_hand(touch)
 }
 
 // These are worded to suit both eyes and hands.
 fn at_hand(touch: Touch) -> List<Text> {
-  var lines = List<Text>()
+  var paragraphs = List<Text>()
   if touch.arrow is some(arrow) {
-    lines.push("An arrow on the line points {arrow.direction.name}, notched for {arrow.metres} m.")
+    paragraphs.push(
+      "An arrow on the line points {arrow.direction.name}, notched for {arrow.metres} m."
+    )
   }
 
   if touch.bottles > 0 {
-    lines.push("Spare air is clipped to the rock: {touch.bottles.with_noun("bottle", "bottles")}.")
+    paragraphs.push(
+      "Spare air is clipped to the rock: {touch.bottles.with_noun("bottle", "bottles")}."
+    )
   }
 
   if touch.companions > 0 {
-    lines.push(
+    paragraphs.push(
       "You share the rock with {touch.companions.with_noun("other diver", "other divers")}."
     )
   }
 
-  if touch.rock.is_exit() { lines.push("There's no roof here, so you can `surface`.") }
-  if touch.signals.is_own { lines.push(prose.signalling) }
-  lines + calls_for_help(touch.signals)
+  if touch.rock.is_exit() {
+    paragraphs.push("There's no roof here, so you can `surface`.")
+  }
+
+  if touch.signals.is_own { paragraphs.push(prose.signalling) }
+  paragraphs + calls_for_help(touch.signals)
 }
 
 fn calls_for_help(felt: Signals) -> List<Text> {
-  var lines = List<Text>()
-  if felt.is_beside { lines.push("A diver beside you is signalling for help.") }
-  lines
+  var paragraphs = List<Text>()
+  if felt.is_beside {
+    paragraphs.push("A diver beside you is signalling for help.")
+  }
+
+  paragraphs
     + felt.jerks.map(way => "The line to the {way.name} jerks in your hand. Someone needs help.")
 }
 
@@ -198,15 +214,17 @@ fn of_reel(reel: Reel) -> Text {
 }
 
 fn gauges(touch: Touch, sight: Sight) -> List<Text> {
-  var lines: List<Text> = ["[air {sight.tank} L + {touch.spares} spare | {of_reel(sight.reel)}]"]
+  var paragraphs: List<Text> = [
+    "[air {sight.tank} L + {touch.spares} spare | {of_reel(sight.reel)}]",
+  ]
   if sight.way_out is some(way) and way.first_step is some(direction) {
     turn_at = slate.turnaround_litres(way.metres)
-    lines.push(
+    paragraphs.push(
       "[slate: {way.metres} m of line to an exit, going {direction.name} | turn back at {turn_at} L]"
     )
   }
 
-  lines
+  paragraphs
 }
 
 fn warning(advice: Advice) -> List<Text> {
@@ -223,13 +241,15 @@ fn warning(advice: Advice) -> List<Text> {
 }
 
 pub fn credits(shared: Survey, reader: Diver) -> List<Text> {
-  var lines: List<Text> = [
+  var paragraphs: List<Text> = [
     "The survey has {shared.chart.chambers.size} of Hollowmere's {Chamber.all.size} chambers, and {survey.total_metres(shared.chart.lines)} m of line.",
   ]
   for finder, finds in shared.finders.entry_list().group_by(find => find.value) {
-    lines.push("- {finder} found the {finds.map(find => find.key.title).join(", ")}.")
+    paragraphs.push("- {finder} found the {finds.map(find => find.key.title).join(", ")}.")
   }
 
-  lines.push("You've come back from {reader.returns} of {reader.dives.with_noun("dive", "dives")}.")
-  lines
+  paragraphs.push(
+    "You've come back from {reader.returns} of {reader.dives.with_noun("dive", "dives")}."
+  )
+  paragraphs
 }

@@ -5,13 +5,15 @@ import ./dive { Dive }
 import ./invariants
 import ./routes { exact_length, sets_off }
 import ./signals { Signals }
+import ./silt { Visibility }
 import ./slate { Advice, WayOut }
 import ./state { State }
 import ./survey { Chart }
 import ./world { Arrow, World }
 
-// In thick silt there's no Sight.
-pub type View = ashore(came_back: Bool, signals_below: List<Chamber>) | under(Touch, Sight?)
+pub type View =
+  | ashore(came_back: Bool, signals_below: List<Chamber>)
+  | under(Touch, Sight?, Tally)  // In thick silt there's no Sight.
 
 // What's within reach of a diver who holds a chamber's tie-off rock.
 pub data Touch {
@@ -22,17 +24,13 @@ pub data Touch {
   has_lamp: Bool,
   bottles: Size,
   spares: Size,
-  dive_number: Size,
-  spares_used: Size,  // on that dive
-  gifts_received: Size,
-  copies_seen: Size,
   companions: Size,
   signals: Signals,
   advice: Advice,  // The slate buzzes, so this needs no eyes.
 }
 
 pub data Sight {
-  is_hazy: Bool,
+  visibility: Visibility,
   openings: List<Opening>,
   name_on_lamp: Text?,
   tank: Size,
@@ -52,17 +50,22 @@ pub data Opening {
 
 pub data FarEnd { metres: Size, is_across_gap: Bool, is_silty: Bool }
 
+// How often each thing has happened on one dive. It's never shown, but a count that has gone up
+// since the last View is news.
+pub data Tally { dive_number: Size, spares_used: Size, gifts_received: Size, copies_seen: Size }
+
 pub fn perceive(state: State, name: Str) -> View {
   // What a diver feels and sees of a slate is their own slate's reading.
   claim if state.dives.row(name) is some(dive) {
-    result is :under(touch, sight)
+    result is :under(touch, sight, _)
       and touch.advice == dive.reading().advice
       and (if sight is some(seen) { seen.way_out == dive.reading().way_out })
   }
 
   // Signals reach a player whatever the silt.
   claim if state.dives.row(name) is some(dive) {
-    result is :under(touch, _) and identical(touch.signals.jerks, signals.jerks_at(state, dive.at))
+    result is :under(touch, _, _)
+      and identical(touch.signals.jerks, signals.jerks_at(state, dive.at))
   } else {
     result is :ashore(_, exits) and exits == signals.heard_ashore(state)
   }
@@ -78,7 +81,7 @@ pub proof fn slate_shows_a_real_way(state: State, name: Str) {
   require invariants.is_sound(state)
 
   claim if state.dives.row(name) is some(dive)
-      and perceive(state, name) is :under(_, some(sight))
+      and perceive(state, name) is :under(_, some(sight), _)
       and sight.way_out is some(way) {
     any route: [Passage] {
       dive.knows_way(route)
@@ -98,10 +101,11 @@ pub proof fn slate_shows_a_real_way(state: State, name: Str) {
 }
 
 fn under_water(world: World, dive: Dive, companions: Size, felt: Signals) -> View {
-  claim (result is :under(_, none)) == (world.silt.level(dive.at) >= 300)
+  claim (result is :under(_, none, _)) == (world.silt.level(dive.at) >= 300)
 
   reading = dive.reading()
-  :under(feel(world, dive, companions, felt, reading.advice), see(world, dive, reading.way_out))
+  touch = feel(world, dive, companions, felt, reading.advice)
+  :under(touch, see(world, dive, reading.way_out), tally(dive))
 }
 
 // Two caves have the same things within reach of one rock. That leaves out who laid a line, where
@@ -160,14 +164,14 @@ pub proof fn thick_silt_hides_the_rest(a: State, b: State, name: Str) {
   require feel_alike(a, b, name)
 
   claim if perceive(a, name) returns in_a and perceive(b, name) returns in_b {
-    in_a is :under(_, none) and identical(in_a, in_b)
+    in_a is :under(_, none, _) and identical(in_a, in_b)
   }
 
   if a.dives.row(name) is some(dive)
       and perceive(a, name) returns in_a
       and perceive(b, name) returns in_b
-      and in_a is :under(touch, _)
-      and in_b is :under(twin_touch, _) {
+      and in_a is :under(touch, _, _)
+      and in_b is :under(twin_touch, _, _) {
     counts_agree(a, b, dive.at)
     signal_counts_agree(a, b, dive.at)
     prove identical(touch.signals.jerks, twin_touch.signals.jerks)
@@ -177,7 +181,7 @@ pub proof fn thick_silt_hides_the_rest(a: State, b: State, name: Str) {
     prove touch.own_cord == twin_touch.own_cord
     prove touch.companions == twin_touch.companions
     prove identical(touch, twin_touch)
-    prove in_a is :under(_, none) and in_b is :under(_, none)
+    prove in_a is :under(_, none, _) and in_b is :under(_, none, _)
   }
 }
 
@@ -215,10 +219,6 @@ fn feel(world: World, dive: Dive, companions: Size, felt: Signals, advice: Advic
     has_lamp: world.lamps.has(dive.at),
     bottles: world.bottles.get(dive.at) else 0,
     spares: dive.air.spares,
-    dive_number: dive.id.number,
-    spares_used: dive.air.spares_used,
-    gifts_received: dive.gifts_received,
-    copies_seen: dive.copies_seen,
     companions,
     signals: felt,
     advice,
@@ -229,7 +229,6 @@ fn see(world: World, dive: Dive, way_out: WayOut?) -> Sight? {
   visibility = world.silt.visibility(dive.at)
   if visibility is :thick { return none }
 
-  is_hazy = visibility is :hazy
   openings = Direction.all.filter_map(direction => {
     passage = try dive.at.passage(direction)
     beyond = passage.far_end(dive.at)
@@ -240,12 +239,12 @@ fn see(world: World, dive: Dive, way_out: WayOut?) -> Sight? {
       has_own_cord: dive.reel.loose.last() == passage,
       line_laid_by: world.line_in(passage)?.laid_on.diver,
       leads_to: if is_charted { beyond } else { none },
-      far_end: if is_hazy { none } else { look_along(world, passage, beyond) },
+      far_end: if visibility is :hazy { none } else { look_along(world, passage, beyond) },
     }
   })
 
   Sight {
-    is_hazy,
+    visibility,
     openings,
     name_on_lamp: world.lamps.get(dive.at),
     tank: dive.air.tank,
@@ -260,5 +259,14 @@ fn look_along(world: World, passage: Passage, beyond: Chamber) -> FarEnd {
     metres: passage.metres,
     is_across_gap: world.is_gap(passage),
     is_silty: world.silt.visibility(beyond) is not :clear,
+  }
+}
+
+fn tally(dive: Dive) -> Tally {
+  Tally {
+    dive_number: dive.id.number,
+    spares_used: dive.air.spares_used,
+    gifts_received: dive.gifts_received,
+    copies_seen: dive.copies_seen,
   }
 }

@@ -61,8 +61,8 @@ fn Session.map(self, state: State) -> Text {
     :ashore(_, _) => drawing.draw(state.survey.chart, none)
       + "\n"
       + page(describe.credits(state.survey, state.diver(@name)))
-    :under(touch, some(sight)) => drawing.draw(sight.slate, touch.rock)
-    :under(_, none) => "You press the slate to your mask, and still can't see it.\n"
+    :under(touch, some(sight), _) => drawing.draw(sight.slate, touch.rock)
+    :under(_, none, _) => "You press the slate to your mask, and still can't see it.\n"
   }
 }
 

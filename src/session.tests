@@ -49,7 +49,7 @@ test "a diver who stays at a rock is told of each new warning and no old one, wh
   state = advised(now, silt_level)
 
   // Losing or regaining sight brings a whole description, warning and all.
-  is_described_afresh = (player.told is :under(_, none)) != (silt_level == 300)
+  is_described_afresh = (player.told is :under(_, none, _)) != (silt_level == 300)
   expect was == now or player.is_behind(state)
   news = heard(edit player, state)
   for advice in Advice.all.filter(advice => advice is not :go_on) {
