@@ -52,9 +52,9 @@ pub proof fn moves_tell_nothing(a: State, b: State, name: Str, move: Move, is_lu
 
 // A diver who is lost is ashore, and hears of signals as everyone there does.
 spec fn read_alike(in_a: Outcome, in_b: Outcome) -> Bool {
-  if in_a is :played(events, :ashore(came_back, _)) {
-    return in_b is :played(twin_events, :ashore(twin_came_back, _))
-      and identical(events, twin_events)
+  if in_a is :played(recap, :ashore(came_back, _)) {
+    return in_b is :played(twin_recap, :ashore(twin_came_back, _))
+      and identical(recap, twin_recap)
       and came_back == twin_came_back
   }
 
@@ -95,10 +95,9 @@ proof fn attempt_follows_offer(state: State, name: Str, is_lucky: Bool) {
 spec fn follows_offer(state: State, offer: sharing.Offer, played: Attempt) -> Bool {
   after = played.state
   match played.outcome {
-    :surfaced(_, _, _) => false
     :refused(refusal) => offer.refusal == refusal and identical(after, state)
-    :played(events, _) => offer.refusal is none
-      and identical(events, offer.events)
+    :played(recap, _) => offer.refusal is none
+      and identical(recap, Recap { events: offer.events, final_tally: none })
       and identical(after.dives, offer.state.dives)
       and identical(after.world.silt, state.world.silt)
       and every rock: Chamber { have_same_things(after.world, state.world, rock) }
@@ -168,10 +167,9 @@ proof fn attempt_follows_trial(
 spec fn follows(state: State, name: Str, trial: Trial, played: Attempt) -> Bool {
   after = played.state
   match played.outcome {
-    :surfaced(_, _, _) => false
     :refused(refusal) => trial.refusal == refusal and identical(after, state)
-    :played(events, view) => trial.refusal is none
-      and identical(events, trial.events)
+    :played(recap, view) => trial.refusal is none
+      and identical(recap, Recap { events: trial.events, final_tally: none })
       and identical(after.world.silt, trial.world.silt)
       and after.dives.differs_only_at(state.dives, name)
       and if trial.dive.air.is_gone() {

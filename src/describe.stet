@@ -1,11 +1,10 @@
-// The words for a View, as paragraphs.
+// The words for a View, as paragraphs. news.stet has those for what has changed between two.
 import ./cave { Chamber }
 import ./cord { Reel }
 import ./prose
 import ./scenery
 import ./senses { Opening, Sight, Touch, View }
 import ./signals { Signals }
-import ./silt { Visibility }
 import ./slate { Advice }
 import ./state { Diver }
 import ./survey { Survey }
@@ -21,98 +20,6 @@ pub fn in_full(view: View) -> List<Text> {
     :under(touch, some(sight), _) =>
       by_sight(touch, sight) + gauges(touch, sight) + warning(touch.advice)
   }
-}
-
-// What's worth telling a diver who was last told about `before`.
-pub fn changes(before: View, now: View, has_given_air: Bool) -> List<Text> {
-  // It ends with the slate's warning whenever that's new, whatever else has changed.
-  claim if now is :under(felt, _, _)
-      and not (before is :under(told, _, _) and told.advice == felt.advice)
-      and warning(felt.advice).last() is some(words) {
-    result.last() == words
-  }
-
-  if before == now { return [] }
-  if before is :ashore(had_come_back, old_exits)
-      and now is :ashore(came_back, exits)
-      and came_back == had_come_back {
-    return not_yet_told(calls_from_below(old_exits), calls_from_below(exits))
-  }
-
-  var paragraphs = passing_news(before, now)
-  :under(old_touch, old_sight, old_tally) = before else return paragraphs + in_full(now)
-  :under(touch, sight, tally) = now else return paragraphs + in_full(now)
-
-  if touch.rock != old_touch.rock { return paragraphs + in_full(now) }
-  if change_in_water(water(old_sight), water(sight)) is some(words) { paragraphs.push(words) }
-  if (sight is none) != (old_sight is none) { return paragraphs + in_full(now) }
-
-  if touch.companions > old_touch.companions {
-    paragraphs.push("Another diver bumps in beside you.")
-  }
-
-  if touch.companions < old_touch.companions {
-    paragraphs.push("A diver who was beside you is gone.")
-  }
-
-  paragraphs += not_yet_told(calls_for_help(old_touch.signals), calls_for_help(touch.signals))
-  has_shared = has_given_air or tally.gifts_received > old_tally.gifts_received
-  if sight is some(seen)
-      and (has_shared or old_sight?.reel != seen.reel or old_touch.spares != touch.spares) {
-    paragraphs += gauges(touch, seen)
-  }
-
-  if touch.advice != old_touch.advice { paragraphs += warning(touch.advice) }
-  paragraphs
-}
-
-// What has happened that no description of `now` would show.
-pub fn passing_news(before: View, now: View) -> List<Text> {
-  rescue_news(before, now) + opened_spares(before, now)
-}
-
-// A sentence for each. Another connection may have begun a new dive since `before`.
-pub fn opened_spares(before: View, now: View) -> List<Text> {
-  :under(_, _, tally) = now else return []
-  told = match before {
-    :under(_, _, old_tally) if old_tally.dive_number == tally.dive_number => old_tally.spares_used
-    else => 0
-  }
-
-  var paragraphs = List<Text>()
-  for _ in told..tally.spares_used {
-    paragraphs.push("You crack a spare bottle, and it hisses into your tank.")
-  }
-
-  paragraphs
-}
-
-fn rescue_news(before: View, now: View) -> List<Text> {
-  :under(old_touch, _, old_tally) = before else return []
-  :under(touch, _, tally) = now else return []
-
-  var paragraphs = List<Text>()
-  if tally.gifts_received > old_tally.gifts_received {
-    paragraphs.push("Another diver shares their air with you.")
-  }
-
-  if tally.copies_seen > old_tally.copies_seen {
-    paragraphs.push("They copy their way out onto your slate.")
-  }
-
-  if touch.rock != old_touch.rock { return paragraphs }
-  stilled = old_touch.signals.jerks.filter(way => not touch.signals.jerks.has(way))
-  paragraphs + stilled.map(way => "The line to the {way.name} goes still.")
-}
-
-fn water(sight: Sight?) -> Visibility { sight?.visibility else :thick }
-
-table change_in_water(was: Visibility, now: Visibility) -> Str? {
-  :clear or :hazy | :thick          => "Silt rolls over you, and the cave goes out."
-  :thick          | :clear or :hazy => "The silt thins, and your lamp finds the walls."
-  :clear          | :hazy           => "A haze of silt drifts in."
-  :hazy           | :clear          => "The water clears."
-  _               | _               => none
 }
 
 fn by_touch(touch: Touch) -> List<Text> {
@@ -173,7 +80,7 @@ fn at_hand(touch: Touch) -> List<Text> {
   paragraphs + calls_for_help(touch.signals)
 }
 
-fn calls_for_help(felt: Signals) -> List<Text> {
+pub fn calls_for_help(felt: Signals) -> List<Text> {
   var paragraphs = List<Text>()
   if felt.is_beside {
     paragraphs.push("A diver beside you is signalling for help.")
@@ -183,12 +90,8 @@ fn calls_for_help(felt: Signals) -> List<Text> {
     + felt.jerks.map(way => "The line to the {way.name} jerks in your hand. Someone needs help.")
 }
 
-fn calls_from_below(exits: [Chamber]) -> List<Text> {
+pub fn calls_from_below(exits: [Chamber]) -> List<Text> {
   exits.map(exit => "Someone below the {exit.title} is signalling for help.")
-}
-
-fn not_yet_told(told: [Text], now: [Text]) -> List<Text> {
-  now.filter(words => not told.has(words))
 }
 
 fn of_opening(opening: Opening) -> Text {
@@ -213,7 +116,7 @@ fn of_reel(reel: Reel) -> Text {
   "cord {reel.left} m left, {reel.tied} tied{loose}"
 }
 
-fn gauges(touch: Touch, sight: Sight) -> List<Text> {
+pub fn gauges(touch: Touch, sight: Sight) -> List<Text> {
   var paragraphs: List<Text> = [
     "[air {sight.tank} L + {touch.spares} spare | {of_reel(sight.reel)}]",
   ]
@@ -227,7 +130,7 @@ fn gauges(touch: Touch, sight: Sight) -> List<Text> {
   paragraphs
 }
 
-fn warning(advice: Advice) -> List<Text> {
+pub fn warning(advice: Advice) -> List<Text> {
   claim result.size == if advice is :go_on { 0 } else { 1 }
 
   match advice {

@@ -54,6 +54,10 @@ pub data FarEnd { metres: Size, is_across_gap: Bool, is_silty: Bool }
 // since the last View is news.
 pub data Tally { dive_number: Size, spares_used: Size, gifts_received: Size, copies_seen: Size }
 
+pub fn View.tally(self) -> Tally? {
+  if self is :under(_, _, tally) { tally } else { none }
+}
+
 pub fn perceive(state: State, name: Str) -> View {
   // What a diver feels and sees of a slate is their own slate's reading.
   claim if state.dives.row(name) is some(dive) {
@@ -105,7 +109,7 @@ fn under_water(world: World, dive: Dive, companions: Size, felt: Signals) -> Vie
 
   reading = dive.reading()
   touch = feel(world, dive, companions, felt, reading.advice)
-  :under(touch, see(world, dive, reading.way_out), tally(dive))
+  :under(touch, see(world, dive, reading.way_out), tally_of(dive))
 }
 
 // Two caves have the same things within reach of one rock. That leaves out who laid a line, where
@@ -262,7 +266,7 @@ fn look_along(world: World, passage: Passage, beyond: Chamber) -> FarEnd {
   }
 }
 
-fn tally(dive: Dive) -> Tally {
+fn tally_of(dive: Dive) -> Tally {
   Tally {
     dive_number: dive.id.number,
     spares_used: dive.air.spares_used,

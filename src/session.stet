@@ -8,6 +8,7 @@ import ./describe
 import ./dive { Action, Dive, Trial }
 import ./drawing
 import ./game { Move }
+import ./news { Occasion, Recap }
 import ./outcomes { Event, Refusal }
 import ./prose
 import ./senses {
@@ -31,29 +32,24 @@ pub fn Session.is_behind(self, state: State) -> Bool { senses.perceive(state, @n
 // What has changed around the player since they last heard. It's empty if none of that is worth
 // telling.
 pub fn Session.news(edit self, state: State) -> Text {
-  page(@catch_up(senses.perceive(state, @name)))
+  @catch_up(senses.perceive(state, @name), :unasked)
 }
 
+// The cave may have changed while this command waited its turn.
 pub fn Session.answer(edit self, state: State, question: Question) -> Text {
   match question {
-    :look => @look(state)
+    :look => @catch_up(senses.perceive(state, @name), :look)
     :map => @map(state)
     :help => "{commands.help}\n"
     :quit => @quit(state)
   }
 }
 
-// The cave may have changed while this command waited its turn.
-fn Session.look(edit self, state: State) -> Text {
-  before = replace(edit @told, senses.perceive(state, @name))
-  page(describe.passing_news(before, @told) + describe.in_full(@told))
-}
-
-// No news can follow this reply.
+// No news can follow this reply, so `told` is left as it is.
 fn Session.quit(self, state: State) -> Text {
-  spares = page(describe.opened_spares(@told, senses.perceive(state, @name)))
-  if @told is :ashore(_, _) { return "{spares}Goodbye.\n" }
-  "{spares}Goodbye. You are still under water, and still using air. Come back soon.\n"
+  last_news = page(news.owed(@told, senses.perceive(state, @name), :quit))
+  if @told is :ashore(_, _) { return "{last_news}Goodbye.\n" }
+  "{last_news}Goodbye. You are still under water, and still using air. Come back soon.\n"
 }
 
 fn Session.map(self, state: State) -> Text {
@@ -67,35 +63,26 @@ fn Session.map(self, state: State) -> Text {
 }
 
 // The reply to a move is written from this alone.
-pub type Outcome =
-  | played(List<Event>, View)
-  | surfaced(last_under_water: View, events: List<Event>, ashore: View)
-  | refused(Refusal)
+pub type Outcome = played(Recap, View) | refused(Refusal)
 
 // Fails with a Refusal, so that the store discards the change.
 pub fn play(edit state: State, name: Str, move: Move, is_lucky: Bool) -> Outcome {
-  last_under_water = if move is :surface { senses.perceive(state, name) } else { none }
+  final_tally = if move is :surface { senses.perceive(state, name).tally() } else { none }
   events = game.play(edit state, name, move, is_lucky)
-  view = senses.perceive(state, name)
-  if last_under_water is some(last) { :surfaced(last, events, view) } else { :played(events, view) }
+  :played(Recap { events, final_tally }, senses.perceive(state, name))
 }
 
 pub fn Session.report(edit self, take outcome: Outcome) -> Text uses nothing {
   match take outcome {
-    :played(events, view) => {
-      has_given_air = events.any(event => event is :shared(_))
-      page(events.map(prose.of_event) + @catch_up(view, has_given_air))
-    }
-    :surfaced(last, events, view) =>
-      page(describe.opened_spares(@told, last) + events.map(prose.of_event) + @catch_up(view))
+    :played(recap, view) => @catch_up(view, :move(recap))
     :refused(refusal) => page([prose.of_refusal(refusal)])
   }
 }
 
-fn Session.catch_up(edit self, take view: View, has_given_air: Bool = false) -> List<Text> {
-  news = describe.changes(@told, view, has_given_air)
-  @told = view
-  news
+fn Session.catch_up(edit self, take now: View, occasion: Occasion) -> Text {
+  paragraphs = news.owed(@told, now, occasion)
+  @told = now
+  page(paragraphs)
 }
 
 fn page(paragraphs: [Text]) -> Text {

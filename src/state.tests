@@ -110,8 +110,7 @@ fn imitate_jerks(edit state: State, real: State, rock: Chamber) {
 fn play_and_look(edit state: State, name: Str, move: Str, is_lucky: Bool) -> Text {
   match attempt(edit state, name, move, is_lucky) {
     :refused(refusal) => prose.of_refusal(refusal)
-    :played(events, _) | :surfaced(_, events, _) =>
-      events.map(prose.of_event).join("\n") + look(state, name)
+    :played(recap, _) => recap.events.map(prose.of_event).join("\n") + look(state, name)
   }
 }
 
