@@ -40,8 +40,8 @@ pub fn answers_tell_nothing(
 pub proof fn moves_tell_nothing(a: State, b: State, name: Str, move: Move, is_lucky: Bool) {
   require feel_alike(a, b, name), identical(a.divers.row(name), b.divers.row(name))
 
-  claim if attempt(a, name, move, is_lucky) returns in_a
-      and attempt(b, name, move, is_lucky) returns in_b
+  claim if try_move(a, name, move, is_lucky) returns in_a
+      and try_move(b, name, move, is_lucky) returns in_b
       and stays_blind(a, b, name, move, is_lucky, in_a, in_b) {
     read_alike(in_a.outcome, in_b.outcome) and stay_alike(a, b, name, in_a.state, in_b.state)
   }
@@ -64,20 +64,20 @@ spec fn read_alike(in_a: Outcome, in_b: Outcome) -> Bool {
 proof fn sharing_tells_nothing(a: State, b: State, name: Str, is_lucky: Bool) {
   require feel_alike(a, b, name)
 
-  claim if attempt(a, name, :share, is_lucky) returns in_a
-      and attempt(b, name, :share, is_lucky) returns in_b
+  claim if try_move(a, name, :share, is_lucky) returns in_a
+      and try_move(b, name, :share, is_lucky) returns in_b
       and stays_blind(a, b, name, :share, is_lucky, in_a, in_b) {
     identical(in_a.outcome, in_b.outcome) and stay_alike(a, b, name, in_a.state, in_b.state)
   }
 
   if a.dives.row(name) is some(dive)
       and b.dives.row(name) is some(twin)
-      and attempt(a, name, :share, is_lucky) returns in_a
-      and attempt(b, name, :share, is_lucky) returns in_b
+      and try_move(a, name, :share, is_lucky) returns in_a
+      and try_move(b, name, :share, is_lucky) returns in_b
       and stays_blind(a, b, name, :share, is_lucky, in_a, in_b) {
-    attempt_follows_offer(a, name, is_lucky)
-    attempt_follows_offer(b, name, is_lucky)
-    sharing.offers_go_alike(a, b, name, dive, twin)
+    move_follows_share(a, name, is_lucky)
+    move_follows_share(b, name, is_lucky)
+    sharing.shares_go_alike(a, b, name, dive, twin)
     if in_a.outcome is :played(_, _) {
       prove feel_alike(in_a.state, in_b.state, name)
       senses.thick_silt_hides_the_rest(in_a.state, in_b.state, name)
@@ -85,20 +85,20 @@ proof fn sharing_tells_nothing(a: State, b: State, name: Str, is_lucky: Bool) {
   }
 }
 
-proof fn attempt_follows_offer(state: State, name: Str, is_lucky: Bool) {
-  claim if attempt(state, name, :share, is_lucky) returns played {
-    sharing.offer(state, name) returns _
-      and follows_offer(state, sharing.offer(state, name), played)
+proof fn move_follows_share(state: State, name: Str, is_lucky: Bool) {
+  claim if try_move(state, name, :share, is_lucky) returns played {
+    sharing.try_share(state, name) returns _
+      and follows_share(state, sharing.try_share(state, name), played)
   }
 }
 
-spec fn follows_offer(state: State, offer: sharing.Offer, played: Attempt) -> Bool {
+spec fn follows_share(state: State, trial: sharing.ShareTrial, played: MoveTrial) -> Bool {
   after = played.state
   match played.outcome {
-    :refused(refusal) => offer.refusal == refusal and identical(after, state)
-    :played(recap, _) => offer.refusal is none
-      and identical(recap, Recap { events: offer.events, final_tally: none })
-      and identical(after.dives, offer.state.dives)
+    :refused(refusal) => trial.refusal == refusal and identical(after, state)
+    :played(recap, _) => trial.refusal is none
+      and identical(recap, Recap { events: trial.events, final_tally: none })
+      and identical(after.dives, trial.state.dives)
       and identical(after.world.silt, state.world.silt)
       and every rock: Chamber { have_same_things(after.world, state.world, rock) }
   }
@@ -107,20 +107,20 @@ spec fn follows_offer(state: State, offer: sharing.Offer, played: Attempt) -> Bo
 proof fn acts_tell_nothing(a: State, b: State, name: Str, action: Action, is_lucky: Bool) {
   require feel_alike(a, b, name), identical(a.divers.row(name), b.divers.row(name))
 
-  claim if attempt(a, name, :act(action), is_lucky) returns in_a
-      and attempt(b, name, :act(action), is_lucky) returns in_b
+  claim if try_move(a, name, :act(action), is_lucky) returns in_a
+      and try_move(b, name, :act(action), is_lucky) returns in_b
       and stays_blind(a, b, name, :act(action), is_lucky, in_a, in_b) {
     read_alike(in_a.outcome, in_b.outcome) and stay_alike(a, b, name, in_a.state, in_b.state)
   }
 
   if a.dives.row(name) is some(dive)
       and b.dives.row(name) is some(twin)
-      and attempt(a, name, :act(action), is_lucky) returns in_a
-      and attempt(b, name, :act(action), is_lucky) returns in_b
+      and try_move(a, name, :act(action), is_lucky) returns in_a
+      and try_move(b, name, :act(action), is_lucky) returns in_b
       and stays_blind(a, b, name, :act(action), is_lucky, in_a, in_b) {
     actions_go_alike(dive, twin, a.world, b.world, action, is_lucky)
-    attempt_follows_trial(a, name, dive, action, is_lucky)
-    attempt_follows_trial(b, name, twin, action, is_lucky)
+    move_follows_action(a, name, dive, action, is_lucky)
+    move_follows_action(b, name, twin, action, is_lucky)
     if in_a.state.dives.row(name) is some(now) and in_a.outcome is :played(_, _) {
       prove in_b.state.dives.row(name) is some(twin_now) and differ_only_in_slate(now, twin_now)
 
@@ -149,22 +149,16 @@ spec fn stay_alike(a: State, b: State, name: Str, next_a: State, next_b: State) 
     }
 }
 
-proof fn attempt_follows_trial(
-  state: State,
-  name: Str,
-  dive: Dive,
-  action: Action,
-  is_lucky: Bool,
-) {
+proof fn move_follows_action(state: State, name: Str, dive: Dive, action: Action, is_lucky: Bool) {
   require identical(state.dives.row(name), some(dive))
 
-  claim if attempt(state, name, :act(action), is_lucky) returns played {
-    dive.try_out(state.world, action, is_lucky) returns _
-      and follows(state, name, dive.try_out(state.world, action, is_lucky), played)
+  claim if try_move(state, name, :act(action), is_lucky) returns played {
+    dive.try_action(state.world, action, is_lucky) returns _
+      and follows_action(state, name, dive.try_action(state.world, action, is_lucky), played)
   }
 }
 
-spec fn follows(state: State, name: Str, trial: Trial, played: Attempt) -> Bool {
+spec fn follows_action(state: State, name: Str, trial: ActionTrial, played: MoveTrial) -> Bool {
   after = played.state
   match played.outcome {
     :refused(refusal) => trial.refusal == refusal and identical(after, state)
@@ -183,16 +177,17 @@ spec fn follows(state: State, name: Str, trial: Trial, played: Attempt) -> Bool 
   }
 }
 
-data Attempt { outcome: Outcome, state: State }
+// How a move turns out, for claims, as an ActionTrial is for an action.
+data MoveTrial { outcome: Outcome, state: State }
 
 // Plays a move as the store would, keeping nothing if it's refused.
-fn attempt(state: State, name: Str, move: Move, is_lucky: Bool) -> Attempt {
+fn try_move(state: State, name: Str, move: Move, is_lucky: Bool) -> MoveTrial {
   var draft = copy state
   outcome = play(edit draft, name, move, is_lucky) catch refusal {
-    return Attempt { outcome: :refused(refusal), state: copy state }
+    return MoveTrial { outcome: :refused(refusal), state: copy state }
   }
 
-  Attempt { outcome, state: draft }
+  MoveTrial { outcome, state: draft }
 }
 
 // A diver can only learn more by surfacing, by getting to another rock where the water isn't thick
@@ -204,8 +199,8 @@ spec fn stays_blind(
   name: Str,
   move: Move,
   is_lucky: Bool,
-  in_a: Attempt,
-  in_b: Attempt,
+  in_a: MoveTrial,
+  in_b: MoveTrial,
 ) -> Bool {
   if in_a.outcome is :refused(_) { return true }
   if in_a.state.dives.row(name) is some(now) and not jerk_alike(in_a.state, in_b.state, now.at) {
@@ -221,8 +216,8 @@ spec fn stays_blind(
   :act(action) = move else return move is not :surface
   dive = a.dives.row(name) else return false
   twin = b.dives.row(name) else return false
-  moved = dive.try_out(a.world, action, is_lucky).dive
-  twin_moved = twin.try_out(b.world, action, is_lucky).dive
+  moved = dive.try_action(a.world, action, is_lucky).dive
+  twin_moved = twin.try_action(b.world, action, is_lucky).dive
   if not (identical(dive, twin) or buzz_alike(moved, twin_moved)) { return false }
 
   rock = moved.at
@@ -236,7 +231,14 @@ spec fn start_alike(dive: Dive, twin: Dive, a: World, b: World) -> Bool {
   differ_only_in_slate(dive, twin) and are_thick(a, b, dive.at) and have_same_things(a, b, dive.at)
 }
 
-spec fn went_alike(dive: Dive, twin: Dive, a: World, b: World, in_a: Trial, in_b: Trial) -> Bool {
+spec fn went_alike(
+  dive: Dive,
+  twin: Dive,
+  a: World,
+  b: World,
+  in_a: ActionTrial,
+  in_b: ActionTrial,
+) -> Bool {
   rock = in_a.dive.at
   in_a.refusal == in_b.refusal
     and if in_a.refusal is none {
@@ -260,8 +262,8 @@ proof fn actions_go_alike(
   is_lucky: Bool,
 ) {
   require start_alike(dive, twin, a, b)
-  claim if dive.try_out(a, action, is_lucky) returns in_a
-      and twin.try_out(b, action, is_lucky) returns in_b {
+  claim if dive.try_action(a, action, is_lucky) returns in_a
+      and twin.try_action(b, action, is_lucky) returns in_b {
     went_alike(dive, twin, a, b, in_a, in_b)
   }
 
@@ -282,8 +284,8 @@ proof fn swims_go_alike(
   is_lucky: Bool,
 ) {
   require start_alike(dive, twin, a, b), action is :swim(_, _)
-  claim if dive.try_out(a, action, is_lucky) returns in_a
-      and twin.try_out(b, action, is_lucky) returns in_b {
+  claim if dive.try_action(a, action, is_lucky) returns in_a
+      and twin.try_action(b, action, is_lucky) returns in_b {
     went_alike(dive, twin, a, b, in_a, in_b)
   }
 
@@ -299,8 +301,8 @@ proof fn knots_go_alike(
   is_lucky: Bool,
 ) {
   require start_alike(dive, twin, a, b), action is :tie | :cut | :bridge(_)
-  claim if dive.try_out(a, action, is_lucky) returns in_a
-      and twin.try_out(b, action, is_lucky) returns in_b {
+  claim if dive.try_action(a, action, is_lucky) returns in_a
+      and twin.try_action(b, action, is_lucky) returns in_b {
     went_alike(dive, twin, a, b, in_a, in_b)
   }
 
@@ -317,8 +319,8 @@ proof fn the_rest_go_alike(
 ) {
   require start_alike(dive, twin, a, b),
     action is :attach_arrow | :leave_spare | :take_spare | :refill | :tug
-  claim if dive.try_out(a, action, is_lucky) returns in_a
-      and twin.try_out(b, action, is_lucky) returns in_b {
+  claim if dive.try_action(a, action, is_lucky) returns in_a
+      and twin.try_action(b, action, is_lucky) returns in_b {
     went_alike(dive, twin, a, b, in_a, in_b)
   }
 }

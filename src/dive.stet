@@ -82,17 +82,6 @@ pub fn Dive.act(edit self, edit world: World, action: Action, is_lucky: Bool) ->
   events + @sketch(world)
 }
 
-// How an action turns out. It's for claims, which can't call a method that edits.
-pub data Trial { dive: Dive, world: World, events: List<Event>, refusal: Refusal? }
-
-pub fn Dive.try_out(take self, take world: World, action: Action, is_lucky: Bool) -> Trial {
-  events = @act(edit world, action, is_lucky) catch refusal {
-    return Trial { dive: self, world, events: [], refusal }
-  }
-
-  Trial { dive: self, world, events, refusal: none }
-}
-
 // One tick passes. A diver who can't see breathes faster.
 pub fn Dive.hover(edit self, world: World) {
   // Waiting in thick silt adds nothing to the slate.

@@ -74,7 +74,7 @@ pub fn play(edit state: State, name: Str, move: Move, is_lucky: Bool) -> List<Ev
       and is_sound(old state)
       and (old state.dives).row(name) is some(dive)
       and state.dives.row(name) is none {
-    has_left_its_cord(dive.try_out(old state.world, action, is_lucky).dive, state)
+    has_left_its_cord(dive.try_action(old state.world, action, is_lucky).dive, state)
   }
 
   claim if succeeds
@@ -170,7 +170,7 @@ fn act(edit state: State, name: Str, action: Action, is_lucky: Bool) -> List<Eve
       and is_sound(old state)
       and (old state.dives).row(name) is some(dive)
       and state.dives.row(name) is none {
-    has_left_its_cord(dive.try_out(old state.world, action, is_lucky).dive, state)
+    has_left_its_cord(dive.try_action(old state.world, action, is_lucky).dive, state)
   }
 
   claim if succeeds and is_sound(old state) { is_fair_change(old state, state) }

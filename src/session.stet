@@ -5,7 +5,7 @@ import unicode/wrapping
 import ./cave { Chamber }
 import ./commands { Question }
 import ./describe
-import ./dive { Action, Dive, Trial }
+import ./dive { Action, Dive, ActionTrial }
 import ./drawing
 import ./game { Move }
 import ./news { Occasion, Recap }

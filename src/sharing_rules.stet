@@ -1,6 +1,17 @@
 // What's claimed of `share`.
 part of sharing
 
+// How `share` turns out, for claims, as an ActionTrial is for an action.
+pub data ShareTrial { state: State, events: List<Event>, refusal: Refusal? }
+
+pub fn try_share(take state: State, name: Str) -> ShareTrial {
+  events = share(edit state, name) catch refusal {
+    return ShareTrial { state, events: [], refusal }
+  }
+
+  ShareTrial { state, events, refusal: none }
+}
+
 // No air is made or lost, only the giver's tank goes down, and it ends no emptier than one that
 // went up. No dive begins or ends, and no spare is touched.
 pub spec fn does_no_harm(before: State, after: State, giver: Str) -> Bool {
@@ -31,17 +42,17 @@ spec fn has_lost_nothing(was: Dive, now: Dive) -> Bool {
 }
 
 pub proof fn no_way_out_gets_longer(state: State, giver: Str, name: Str) {
-  claim if offer(state, giver) returns made
+  claim if try_share(state, giver) returns trial
       and state.dives.row(name) is some(was)
       and was.reading().way_out is some(old_way) {
-    made.state.dives.row(name) is some(now)
+    trial.state.dives.row(name) is some(now)
       and now.reading().way_out is some(way)
       and way.metres <= old_way.metres
   }
 
-  if offer(state, giver) returns made
+  if try_share(state, giver) returns trial
       and state.dives.row(name) is some(was)
-      and made.state.dives.row(name) is some(now) {
+      and trial.state.dives.row(name) is some(now) {
     prove every route: [Passage] {
       if was.knows_way(route) { now.knows_way(route) }
     }
@@ -51,11 +62,11 @@ pub proof fn no_way_out_gets_longer(state: State, giver: Str, name: Str) {
 // A diver who is given air ends up with a way out that's as short as any tied one that the giver
 // knows.
 pub proof fn a_tied_way_is_passed_on(state: State, giver: Str, name: Str, route: [Passage]) {
-  claim if offer(state, giver) returns made
+  claim if try_share(state, giver) returns trial
       and state.dives.row(giver) is some(teacher)
       and teacher.knows_tied_way(route)
       and state.dives.row(name) is some(was)
-      and made.state.dives.row(name) is some(now)
+      and trial.state.dives.row(name) is some(now)
       and now.air.tank > was.air.tank {
     now.reading().way_out is some(way) and way.metres <= exact_length(route)
   }
@@ -64,9 +75,9 @@ pub proof fn a_tied_way_is_passed_on(state: State, giver: Str, name: Str, route:
 // A diver whose slate gains anything, or who is told that it has, then has a way out, and a shorter
 // one than any they had.
 pub proof fn a_copy_is_a_better_way_out(state: State, giver: Str, name: Str) {
-  claim if offer(state, giver) returns made
+  claim if try_share(state, giver) returns trial
       and state.dives.row(name) is some(was)
-      and made.state.dives.row(name) is some(now)
+      and trial.state.dives.row(name) is some(now)
       and (now.slate != was.slate or now.copies_seen != was.copies_seen) {
     now.reading().way_out is some(way)
       and (if was.reading().way_out is some(own) { way.metres < own.metres })
@@ -156,21 +167,13 @@ spec fn has_given(before: State, after: State, name: Str, other: Str, events: [E
 
 // ## In thick silt
 
-// How `share` turns out. It's for claims, which can't call a function that edits.
-pub data Offer { state: State, events: List<Event>, refusal: Refusal? }
-
-pub fn offer(take state: State, name: Str) -> Offer {
-  events = share(edit state, name) catch refusal { return Offer { state, events: [], refusal } }
-  Offer { state, events, refusal: none }
-}
-
 // A gift by touch goes by nothing but the signals and tanks at the giver's rock.
-pub proof fn offers_go_alike(a: State, b: State, name: Str, dive: Dive, twin: Dive) {
+pub proof fn shares_go_alike(a: State, b: State, name: Str, dive: Dive, twin: Dive) {
   require identical(a.dives.row(name), some(dive)), identical(b.dives.row(name), some(twin))
   require differ_only_in_slate(dive, twin), are_thick(a.world, b.world, dive.at)
   require have_same_divers(a, b, dive.at)
 
-  claim if offer(a, name) returns in_a and offer(b, name) returns in_b {
+  claim if try_share(a, name) returns in_a and try_share(b, name) returns in_b {
     in_a.refusal == in_b.refusal
       and identical(in_a.events, in_b.events)
       and have_same_divers(in_a.state, in_b.state, dive.at)
