@@ -1,4 +1,5 @@
-// What a diver can tell about where they are. Descriptions are written from a View alone.
+// What a diver can tell about where they are. Descriptions are written from a View alone, and
+// blindness.stet proves how little is in one when the silt is thick.
 import ./cave { Chamber, Direction, Passage }
 import ./cord { Reel }
 import ./dive { Dive }
@@ -110,106 +111,6 @@ fn under_water(world: World, dive: Dive, companions: Size, felt: Signals) -> Vie
   reading = dive.reading()
   touch = feel(world, dive, companions, felt, reading.advice)
   :under(touch, see(world, dive, reading.way_out), tally_of(dive))
-}
-
-// Two caves have the same things within reach of one rock. That leaves out who laid a line, where
-// it goes next, and whose lamp it is.
-pub spec fn have_same_things(a: World, b: World, rock: Chamber) -> Bool {
-  (every passage: Passage {
-    if passage.touches(rock) { a.has_line_in(passage) == b.has_line_in(passage) }
-  })
-    and a.arrows.get(rock) == b.arrows.get(rock)
-    and (a.bottles.get(rock) else 0) == (b.bottles.get(rock) else 0)
-    and a.lamps.has(rock) == b.lamps.has(rock)
-}
-
-// The same divers are at this rock, and the same ones are signalling, with the same tanks.
-pub spec fn have_same_divers(a: State, b: State, rock: Chamber) -> Bool {
-  every name: Text {
-    (a.dives.row(name)?.at == rock) == (b.dives.row(name)?.at == rock)
-      and a.is_signalling_at(name, rock) == b.is_signalling_at(name, rock)
-      and if a.is_signalling_at(name, rock) {
-        a.dives.row(name)?.air.tank == b.dives.row(name)?.air.tank
-      }
-  }
-}
-
-pub spec fn jerk_alike(a: State, b: State, rock: Chamber) -> Bool {
-  identical(signals.jerks_at(a, rock), signals.jerks_at(b, rock))
-}
-
-pub spec fn are_thick(a: World, b: World, rock: Chamber) -> Bool {
-  a.silt.level(rock) >= 300 and b.silt.level(rock) >= 300
-}
-
-pub spec fn differ_only_in_slate(dive: Dive, twin: Dive) -> Bool {
-  identical(twin, Dive { ..dive, slate: twin.slate })
-}
-
-pub spec fn buzz_alike(dive: Dive, twin: Dive) -> Bool {
-  identical(dive, twin) or dive.reading().advice == twin.reading().advice
-}
-
-// This diver is in thick silt in both caves, has the same things and divers within reach, and feels
-// the same buzz and jerks. Anything else may differ: the rest of the cave, the survey, what's
-// written on the diver's own slate, and all else about the other divers.
-pub spec fn feel_alike(a: State, b: State, name: Str) -> Bool {
-  dive = a.dives.row(name) else return false
-  twin = b.dives.row(name) else return false
-  differ_only_in_slate(dive, twin)
-    and buzz_alike(dive, twin)
-    and are_thick(a.world, b.world, dive.at)
-    and have_same_things(a.world, b.world, dive.at)
-    and have_same_divers(a, b, dive.at)
-    and jerk_alike(a, b, dive.at)
-}
-
-pub proof fn thick_silt_hides_the_rest(a: State, b: State, name: Str) {
-  require feel_alike(a, b, name)
-
-  claim if perceive(a, name) returns in_a and perceive(b, name) returns in_b {
-    in_a is :under(_, none, _) and identical(in_a, in_b)
-  }
-
-  if a.dives.row(name) is some(dive)
-      and perceive(a, name) returns in_a
-      and perceive(b, name) returns in_b
-      and in_a is :under(touch, _, _)
-      and in_b is :under(twin_touch, _, _) {
-    counts_agree(a, b, dive.at)
-    signal_counts_agree(a, b, dive.at)
-    prove identical(touch.signals.jerks, twin_touch.signals.jerks)
-    prove identical(touch.signals, twin_touch.signals)
-    prove identical(touch.lines, twin_touch.lines)
-    prove touch.advice == twin_touch.advice
-    prove touch.own_cord == twin_touch.own_cord
-    prove touch.companions == twin_touch.companions
-    prove identical(touch, twin_touch)
-    prove in_a is :under(_, none, _) and in_b is :under(_, none, _)
-  }
-}
-
-proof fn counts_agree(a: State, b: State, rock: Chamber) {
-  require have_same_divers(a, b, rock)
-  claim a.divers_at(rock) == b.divers_at(rock)
-
-  in_a = a.dives.rows_with(it => it.chamber, Int(rock))
-  in_b = b.dives.rows_with(it => it.chamber, Int(rock))
-  prove every name: Text { in_a.has(name) == (a.dives.row(name)?.at == rock) }
-  pigeonhole(in_a.keys(), name => name, in_b.keys())
-  pigeonhole(in_b.keys(), name => name, in_a.keys())
-}
-
-proof fn signal_counts_agree(a: State, b: State, rock: Chamber) {
-  require have_same_divers(a, b, rock)
-  claim a.signals_at(rock) == b.signals_at(rock)
-
-  in_a = a.dives.rows_with(it => it.signal, Int(rock))
-  in_b = b.dives.rows_with(it => it.signal, Int(rock))
-  prove every name: Text { in_a.has(name) == a.is_signalling_at(name, rock) }
-  prove every name: Text { in_b.has(name) == b.is_signalling_at(name, rock) }
-  pigeonhole(in_a.keys(), name => name, in_b.keys())
-  pigeonhole(in_b.keys(), name => name, in_a.keys())
 }
 
 fn feel(world: World, dive: Dive, companions: Size, felt: Signals, advice: Advice) -> Touch {

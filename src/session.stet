@@ -5,18 +5,13 @@ import unicode/wrapping
 import ./cave { Chamber }
 import ./commands { Question }
 import ./describe
-import ./dive { Action, Dive, ActionTrial }
 import ./drawing
 import ./game { Move }
 import ./news { Occasion, Recap }
 import ./outcomes { Event, Refusal }
 import ./prose
-import ./senses {
-  are_thick, buzz_alike, differ_only_in_slate, feel_alike, have_same_divers, have_same_things,
-  jerk_alike, View,
-}
+import ./senses { View }
 import ./state { State }
-import ./world { World }
 
 const page_width = 78.0
 

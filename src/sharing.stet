@@ -7,7 +7,6 @@ import ./dive { Dive }
 import ./invariants { is_sound, learn_from }
 import ./outcomes { Event, Refusal }
 import ./routes { exact_length }
-import ./senses { are_thick, differ_only_in_slate, have_same_divers }
 import ./slate { WayOut }
 import ./state { State }
 import ./survey { Chart }

@@ -164,26 +164,3 @@ spec fn has_given(before: State, after: State, name: Str, other: Str, events: [E
       events is [:shared(told)] and told == litres
     }
 }
-
-// ## In thick silt
-
-// A gift by touch goes by nothing but the signals and tanks at the giver's rock.
-pub proof fn shares_go_alike(a: State, b: State, name: Str, dive: Dive, twin: Dive) {
-  require identical(a.dives.row(name), some(dive)), identical(b.dives.row(name), some(twin))
-  require differ_only_in_slate(dive, twin), are_thick(a.world, b.world, dive.at)
-  require have_same_divers(a, b, dive.at)
-
-  claim if try_share(a, name) returns in_a and try_share(b, name) returns in_b {
-    in_a.refusal == in_b.refusal
-      and identical(in_a.events, in_b.events)
-      and have_same_divers(in_a.state, in_b.state, dive.at)
-      and in_a.state.dives.row(name) is some(now)
-      and identical(now, Dive { ..dive, air: now.air })
-      and identical(in_b.state.dives.row(name), some(Dive { ..twin, air: now.air }))
-  }
-
-  prove a.has_signaller_beside(name, dive.at) == b.has_signaller_beside(name, dive.at)
-  prove every other: Text {
-    is_neediest(a, dive.at, name, other) == is_neediest(b, dive.at, name, other)
-  }
-}
