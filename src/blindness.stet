@@ -367,26 +367,31 @@ spec fn start_alike(dive: Dive, twin: Dive, a: World, b: World) -> Bool {
   differ_only_in_slate(dive, twin) and are_thick(a, b, dive.at) and have_same_things(a, b, dive.at)
 }
 
-spec fn went_alike(
+// The action is refused in both caves or in neither. It takes both divers to the same rock, and if
+// they're still blind there, it has done the same to each.
+spec fn end_alike(
   dive: Dive,
   twin: Dive,
   a: World,
   b: World,
-  in_a: ActionTrial,
-  in_b: ActionTrial,
+  action: Action,
+  is_lucky: Bool,
 ) -> Bool {
-  rock = in_a.dive.at
-  in_a.refusal == in_b.refusal
-    and if in_a.refusal is none {
-      in_b.dive.at == rock
-        and are_thick(in_a.world, in_b.world, dive.at)
-        and (if have_same_things(a, b, rock) { have_same_things(in_a.world, in_b.world, rock) })
-        and if are_thick(in_a.world, in_b.world, rock) {
-          identical(in_a.events, in_b.events)
-            and differ_only_in_slate(in_a.dive, in_b.dive)
-            and (if identical(dive, twin) { identical(in_a.dive, in_b.dive) })
-        }
-    }
+  if dive.try_action(a, action, is_lucky) returns in_a
+      and twin.try_action(b, action, is_lucky) returns in_b {
+    rock = in_a.dive.at
+    in_a.refusal == in_b.refusal
+      and if in_a.refusal is none {
+        in_b.dive.at == rock
+          and are_thick(in_a.world, in_b.world, dive.at)
+          and (if have_same_things(a, b, rock) { have_same_things(in_a.world, in_b.world, rock) })
+          and if are_thick(in_a.world, in_b.world, rock) {
+            identical(in_a.events, in_b.events)
+              and differ_only_in_slate(in_a.dive, in_b.dive)
+              and (if identical(dive, twin) { identical(in_a.dive, in_b.dive) })
+          }
+      }
+  }
 }
 
 proof fn actions_go_alike(
@@ -398,65 +403,15 @@ proof fn actions_go_alike(
   is_lucky: Bool,
 ) {
   require start_alike(dive, twin, a, b)
-  claim if dive.try_action(a, action, is_lucky) returns in_a
-      and twin.try_action(b, action, is_lucky) returns in_b {
-    went_alike(dive, twin, a, b, in_a, in_b)
-  }
+  claim end_alike(dive, twin, a, b, action, is_lucky)
 
+  prove a.has_line_at(dive.at) == b.has_line_at(dive.at)
+
+  // The prover's search runs out if it takes every action at once, so it's given a few at a time.
   match action {
-    :swim(_, _) => swims_go_alike(dive, twin, a, b, action, is_lucky)
-    :tie | :cut | :bridge(_) => knots_go_alike(dive, twin, a, b, action, is_lucky)
+    :swim(_, _) => prove end_alike(dive, twin, a, b, action, is_lucky)
+    :tie | :cut | :bridge(_) => prove end_alike(dive, twin, a, b, action, is_lucky)
     :attach_arrow | :leave_spare | :take_spare | :refill | :tug =>
-      the_rest_go_alike(dive, twin, a, b, action, is_lucky)
-  }
-}
-
-proof fn swims_go_alike(
-  dive: Dive,
-  twin: Dive,
-  a: World,
-  b: World,
-  action: Action,
-  is_lucky: Bool,
-) {
-  require start_alike(dive, twin, a, b), action is :swim(_, _)
-  claim if dive.try_action(a, action, is_lucky) returns in_a
-      and twin.try_action(b, action, is_lucky) returns in_b {
-    went_alike(dive, twin, a, b, in_a, in_b)
-  }
-
-  prove a.has_line_at(dive.at) == b.has_line_at(dive.at)
-}
-
-proof fn knots_go_alike(
-  dive: Dive,
-  twin: Dive,
-  a: World,
-  b: World,
-  action: Action,
-  is_lucky: Bool,
-) {
-  require start_alike(dive, twin, a, b), action is :tie | :cut | :bridge(_)
-  claim if dive.try_action(a, action, is_lucky) returns in_a
-      and twin.try_action(b, action, is_lucky) returns in_b {
-    went_alike(dive, twin, a, b, in_a, in_b)
-  }
-
-  prove a.has_line_at(dive.at) == b.has_line_at(dive.at)
-}
-
-proof fn the_rest_go_alike(
-  dive: Dive,
-  twin: Dive,
-  a: World,
-  b: World,
-  action: Action,
-  is_lucky: Bool,
-) {
-  require start_alike(dive, twin, a, b),
-    action is :attach_arrow | :leave_spare | :take_spare | :refill | :tug
-  claim if dive.try_action(a, action, is_lucky) returns in_a
-      and twin.try_action(b, action, is_lucky) returns in_b {
-    went_alike(dive, twin, a, b, in_a, in_b)
+      prove end_alike(dive, twin, a, b, action, is_lucky)
   }
 }
