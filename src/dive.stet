@@ -6,7 +6,8 @@ import ./air { Air, Pace }
 import ./cave { Chamber, Direction, Passage }
 import ./cord { DiveId, has_gained, Reel }
 import ./invariants {
-  arrows_lead_out, has_kept_lines, is_shown_by, knows_real_lines, learns_by_touch, lies_in_passages,
+  arrows_lead_out, has_kept_lines, is_shown_by, slate_and_reel_are_sound, learns_by_touch,
+  lies_in_passages,
 }
 import ./outcomes { Event, Refusal }
 import ./routes { exact_length, leads_out, sets_off }
@@ -51,9 +52,11 @@ pub fn Dive.act(edit self, edit world: World, action: Action, is_lucky: Bool) ->
   claim has_kept_lines(old world, world)
   claim @id == old @id
     and has_gained(old world.lines, world.lines, @id, @reel.tied - old @reel.tied)
-  claim if succeeds and lies_in_passages(old world) and knows_real_lines(old self, old world) {
+  claim if succeeds
+      and lies_in_passages(old world)
+      and slate_and_reel_are_sound(old self, old world) {
     lies_in_passages(world)
-      and knows_real_lines(self, world)
+      and slate_and_reel_are_sound(self, world)
       and (if arrows_lead_out(old world) { arrows_lead_out(world) })
   }
 
@@ -200,8 +203,10 @@ fn Dive.swim(edit self, edit world: World, direction: Direction, pace: Pace) -> 
   claim has_kept_lines(old world, world)
   claim @id == old @id
     and has_gained(old world.lines, world.lines, @id, @reel.tied - old @reel.tied)
-  claim if succeeds and lies_in_passages(old world) and knows_real_lines(old self, old world) {
-    lies_in_passages(world) and knows_real_lines(self, world)
+  claim if succeeds
+      and lies_in_passages(old world)
+      and slate_and_reel_are_sound(old self, old world) {
+    lies_in_passages(world) and slate_and_reel_are_sound(self, world)
   }
 
   passage = @at.passage(direction) else fail Refusal.no_passage
@@ -255,8 +260,8 @@ pub fn Dive.tie_off(edit self, edit world: World) -> List<Event> {
 
   claim @id == old @id
     and has_gained(old world.lines, world.lines, @id, @reel.tied - old @reel.tied)
-  claim if lies_in_passages(old world) and knows_real_lines(old self, old world) {
-    lies_in_passages(world) and knows_real_lines(self, world)
+  claim if lies_in_passages(old world) and slate_and_reel_are_sound(old self, old world) {
+    lies_in_passages(world) and slate_and_reel_are_sound(self, world)
   }
 
   claim every passage: Passage {
@@ -294,7 +299,7 @@ fn Dive.bridge(edit self, edit world: World, direction: Direction) -> List<Event
 
 fn Dive.attach_arrow(self, edit world: World) -> List<Event> {
   claim if lies_in_passages(old world)
-      and knows_real_lines(self, old world)
+      and slate_and_reel_are_sound(self, old world)
       and arrows_lead_out(old world) {
     arrows_lead_out(world)
   }
@@ -311,7 +316,7 @@ fn Dive.attach_arrow(self, edit world: World) -> List<Event> {
 
   if world.arrows_lead(first_step.far_end(@at), @at) { fail Refusal.arrows_would_circle }
   world.arrows[@at] = arrow
-  prove if lies_in_passages(old world) and knows_real_lines(self, old world) {
+  prove if lies_in_passages(old world) and slate_and_reel_are_sound(self, old world) {
     is_shown_by(route, @at, arrow, world)
   } by {
     cave.direction_finds(first_step, @at)

@@ -4,8 +4,9 @@ import ./cave { Chamber }
 import ./cord { DiveId }
 import ./dive { Action, Dive }
 import ./invariants {
-  have_only_waited, is_fair_change, has_left_its_cord, learn_by_touch, learn_from,
-  lost_divers_leave_their_cord, only_divers_lay_cord, is_shared, is_sound, is_sound_with,
+  everyone_has_only_waited, is_fair_change, has_left_its_cord, all_learning_is_by_touch,
+  all_learning_is_from, lost_divers_leave_their_cord, only_divers_lay_cord,
+  no_address_is_over_its_limit, is_sound, is_sound_with,
 }
 import ./outcomes { Event, Refusal }
 import ./sharing
@@ -48,7 +49,10 @@ pub fn play(edit state: State, name: Str, move: Move, is_lucky: Bool) -> List<Ev
     if succeeds { state.dives.row(name)?.address == sender } else { identical(state, old state) }
   }
 
-  claim if succeeds and is_shared(old state) { is_shared(state) }
+  claim if succeeds and no_address_is_over_its_limit(old state) {
+    no_address_is_over_its_limit(state)
+  }
+
   claim if fails Refusal.address_is_full { move is :dive(_, _) }
 
   // A diver who returns adds their chambers, passages and lines, their exit, and nothing else.
@@ -57,9 +61,9 @@ pub fn play(edit state: State, name: Str, move: Move, is_lucky: Bool) -> List<Ev
   claim if succeeds and is_sound(old state) { is_fair_change(old state, state) }
   claim if succeeds and is_sound(old state) {
     if move is :share {
-      learn_from(name, old state, state)
+      all_learning_is_from(name, old state, state)
     } else {
-      learn_by_touch(old state, state)
+      all_learning_is_by_touch(old state, state)
     }
   }
 
@@ -107,8 +111,8 @@ pub fn play(edit state: State, name: Str, move: Move, is_lucky: Bool) -> List<Ev
 pub fn tick(edit state: State) {
   claim identical(state.survey, old state.survey)
   claim if is_sound(old state) { is_sound(state) }
-  claim if is_shared(old state) { is_shared(state) }
-  claim have_only_waited(old state, state)
+  claim if no_address_is_over_its_limit(old state) { no_address_is_over_its_limit(state) }
+  claim everyone_has_only_waited(old state, state)
   claim if is_sound(old state) {
     lost_divers_leave_their_cord(old state, state) and only_divers_lay_cord(old state, state)
   }
@@ -117,7 +121,7 @@ pub fn tick(edit state: State) {
   state.world.silt.drift()
   for name in state.dives.all().keys() {
     invariant if is_sound(old state) { is_sound(state) }
-    invariant have_only_waited(old state, state)
+    invariant everyone_has_only_waited(old state, state)
     invariant if is_sound(old state) {
       lost_divers_leave_their_cord(old state, state) and only_divers_lay_cord(old state, state)
     }
@@ -136,7 +140,10 @@ pub fn is_at_rest(state: State) -> Bool {
 }
 
 fn begin_dive(edit state: State, name: Str, entrance: Chamber, sender: Address) -> List<Event> {
-  claim if succeeds and is_shared(old state) { is_shared(state) }
+  claim if succeeds and no_address_is_over_its_limit(old state) {
+    no_address_is_over_its_limit(state)
+  }
+
   claim if succeeds and is_sound(old state) { is_sound(state) }
 
   if state.dives.has(name) { fail Refusal.already_diving }
@@ -174,7 +181,7 @@ fn act(edit state: State, name: Str, action: Action, is_lucky: Bool) -> List<Eve
   }
 
   claim if succeeds and is_sound(old state) { is_fair_change(old state, state) }
-  claim if succeeds and is_sound(old state) { learn_by_touch(old state, state) }
+  claim if succeeds and is_sound(old state) { all_learning_is_by_touch(old state, state) }
   claim if succeeds and is_sound(old state) { is_sound(state) }
 
   var dive = state.dives.get(name) else fail Refusal.not_diving

@@ -11,13 +11,13 @@ import ./survey { Chart }
 import ./world { Arrow, is_first_explorer, World }
 
 pub spec fn is_sound(state: State) -> Bool {
-  lines_are_real(state) and arrows_lead_out(state.world) and cord_adds_up(state)
+  lines_and_cord_are_real(state) and arrows_lead_out(state.world) and cord_adds_up(state)
 }
 
 // It would be sound if this diver's row held `dive`.
 pub spec fn is_sound_with(state: State, name: Str, dive: Dive) -> Bool {
-  lines_are_real(state)
-    and knows_real_lines(dive, state.world)
+  lines_and_cord_are_real(state)
+    and slate_and_reel_are_sound(dive, state.world)
     and arrows_lead_out(state.world)
     and dives_start_afresh(state)
     and is_latest(dive.id, name, state)
@@ -30,26 +30,30 @@ pub spec fn is_sound_with(state: State, name: Str, dive: Dive) -> Bool {
 }
 
 pub spec fn is_fair_change(before: State, after: State) -> Bool {
-  (learn_by_touch(before, after) or any giver: Text { learn_from(giver, before, after) })
+  (all_learning_is_by_touch(before, after)
+      or any giver: Text { all_learning_is_from(giver, before, after) })
     and only_divers_lay_cord(before, after)
     and keep_their_addresses(before, after)
 }
 
 pub proof fn new_cave_is_sound() {
-  claim is_sound(State {}) and has_single_lines(World {}.lines) and is_shared(State {})
+  claim is_sound(State {})
+    and has_single_lines(World {}.lines)
+    and no_address_is_over_its_limit(State {})
 
   first_line = Passage { from: :basin, to: :porch, metres: 15 }
   prove is_shown_by([first_line], :porch, Arrow { direction: :west, metres: 15 }, World {})
 }
 
-// ## Real lines
+// ## Real lines and cord
 
-// No slate, and no survey, shows a line that isn't there.
-pub spec fn lines_are_real(state: State) -> Bool {
+// No slate, and no survey, shows a line that isn't there. All cord, tied or loose, lies in real
+// passages.
+pub spec fn lines_and_cord_are_real(state: State) -> Bool {
   lies_in_passages(state.world)
     and shows_tied_lines(state.survey.chart, state.world)
     and every name: Text {
-      if state.dives.row(name) is some(dive) { knows_real_lines(dive, state.world) }
+      if state.dives.row(name) is some(dive) { slate_and_reel_are_sound(dive, state.world) }
     }
 }
 
@@ -61,7 +65,9 @@ pub spec fn shows_tied_lines(chart: Chart, world: World) -> Bool {
   every passage in chart.lines { world.has_line_in(passage) }
 }
 
-pub spec fn knows_real_lines(dive: Dive, world: World) -> Bool {
+// The slate shows only lines that are tied. Only a running reel has loose cord, and that trails
+// behind the diver.
+pub spec fn slate_and_reel_are_sound(dive: Dive, world: World) -> Bool {
   shows_tied_lines(dive.slate, world)
     and (dive.reel.is_running or dive.reel.loose.is_empty())
     and (every passage in dive.reel.loose { passage.is_real() })
@@ -90,7 +96,7 @@ pub spec fn has_single_lines(lines: [Line]) -> Bool {
 
 // A dive begins with the survey's lines. After that, the only line that a diver can find out for
 // themselves is the one in the passage that they have just swum.
-pub spec fn learn_by_touch(before: State, after: State) -> Bool {
+pub spec fn all_learning_is_by_touch(before: State, after: State) -> Bool {
   every name: Text {
     if after.dives.row(name) is some(now) {
       if before.dives.row(name) is some(was) {
@@ -115,7 +121,7 @@ pub spec fn learns_by_touch(was: Dive, now: Dive) -> Bool {
 
 // Nobody forgets a line. Any that a diver learns comes with a gift of air, off the slate of this
 // giver, who is at the same rock.
-pub spec fn learn_from(giver: Str, before: State, after: State) -> Bool {
+pub spec fn all_learning_is_from(giver: Str, before: State, after: State) -> Bool {
   teacher = before.dives.row(giver) else return false
   every name: Text {
     if after.dives.row(name) is some(now) {
@@ -133,7 +139,7 @@ pub spec fn learns_from(giver: Dive, was: Dive, now: Dive) -> Bool {
   }
 }
 
-pub spec fn have_only_waited(before: State, after: State) -> Bool {
+pub spec fn everyone_has_only_waited(before: State, after: State) -> Bool {
   every name: Text {
     if after.dives.row(name) is some(now) {
       before.dives.row(name) is some(was) and has_only_waited(was, now)
@@ -243,7 +249,7 @@ pub spec fn only_divers_lay_cord(before: State, after: State) -> Bool {
 // ## Addresses
 
 // No address has more than 50 dives under way.
-pub spec fn is_shared(state: State) -> Bool {
+pub spec fn no_address_is_over_its_limit(state: State) -> Bool {
   every address: Address {
     every names: [Text] {
       if are_diving_from(address, names, state) { names.size <= 50 }

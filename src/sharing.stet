@@ -4,7 +4,7 @@ part sharing_rules
 import ./air { Air, Litres }
 import ./cave { Chamber, Passage }
 import ./dive { Dive }
-import ./invariants { is_sound, learn_from }
+import ./invariants { is_sound, all_learning_is_from }
 import ./outcomes { Event, Refusal }
 import ./routes { exact_length }
 import ./slate { WayOut }
@@ -19,7 +19,7 @@ pub fn share(edit state: State, name: Str) -> List<Event> {
   claim identical(state, State { ..old state, dives: state.dives })
   claim does_no_harm(old state, state, name)
   claim spoils_no_slate(old state, state)
-  claim if succeeds { learn_from(name, old state, state) }
+  claim if succeeds { all_learning_is_from(name, old state, state) }
   claim if is_sound(old state) { is_sound(state) }
 
   claim (fails Refusal.not_diving) == ((old state.dives).row(name) is none)

@@ -147,7 +147,9 @@ pub State is saved_state.Stored {
       invariants.has_single_lines(after.world.lines)
     }
 
-    proved require if invariants.is_shared(before) { invariants.is_shared(after) }
+    proved require if invariants.no_address_is_over_its_limit(before) {
+      invariants.no_address_is_over_its_limit(after)
+    }
   }
 }
 
