@@ -10,7 +10,8 @@ import ./invariants {
 }
 import ./outcomes { Event, Refusal }
 import ./sharing
-import ./state { gains_just, is_credited, is_surveyed_return, State }
+import ./state { State }
+import ./survey_rules { gains_just, is_credited, is_surveyed_return }
 
 pub const tick_length = 5s
 

@@ -1,4 +1,5 @@
 // What's known of the cave: by one diver on a slate, or by everyone in the shared survey.
+// survey_rules.stet says what a diver who returns adds to it.
 import server/store
 import ./cave { Chamber, Passage }
 
