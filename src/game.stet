@@ -3,6 +3,7 @@ import ./addresses { Address }
 import ./cave { Chamber }
 import ./cord { DiveId }
 import ./dive { Action, Dive }
+import ./doubles
 import ./invariants {
   everyone_has_only_waited, is_fair_change, has_left_its_cord, all_learning_is_by_touch,
   all_learning_is_from, lost_divers_leave_their_cord, only_divers_lay_cord,
@@ -97,7 +98,7 @@ pub fn play(edit state: State, name: Str, move: Move, is_lucky: Bool) -> List<Ev
       and identical(state.world.silt, old state.world.silt)
   }
 
-  line_count = state.world.lines.size
+  old_line_count = state.world.lines.size  // Only a line that this move ties can be a double.
   events = match move {
     :dive(entrance, sender) => begin_dive(edit state, name, entrance, sender)
     :act(action) => act(edit state, name, action, is_lucky)
@@ -105,7 +106,7 @@ pub fn play(edit state: State, name: Str, move: Move, is_lucky: Bool) -> List<Ev
     :surface => surface(edit state, name)
   }
 
-  state.set_aside_doubles(line_count)
+  doubles.set_aside(edit state, old_line_count)
   events
 }
 
@@ -118,7 +119,7 @@ pub fn tick(edit state: State) {
     lost_divers_leave_their_cord(old state, state) and only_divers_lay_cord(old state, state)
   }
 
-  line_count = state.world.lines.size
+  old_line_count = state.world.lines.size  // A diver who is lost ties off, and may leave a double.
   state.world.silt.drift()
   for name in state.dives.all().keys() {
     invariant if is_sound(old state) { is_sound(state) }
@@ -132,7 +133,7 @@ pub fn tick(edit state: State) {
     carry_on_or_lose(edit state, name, dive)
   }
 
-  state.set_aside_doubles(line_count)
+  doubles.set_aside(edit state, old_line_count)
 }
 
 // A tick would change nothing.
