@@ -1,13 +1,15 @@
 // How dives begin, go on and end. Nothing here waits or reads a port.
+part move_rules
+
 import ./addresses { Address }
 import ./cave { Chamber }
 import ./cord { DiveId }
 import ./dive { Action, Dive }
 import ./doubles
 import ./invariants {
-  everyone_has_only_waited, is_fair_change, has_left_its_cord, all_learning_is_by_touch,
-  all_learning_is_from, lost_divers_leave_their_cord, only_divers_lay_cord,
-  no_address_is_over_its_limit, is_sound, is_sound_with,
+  all_learning_is_by_touch, all_learning_is_from, everyone_has_only_waited, has_left_its_cord,
+  is_fair_change, is_sound, is_sound_with, lost_divers_leave_their_cord,
+  no_address_is_over_its_limit, only_divers_lay_cord,
 }
 import ./outcomes { Event, Refusal }
 import ./sharing
@@ -26,77 +28,41 @@ pub type Move = dive(entrance: Chamber, sender: Address) | act(Action) | share |
 
 // If this fails, discard the state, as a change to the store does.
 pub fn play(edit state: State, name: Str, move: Move, is_lucky: Bool) -> List<Event> {
-  // Only surfacing changes the survey, and that takes a diver who is at an exit.
-  claim if move is not :surface or fails { identical(state.survey, old state.survey) }
-  claim if move is :surface {
-    succeeds == ((old state.dives).row(name) is some(dive) and dive.at.is_exit())
-  }
-
-  // Wherever a diver has climbed out is on the survey.
-  claim if move is :surface and succeeds and (old state.dives).row(name) is some(dive) {
-    state.survey.chart.chambers.has(dive.at)
-  }
-
-  // A dive can begin at any exit on the survey, if both the cave and its address have room.
-  claim if move is :dive(entrance, sender) {
-    succeeds
-      == ((old state.dives).row(name) is none
-        and (old state.dives).size() < 500
-        and (old state).places_held_by(sender).size() < 50
-        and entrance.is_exit()
-        and (old state.survey.chart.chambers).has(entrance))
-  }
-
-  claim if move is :dive(_, sender) {
-    if succeeds { state.dives.row(name)?.address == sender } else { identical(state, old state) }
-  }
-
+  // Any move keeps the invariants, and loses no cord.
   claim if succeeds and no_address_is_over_its_limit(old state) {
     no_address_is_over_its_limit(state)
   }
 
-  claim if fails Refusal.address_is_full { move is :dive(_, _) }
-
-  // A diver who returns adds their chambers, passages and lines, their exit, and nothing else.
-  claim if move is :surface and succeeds { is_surveyed_return(old state, state, name) }
   claim if succeeds and is_sound(old state) { is_sound(state) }
   claim if succeeds and is_sound(old state) { is_fair_change(old state, state) }
+  claim if succeeds and is_sound(old state) { teaches_fairly(old state, state, name, move) }
   claim if succeeds and is_sound(old state) {
-    if move is :share {
-      all_learning_is_from(name, old state, state)
-    } else {
-      all_learning_is_by_touch(old state, state)
-    }
+    loses_no_cord(old state, state, name, move, is_lucky)
   }
 
-  // A dive begins from the survey, so nothing is left over from one that was lost.
-  claim if move is :dive(_, _) and succeeds {
-    state.dives.row(name) is some(dive) and identical(dive.slate, old state.survey.chart)
+  // A dive that's refused changes nothing, and no other move is refused for its address.
+  claim if move is :dive(entrance, sender) {
+    succeeds == may_dive(old state, name, entrance, sender)
   }
 
-  // If the move ends the dive, the cave keeps what the reel gave up. It ends nobody else's.
-  claim if succeeds
-      and move is :act(action)
-      and is_sound(old state)
-      and (old state.dives).row(name) is some(dive)
-      and state.dives.row(name) is none {
-    has_left_its_cord(dive.try_action(old state.world, action, is_lucky).dive, state)
+  claim if move is :dive(_, sender) {
+    if succeeds { has_dived(old state, state, name, sender) } else { identical(state, old state) }
   }
 
-  claim if succeeds
-      and move is not :act(_)
-      and is_sound(old state)
-      and (old state.dives).row(name) is some(dive)
-      and state.dives.row(name) is none {
-    has_left_its_cord(dive, state)
+  claim if fails Refusal.address_is_full { move is :dive(_, _) }
+
+  // Only surfacing changes the survey. That takes an exit, and adds just what the diver brings. The
+  // store's proof needs the first of these claims to name the diver's row itself.
+  claim if move is :surface {
+    succeeds == ((old state.dives).row(name) is some(dive) and dive.at.is_exit())
   }
 
+  claim if move is :surface and succeeds { is_surveyed_return(old state, state, name) }
+  claim if move is not :surface or fails { identical(state.survey, old state.survey) }
+
+  // Only sharing touches anyone else's dive.
+  claim if move is :share { is_harmless_share(old state, state, name) }
   claim if move is not :share { state.dives.differs_only_at(old state.dives, name) }
-  claim if move is :share {
-    sharing.does_no_harm(old state, state, name)
-      and sharing.spoils_no_slate(old state, state)
-      and identical(state.world.silt, old state.world.silt)
-  }
 
   old_line_count = state.world.lines.size  // Only a line that this move ties can be a double.
   events = match move {
@@ -111,6 +77,7 @@ pub fn play(edit state: State, name: Str, move: Move, is_lucky: Bool) -> List<Ev
 }
 
 pub fn tick(edit state: State) {
+  // Time keeps the cave sound, and only makes divers wait. One who is lost leaves their cord.
   claim identical(state.survey, old state.survey)
   claim if is_sound(old state) { is_sound(state) }
   claim if no_address_is_over_its_limit(old state) { no_address_is_over_its_limit(state) }
