@@ -59,7 +59,7 @@ Sharing also copies your shortest tied way out, the one that your `arrow` would 
 
 ## What's proved
 
-`stet prove` proves these rules for every cave and every move. They're about what happens in the cave, and what a diver can sense of it. The two sections that follow say what the proofs leave out.
+`stet prove` proves that these rules hold however the game is played. They're about what happens in the cave, and what a diver can sense of it. The two sections that follow say what the proofs leave out.
 
 ### Silt
 - What you're told in thick silt depends on nothing out of reach, whether you `look`, ask for the `map`, make a move or get news unasked. Once you surface or are lost, you hear what everyone ashore does.

@@ -8,7 +8,7 @@ import ./describe
 import ./drawing
 import ./game { Move }
 import ./news { Occasion, Recap }
-import ./outcomes { Event, Refusal }
+import ./outcomes { Refusal }
 import ./prose
 import ./senses { View }
 import ./state { State }
