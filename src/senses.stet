@@ -167,7 +167,7 @@ fn look_along(world: World, passage: Passage, beyond: Chamber) -> FarEnd {
   }
 }
 
-fn tally_of(dive: Dive) -> Tally {
+pub fn tally_of(dive: Dive) -> Tally {
   Tally {
     dive_number: dive.id.number,
     spares_used: dive.air.spares_used,

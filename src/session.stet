@@ -62,7 +62,7 @@ pub type Outcome = played(Recap, View) | refused(Refusal)
 
 // Fails with a Refusal, so that the store discards the change.
 pub fn play(edit state: State, name: Str, move: Move, is_lucky: Bool) -> Outcome {
-  final_tally = if move is :surface { senses.perceive(state, name).tally() } else { none }
+  final_tally = if move is :surface { state.dives.read(name, senses.tally_of) } else { none }
   events = game.play(edit state, name, move, is_lucky)
   :played(Recap { events, final_tally }, senses.perceive(state, name))
 }
